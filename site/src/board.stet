@@ -1,0 +1,87 @@
+// A board is a set of lanes and the seesaws that bridge them. Rows count down from the top, and
+// lanes count from the left. Both start at 0.
+
+pub const max_lanes = 8
+pub const max_rows = 20
+
+pub type LaneCount = Int where 2 <= it <= max_lanes
+pub type Lane = Int where 0 <= it < max_lanes
+pub type Row = Int where 0 <= it < max_rows
+
+// A seesaw touches only the lanes at its two ends, and passes over any between them.
+pub data Seesaw { row: Row, left: Lane, right: Lane } where left < right
+
+pub fn Seesaw.touches(self, lane: Int) -> Bool { lane == @left or lane == @right }
+
+pub spec fn clash(a: Seesaw, b: Seesaw) -> Bool {
+  a.row == b.row
+    and (a.left == b.left or a.left == b.right or a.right == b.left or a.right == b.right)
+}
+
+pub fn comes_before(a: Seesaw, b: Seesaw) -> Bool {
+  a.row < b.row or (a.row == b.row and a.left < b.left)
+}
+
+pub type Board { pub readonly lanes: LaneCount, pub readonly seesaws: List<Seesaw> }
+  claim every seesaw in @seesaws { seesaw.right < @lanes }
+  // No lane touches two seesaws in the same row.
+  claim every later in 0..@seesaws.size {
+    every earlier in 0..later { not clash(@seesaws[earlier], @seesaws[later]) }
+  }
+  // The seesaws are listed in the order in which the marbles reach them.
+  claim every later in 0..@seesaws.size {
+    every earlier in 0..later { comes_before(@seesaws[earlier], @seesaws[later]) }
+  }
+
+pub fn Board.new(lanes: LaneCount) -> Board { Board { lanes, seesaws: [] } }
+
+// A board is as long as its lowest seesaw, so an empty row above that one counts.
+pub fn Board.length(self) -> Int {
+  claim every seesaw in @seesaws { seesaw.row < result }
+  claim result == 0 or any seesaw in @seesaws { seesaw.row == result - 1 }
+
+  lowest = @seesaws.last() else return 0
+  lowest.row + 1
+}
+
+pub fn Board.is_taken(self, row: Int, lane: Int) -> Bool {
+  @seesaws.any(seesaw => seesaw.row == row and seesaw.touches(lane))
+}
+
+pub fn Board.has_room_for(self, seesaw: Seesaw) -> Bool {
+  claim result == (seesaw.right < @lanes and every other in @seesaws { not clash(other, seesaw) })
+
+  seesaw.right < @lanes
+    and not @is_taken(seesaw.row, seesaw.left)
+    and not @is_taken(seesaw.row, seesaw.right)
+}
+
+// Returns false if there's no room for it.
+pub fn Board.hang(edit self, seesaw: Seesaw) -> Bool {
+  claim result == (old self).has_room_for(seesaw)
+  claim @lanes == old @lanes
+  claim if result { is_permutation(@seesaws, old @seesaws + [seesaw]) }
+  claim if not result { identical(self, old self) }
+
+  if not @has_room_for(seesaw) { return false }
+  place = @seesaws.find_where(other => comes_before(seesaw, other)) else @seesaws.size
+  @seesaws.insert(place, seesaw)
+  true
+}
+
+pub fn Board.take_down(edit self, seesaw: Seesaw) {
+  claim not @seesaws.has(seesaw)
+  claim every other in old @seesaws { other == seesaw or @seesaws.has(other) }
+
+  if @seesaws.find(seesaw) is some(place) { _ = @seesaws.remove(place) }
+}
+
+// Returns none unless there's room for all of the seesaws, which may be in any order.
+pub fn Board.holding(lanes: LaneCount, seesaws: [Seesaw]) -> Board? {
+  var board = Board(lanes)
+  for seesaw in seesaws {
+    if not board.hang(seesaw) { return none }
+  }
+
+  board
+}
