@@ -45,7 +45,7 @@ pub spec fn is_order(marbles: [Int]) -> Bool {
 // kind counts down from left to right, which gives the seesaws plenty to do.
 pub fn numbered(weights: [Int]) -> List<Int> {
   proved require is_pattern(weights)
-  claim is_order(result)
+  claim result.size == weights.size and is_order(result)
   claim split_at(weights.size - weights.sum(), result) == weights
 
   lights = weights.size - weights.sum()

@@ -1,0 +1,47 @@
+// A slow, plain model of the game for the other tests. It knows nothing of patterns, and shares no
+// code with the rules that it checks.
+import ./board { Board, Lane, LaneCount, Row, Seesaw }
+
+pub fn landing(board: Board, jam: Seesaw?, order: [Int]) -> List<Int> {
+  var marbles: List<Int> = order
+  for row in 0..20 {
+    above = copy marbles
+    for seesaw in board.seesaws {
+      if seesaw.row != row or jam == seesaw { continue }
+      marbles[seesaw.left] = min(above[seesaw.left], above[seesaw.right])
+      marbles[seesaw.right] = max(above[seesaw.left], above[seesaw.right])
+    }
+  }
+
+  marbles
+}
+
+pub fn all_orders(size: Int) -> List<List<Int>> {
+  if size == 0 { return [[]] }
+  var orders = List<List<Int>>()
+  for shorter in all_orders(size - 1) {
+    for place in 0..size { orders.push(shorter[..place] + [size] + shorter[place..]) }
+  }
+
+  orders
+}
+
+pub fn sorts_every_order(board: Board, has_jams: Bool) -> Bool {
+  all_orders(board.lanes).all(order => {
+    landing(board, none, order) == order.sorted()
+      and (not has_jams or board.seesaws.all(jam => landing(board, jam, order) == order.sorted()))
+  })
+}
+
+// Builds a board from generated numbers, leaving out the seesaws that don't fit.
+pub fn any_board(lanes: LaneCount, picks: [(Row, Lane, Lane)]) -> Board {
+  var board = Board(lanes)
+  for (row, first, second) in picks {
+    (a, b) = (first % lanes, second % lanes)
+    if a != b {
+      _ = board.hang(Seesaw { row, left: min(a, b), right: max(a, b) })
+    }
+  }
+
+  board
+}
