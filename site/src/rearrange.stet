@@ -1,0 +1,33 @@
+// Changes that move the seesaws that are already on a board.
+import ./board { Board, Row, Seesaw }
+
+// Slides each seesaw up as far as it can go without passing another on either of its lanes. Every
+// marble then meets the same seesaws in the same order.
+pub fn tidied(board: Board) -> Board {
+  var first_free_row = List.filled(board.lanes, 0), seesaws = List<Seesaw>()
+  for seesaw in board.seesaws {
+    row = max(first_free_row[seesaw.left], first_free_row[seesaw.right])
+    seesaws.push(Seesaw { ..seesaw, row })
+    first_free_row[seesaw.left] = row + 1
+    first_free_row[seesaw.right] = row + 1
+  }
+
+  Board.holding(board.lanes, seesaws) else panic("each seesaw was given a free row")
+}
+
+// Pushes this row and those below it down by one. Returns none if that would run off the board.
+pub fn with_row_opened(board: Board, opened: Row) -> Board? {
+  var seesaws = List<Seesaw>()
+  for seesaw in board.seesaws {
+    row = if seesaw.row < opened { seesaw.row } else { try Row.of(seesaw.row + 1) }
+    seesaws.push(Seesaw { ..seesaw, row })
+  }
+
+  Board.holding(board.lanes, seesaws)
+}
+
+// Returns none if there's no room for the seesaw in that row.
+pub fn with_seesaw_moved(take board: Board, seesaw: Seesaw, row: Row) -> Board? {
+  board.take_down(seesaw)
+  if board.hang(Seesaw { ..seesaw, row }) { board } else { none }
+}
