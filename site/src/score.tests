@@ -1,0 +1,14 @@
+import ./levels { all_levels }
+import ./notation { written }
+
+// Par for four lanes is 5 seesaws in 3 rows.
+fn points_and_stars(board: Str) -> (Int, Int)? {
+  score = try earned(all_levels[1], Report(written(4, board), false))
+  (score.points(), score.stars())
+}
+
+expect points_and_stars("12 34 / 13 24 / 23") == some((1000, 3))
+expect points_and_stars("12 34 / 13 24 / 23 14") == some((990, 2))
+expect points_and_stars("12 34 / 13 24 / / 23") == some((980, 2))
+expect points_and_stars("12 / 23 / 34 / 12 / 23 / 12") == some((930, 1))
+expect points_and_stars("12 34 / 13 24") is none
