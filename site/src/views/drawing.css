@@ -1,0 +1,9 @@
+.band { fill: rgb(255 255 255 / 0.065); }
+.band.odd { fill: rgb(255 255 255 / 0.02); }
+.groove { stroke: rgb(0 12 10 / 0.3); stroke-width: 42; stroke-linecap: round; }
+.legend { fill: #a9c9bf; font: italic 12px var(--font-heading); }
+
+.stand { fill: #94683a; stroke: #94683a; stroke-width: 2; stroke-linejoin: round; }
+.plank { fill: var(--maple); stroke: #3a2410; stroke-width: 1; }
+.pan { fill: var(--brass); stroke: #3a2410; stroke-width: 1; stroke-linejoin: round; }
+.pivot { fill: #3a2410; }

@@ -1,0 +1,44 @@
+// The parts of the board that are drawn in SVG.
+import ../layout { Layout, Plank, hopper_height, lane_x, side_margin, tray_height }
+
+pub view Backboard(layout: Layout) {
+  for band in layout.bands {
+    <rect
+      class="band"
+      class.odd={band.row % 2 == 1}
+      y={band.top}
+      width={layout.width()}
+      height={band.bottom - band.top}
+    />
+  }
+  for lane in 0..layout.lanes {
+    <path
+      class="groove"
+      d="M{lane_x(lane)} {hopper_height / 2.0} V{layout.tray_top + tray_height / 2.0}"
+    />
+  }
+  <text class="legend" x={side_margin - 18.0} y={layout.height() - 6.0}>"light"</text>
+  <text
+    class="legend"
+    text-anchor="end"
+    x={layout.width() - side_margin + 18.0}
+    y={layout.height() - 6.0}
+  >
+    "heavy"
+  </text>
+}
+
+pub view SeesawShape(plank: Plank) {
+  (left, right) = (lane_x(plank.seesaw.left), lane_x(plank.seesaw.right))
+  arm = (right - left) / 2.0
+
+  <g class="seesaw" transform="translate({left + arm} {plank.y})">
+    <path class="stand" d="M0 -1 L10 16 H-10 Z"/>
+    <g>
+      <rect class="plank" x={-arm} y="-4" width={2.0 * arm} height="8" rx="4"/>
+      <path class="pan" d="M{-arm - 14.0} -6 h28 q-2 12 -14 12 t-14 -12 Z"/>
+      <path class="pan" d="M{arm - 14.0} -6 h28 q-2 12 -14 12 t-14 -12 Z"/>
+    </g>
+    <circle class="pivot" r="3"/>
+  </g>
+}

@@ -1,0 +1,20 @@
+import ../workshop
+import ./drawing { Backboard, SeesawShape }
+
+pub view Playfield() {
+  layout = workshop.layout
+
+  // A narrow board is drawn larger, since there's room for it.
+  scale = if layout.lanes <= 4 { 1.3 } else { 1.0 }
+
+  <div class="frame" style.max-width="{layout.width() * scale}px">
+    <div class="field">
+      <svg viewBox="0 0 {layout.width()} {layout.height()}" role="img" aria-label="The board">
+        <Backboard layout={layout}/>
+        for band in layout.bands {
+          for plank in band.planks key plank.seesaw.left { <SeesawShape plank={plank}/> }
+        }
+      </svg>
+    </div>
+  </div>
+}
