@@ -1,12 +1,23 @@
-import ./views/playfield { Playfield }
+import widgets/shortcuts
+import widgets/tooltips
+import ./commands
+import ./views/bench { Bench }
 import ./workshop
 
 view Page() {
-  <div class="game">
+  var listener = shortcuts.Listener()
+
+  <div
+    class="game"
+    on.keydown={
+      if @listener.press(event, commands.with_keys) is some(command) { commands.run(command) }
+    }
+  >
     <header class="masthead"><h1>"Seesaws " <em>"that sort"</em> " Marbles"</h1></header>
     <main>
       <section class="brief"><h2>{workshop.level.title}</h2><p>{workshop.level.story}</p></section>
-      <section class="bench" aria-label="Workbench"><Playfield/></section>
+      <Bench/>
     </main>
+    <tooltips.Tooltips/>
   </div>
 }

@@ -1,11 +1,76 @@
 // The level that's open, and the board that's being built for it.
+import extra/undo
+import ./board { Board, Row, Seesaw, max_rows }
+import ./hands
 import ./layout { Layout }
 import ./levels { all_levels }
+import ./rearrange { tidied, with_row_opened }
 import ./score { cost_of }
 
 pub var level_index = 0
+pub var board = all_levels[0].starting_board()
+pub var history = undo.History<Board>.new()
+
+// Why the latest change was refused, if it was.
+pub var refusal: Text? = none
 
 pub live level = all_levels[@level_index]
 pub live par = cost_of(@level.par_board())
-pub live board = @level.starting_board()
 pub live layout = Layout(@board, max(@par.rows, 4))
+pub live is_tidy = tidied(@board) == @board
+
+pub fn hang(seesaw: Seesaw) {
+  var changed = copy @board
+  if not @level.can_reach(seesaw) {
+    @refusal = "The planks on this level don't reach that far."
+  } else if changed.hang(seesaw) {
+    replace_board(changed)
+  } else {
+    @refusal = "A lane can't touch two seesaws in the same row."
+  }
+}
+
+pub fn take_down(seesaw: Seesaw) {
+  var changed = copy @board
+  changed.take_down(seesaw)
+  replace_board(changed)
+}
+
+pub fn open_row(row: Row) {
+  match with_row_opened(@board, row) {
+    some(changed) => replace_board(changed)
+    none => @refusal = "A board can't be longer than {max_rows} rows."
+  }
+}
+
+pub fn tidy() { replace_board(tidied(@board)) }
+
+pub fn clear() { replace_board(Board(@board.lanes)) }
+
+pub fn replace_board(changed: Board) {
+  if changed == @board { return }
+  @history.record(@board)
+  put_on_bench(changed)
+}
+
+pub fn undo_change() {
+  var changed = copy @board
+  if @history.undo(edit changed) { put_on_bench(changed) }
+}
+
+pub fn redo_change() {
+  var changed = copy @board
+  if @history.redo(edit changed) { put_on_bench(changed) }
+}
+
+pub fn dismiss_refusal() { @refusal = none }
+
+fn put_on_bench(changed: Board) {
+  @board = changed
+  forget_old_board()
+}
+
+fn forget_old_board() {
+  @refusal = none
+  hands.let_go()
+}

@@ -1,5 +1,6 @@
 import ../workshop
 import ./drawing { Backboard, SeesawShape }
+import ./handles { Handles }
 
 pub view Playfield() {
   layout = workshop.layout
@@ -15,6 +16,7 @@ pub view Playfield() {
           for plank in band.planks key plank.seesaw.left { <SeesawShape plank={plank}/> }
         }
       </svg>
+      for band in layout.bands { <Handles band={band}/> }
     </div>
   </div>
 }

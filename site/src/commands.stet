@@ -1,0 +1,38 @@
+// The things that have both a button and a key.
+import widgets/shortcuts
+import ./hands
+import ./workshop
+
+pub table Command | label: Str | keys: Str     | tip: Str {
+  undo            | "Undo"     | "mod+z"       | "Take back the last change"
+  redo            | "Redo"     | "mod+shift+z" | "Make that change again"
+  tidy            | "Tidy"     | "t"           | "Slide every seesaw up as far as it can go"
+  clear           | "Clear"    | ""            | "Take down every seesaw"
+  let_go          | "Let go"   | "escape"      | ""
+}
+
+pub live with_keys = Command.all.map(command => shortcuts.Command {
+  id: command,
+  label: command.label,
+  keys: command.keys,
+})
+
+pub fn is_available(command: Command) -> Bool {
+  match command {
+    :undo => workshop.history.can_undo()
+    :redo => workshop.history.can_redo()
+    :tidy => not workshop.is_tidy
+    :clear => not workshop.board.seesaws.is_empty()
+    :let_go => true
+  }
+}
+
+pub fn run(command: Command) {
+  match command {
+    :undo => workshop.undo_change()
+    :redo => workshop.redo_change()
+    :tidy => workshop.tidy()
+    :clear => workshop.clear()
+    :let_go => hands.let_go()
+  }
+}

@@ -1,0 +1,19 @@
+// What a player does and sees, for the page tests. Rows and lanes count from 1.
+import test_tabs { BrowserTab, css }
+
+pub fn peg(row: Int, lane: Int) -> Text { "Peg in row {row}, lane {lane}" }
+
+pub fn seesaw(row: Int, left: Int, right: Int) -> Text {
+  "Take down the seesaw in row {row}, lanes {left} and {right}"
+}
+
+pub fn hang(tab: BrowserTab, row: Int, from: Int, to: Int) {
+  tab.click(peg(row, from))
+  tab.click(peg(row, to))
+}
+
+// Whether the board has just these seesaws, each given as its row and its two lanes.
+pub fn shows_board(tab: BrowserTab, seesaws: [(Int, Int, Int)]) -> Bool {
+  tab.count(css(".seesaw")) == seesaws.size
+    and seesaws.all(((row, left, right)) => tab.is_visible(seesaw(row, left, right)))
+}

@@ -1,0 +1,38 @@
+import icons { Icon }
+import ../commands { Command }
+import ../hands
+import ../workshop
+import ./playfield { Playfield }
+
+pub view Bench() {
+  <section class="bench" aria-label="Workbench">
+    <div class="tools">
+      <CommandButton command={:undo} icon={icons.undo_2} class="ghost small"/>
+      <CommandButton command={:redo} icon={icons.redo_2} class="ghost small"/>
+      <CommandButton command={:tidy} icon={icons.arrow_up_to_line} class="ghost small"/>
+      <CommandButton command={:clear} icon={icons.eraser} class="ghost small"/>
+    </div>
+    <p class="hint" class.refused={workshop.refusal is not none} role="status">
+      if workshop.refusal is some(refusal) {
+        {refusal}
+      } else if hands.anchor is some(anchor) {
+        "Now pick another peg in row {anchor.row + 1}."
+      } else {
+        "Join two pegs to hang a seesaw. Tap one to take it down."
+      }
+    </p>
+    <Playfield/>
+  </section>
+}
+
+pub view CommandButton(command: Command, icon: icons.Drawing, ...button) {
+  <button
+    disabled={not commands.is_available(command)}
+    data-tip={command.tip}
+    on.click={commands.run(command)}
+    ...
+  >
+    <Icon name={icon}/>
+    {command.label}
+  </button>
+}

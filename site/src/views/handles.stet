@@ -1,0 +1,63 @@
+// The buttons that lie over the drawing, for its pegs, seesaws and rows.
+import ../hands
+import ../layout { Band, Peg, Plank, lane_gap, lane_x, side_margin, tier_gap }
+import ../wording { peg_name, seesaw_name }
+import ../workshop
+
+pub view Handles(band: Band) {
+  <RowHandle band={band}/>
+  for plank in band.planks key plank.seesaw.left { <SeesawHandle plank={plank}/> }
+  for peg in band.pegs key peg.lane { <PegHandle peg={peg} y={band.peg_y}/> }
+}
+
+view PegHandle(peg: Peg, y: F64) {
+  <Handle
+    class="peg"
+    x={lane_x(peg.lane)}
+    y={y}
+    span={lane_gap}
+    aria-label={peg_name(peg)}
+    aria-pressed={hands.anchor == peg}
+    on.click={hands.tap_peg(peg)}
+  />
+}
+
+view SeesawHandle(plank: Plank) {
+  seesaw = plank.seesaw
+  (left, right) = (lane_x(seesaw.left), lane_x(seesaw.right))
+
+  <Handle
+    class="grip"
+    x={(left + right) / 2.0}
+    y={plank.y}
+    span={right - left + 44.0}
+    aria-label="Take down {seesaw_name(seesaw)}"
+    on.click={workshop.take_down(seesaw)}
+  />
+}
+
+view RowHandle(band: Band) {
+  <Handle
+    class="row-number"
+    x={side_margin / 2.0 + 4.0}
+    y={(band.top + band.bottom) / 2.0}
+    span={tier_gap}
+    data-number={band.row + 1}
+    aria-label="Insert a row above row {band.row + 1}"
+    data-tip="Insert a row here"
+    disabled={band.row >= workshop.board.length()}
+    on.click={workshop.open_row(band.row)}
+  />
+}
+
+// A button that's centered on a point of the drawing, and scales with it.
+view Handle(x: F64, y: F64, span: F64, ...button) {
+  (across, down) = (100.0 / workshop.layout.width(), 100.0 / workshop.layout.height())
+  <button
+    style.left="{x * across}%"
+    style.top="{y * down}%"
+    style.width="{span * across}%"
+    style.height="{tier_gap * down}%"
+    ...
+  ></button>
+}

@@ -1,0 +1,9 @@
+// How the page speaks of the game's things. People count rows and lanes from 1.
+import ./board { Seesaw }
+import ./layout { Peg }
+
+pub fn peg_name(peg: Peg) -> Text { "Peg in row {peg.row + 1}, lane {peg.lane + 1}" }
+
+pub fn seesaw_name(seesaw: Seesaw) -> Text {
+  "the seesaw in row {seesaw.row + 1}, lanes {seesaw.left + 1} and {seesaw.right + 1}"
+}
