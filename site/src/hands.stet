@@ -1,10 +1,26 @@
 // What the player is in the middle of doing to the board.
-import ./board { Lane, Seesaw }
+import ./board { Lane, Row, Seesaw }
 import ./layout { Peg }
 import ./workshop
 
-// The first end of a seesaw that's being hung.
+// A press that strays by no more than this many pixels is still a tap.
+const tap_slack = 8.0
+
+pub type Drag = drawing(from: Peg, to: Lane) | sliding(seesaw: Seesaw, to: Row)
+
+// The first end of a seesaw that's being hung by two taps.
 pub var anchor: Peg? = none
+var drag: Drag? = none
+var pointer_id = 0
+var pressed_at = (0.0, 0.0)
+var has_strayed = false
+
+// The seesaw that would be hung if the drag ended now.
+pub live ghost: Seesaw? = match @drag {
+  some(:drawing(from, lane)) => bridge(from, lane)
+  some(:sliding(seesaw, row)) if row != seesaw.row => Seesaw { ..seesaw, row }
+  else => none
+}
 
 pub fn tap_peg(peg: Peg) {
   workshop.dismiss_refusal()
@@ -15,7 +31,51 @@ pub fn tap_peg(peg: Peg) {
   }
 }
 
-pub fn let_go() { @anchor = none }
+// A browser sends a click at the end of a drag too. A click from the keyboard has a count of 0.
+pub fn is_tap(click: PointerEvent) -> Bool { click.click_count == 0 or not @has_strayed }
+
+pub fn begin_drag(drag: Drag, press: PointerEvent) {
+  if press.button != 0 { return }
+  @drag = drag
+  @pointer_id = press.id
+  @pressed_at = (press.client_x, press.client_y)
+  @has_strayed = false
+}
+
+// The event has to come from an element that the drawing fills exactly.
+pub fn follow_drag(event: PointerEvent) {
+  if @drag is none or event.id != @pointer_id { return }
+  if (event.client_x - @pressed_at.0).hypot(event.client_y - @pressed_at.1) > tap_slack {
+    @has_strayed = true
+  }
+
+  if not @has_strayed { return }
+  layout = workshop.layout
+  scale = layout.width() / event.width
+  @drag = match @drag {
+    some(:drawing(from, _)) => :drawing(from, layout.lane_nearest(event.x * scale))
+    some(:sliding(seesaw, _)) => :sliding(seesaw, layout.row_nearest(event.y * scale))
+    none => none
+  }
+}
+
+pub fn end_drag(release: PointerEvent) {
+  if release.id != @pointer_id { return }
+  finished = @drag.take() else return
+  if not @has_strayed { return }
+  match finished {
+    :drawing(from, lane) => finish_seesaw(from, lane)
+    :sliding(seesaw, row) => workshop.move_seesaw(seesaw, row)
+  }
+}
+
+// The anchor stays, so that a finger can scroll the page between its two taps.
+pub fn cancel_drag() { @drag = none }
+
+pub fn let_go() {
+  @anchor = none
+  @drag = none
+}
 
 fn finish_seesaw(from: Peg, lane: Lane) {
   let_go()

@@ -4,8 +4,10 @@ import ./board { Board, Row, Seesaw, max_rows }
 import ./hands
 import ./layout { Layout }
 import ./levels { all_levels }
-import ./rearrange { tidied, with_row_opened }
+import ./rearrange { tidied, with_row_opened, with_seesaw_moved }
 import ./score { cost_of }
+
+const no_room = "A lane can't touch two seesaws in the same row."
 
 pub var level_index = 0
 pub var board = all_levels[0].starting_board()
@@ -26,7 +28,7 @@ pub fn hang(seesaw: Seesaw) {
   } else if changed.hang(seesaw) {
     replace_board(changed)
   } else {
-    @refusal = "A lane can't touch two seesaws in the same row."
+    @refusal = no_room
   }
 }
 
@@ -34,6 +36,13 @@ pub fn take_down(seesaw: Seesaw) {
   var changed = copy @board
   changed.take_down(seesaw)
   replace_board(changed)
+}
+
+pub fn move_seesaw(seesaw: Seesaw, row: Row) {
+  match with_seesaw_moved(@board, seesaw, row) {
+    some(changed) => replace_board(changed)
+    none => @refusal = no_room
+  }
 }
 
 pub fn open_row(row: Row) {

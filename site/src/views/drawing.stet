@@ -42,3 +42,11 @@ pub view SeesawShape(plank: Plank) {
     <circle class="pivot" r="3"/>
   </g>
 }
+
+pub view Ghost(plank: Plank, fits: Bool) {
+  <path
+    class="outline"
+    class.blocked={not fits}
+    d="M{lane_x(plank.seesaw.left)} {plank.y} H{lane_x(plank.seesaw.right)}"
+  />
+}

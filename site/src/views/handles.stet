@@ -1,4 +1,5 @@
-// The buttons that lie over the drawing, for its pegs, seesaws and rows.
+// The buttons that lie over the drawing, for its pegs, seesaws and rows. An empty on.pointermove
+// makes one follow a drag beyond its edges, and the playfield then hears the moves.
 import ../hands
 import ../layout { Band, Peg, Plank, lane_gap, lane_x, side_margin, tier_gap }
 import ../wording { peg_name, seesaw_name }
@@ -18,10 +19,13 @@ view PegHandle(peg: Peg, y: F64) {
     span={lane_gap}
     aria-label={peg_name(peg)}
     aria-pressed={hands.anchor == peg}
-    on.click={hands.tap_peg(peg)}
+    on.click={if hands.is_tap(event) { hands.tap_peg(peg) }}
+    on.pointerdown={hands.begin_drag(:drawing(peg, peg.lane), event)}
+    on.pointermove={}
   />
 }
 
+// The second half of a double click is ignored, since the first may have just hung this seesaw.
 view SeesawHandle(plank: Plank) {
   seesaw = plank.seesaw
   (left, right) = (lane_x(seesaw.left), lane_x(seesaw.right))
@@ -32,7 +36,9 @@ view SeesawHandle(plank: Plank) {
     y={plank.y}
     span={right - left + 44.0}
     aria-label="Take down {seesaw_name(seesaw)}"
-    on.click={workshop.take_down(seesaw)}
+    on.click={if hands.is_tap(event) and event.click_count < 2 { workshop.take_down(seesaw) }}
+    on.pointerdown={hands.begin_drag(:sliding(seesaw, seesaw.row), event)}
+    on.pointermove={}
   />
 }
 

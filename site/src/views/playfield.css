@@ -15,6 +15,8 @@
   background: radial-gradient(120% 90% at 50% 15%, #22594f, var(--felt));
   box-shadow: inset 0 2px 12px rgb(0 0 0 / 0.55);
   user-select: none;
+  /* A finger draws a seesaw by moving sideways, and still scrolls the page by moving up or down. */
+  touch-action: pan-y pinch-zoom;
 }
 
 svg { display: block; width: 100%; }

@@ -1,5 +1,7 @@
+import ../hands
+import ../layout { Plank }
 import ../workshop
-import ./drawing { Backboard, SeesawShape }
+import ./drawing { Backboard, Ghost, SeesawShape }
 import ./handles { Handles }
 
 pub view Playfield() {
@@ -9,11 +11,20 @@ pub view Playfield() {
   scale = if layout.lanes <= 4 { 1.3 } else { 1.0 }
 
   <div class="frame" style.max-width="{layout.width() * scale}px">
-    <div class="field">
+    <div
+      class="field"
+      on.pointermove={hands.follow_drag(event)}
+      on.pointerup={hands.end_drag(event)}
+      on.pointercancel={hands.cancel_drag()}
+    >
       <svg viewBox="0 0 {layout.width()} {layout.height()}" role="img" aria-label="The board">
         <Backboard layout={layout}/>
         for band in layout.bands {
           for plank in band.planks key plank.seesaw.left { <SeesawShape plank={plank}/> }
+        }
+        if hands.ghost is some(seesaw) {
+          fits = workshop.level.can_reach(seesaw) and workshop.board.has_room_for(seesaw)
+          <Ghost plank={Plank { seesaw, y: layout.bands[seesaw.row].peg_y }} fits={fits}/>
         }
       </svg>
       for band in layout.bands { <Handles band={band}/> }

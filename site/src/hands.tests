@@ -1,0 +1,56 @@
+import test_tabs { css, open_blank_tab, open_tab }
+import ./player { peg, seesaw, shows_board }
+
+with test_tabs
+
+const starting_board = [(1, 1, 2), (2, 2, 3)]
+
+test "a drag hangs a seesaw, and another slides it to a new row" {
+  tab = open_tab("/")
+  tab.drag(peg(3, 3), peg(3, 1))
+  expect shows_board(tab, [(1, 1, 2), (2, 2, 3), (3, 1, 3)])
+  tab.drag(seesaw(1, 1, 2), peg(4, 1))
+  expect shows_board(tab, [(2, 2, 3), (3, 1, 3), (4, 1, 2)])
+  tab.click(seesaw(2, 2, 3))
+  expect shows_board(tab, [(3, 1, 3), (4, 1, 2)])
+}
+
+test "a seesaw can't be dropped where a lane is taken" {
+  tab = open_tab("/")
+  tab.point_at(seesaw(1, 1, 2), 20.0, 20.0)
+  tab.pointer_down()
+  tab.point_at(seesaw(2, 2, 3), 20.0, 20.0)
+  expect tab.count(css(".outline.blocked")) == 1
+  tab.pointer_up()
+  expect shows_board(tab, starting_board)
+  expect tab.is_visible("A lane can't touch two seesaws in the same row.")
+}
+
+test "a drag that's called off, or comes back, neither moves a seesaw nor takes it down" {
+  tab = open_tab("/")
+  tab.point_at(seesaw(1, 1, 2), 20.0, 20.0)
+  tab.pointer_down()
+  tab.point_at(peg(3, 1), 20.0, 20.0)
+  if each(true, false) { tab.press("escape") } else { tab.point_at(seesaw(1, 1, 2), 20.0, 20.0) }
+  tab.pointer_up()
+  expect shows_board(tab, starting_board) and tab.count(css(".outline")) == 0
+}
+
+test "a finger draws a seesaw, unless the browser takes over to scroll" {
+  tab = open_blank_tab()
+  tab.add_touch_screen()
+  tab.visit("/")
+  is_canceled = each(true, false)
+  tab.finger_down(peg(3, 1), 20.0, 20.0)
+  tab.finger_move(peg(3, 2), 20.0, 20.0)
+  if is_canceled { tab.cancel_touch() } else { tab.finger_up() }
+  expect tab.is_visible(seesaw(3, 1, 2)) == not is_canceled
+  expect tab.count(css(".outline")) == 0
+}
+
+test "a double click on the second peg leaves the new seesaw up" {
+  tab = open_tab("/")
+  tab.click(peg(3, 1))
+  tab.double_click(peg(3, 2))
+  expect tab.is_visible(seesaw(3, 1, 2))
+}
