@@ -1,5 +1,6 @@
 // The buttons that lie over the drawing, for its pegs, seesaws and rows. An empty on.pointermove
 // makes one follow a drag beyond its edges, and the playfield then hears the moves.
+import ../cursor { Spot }
 import ../hands
 import ../layout { Band, Peg, Plank, lane_gap, lane_x, side_margin, tier_gap }
 import ../wording { peg_name, seesaw_name }
@@ -12,31 +13,47 @@ pub view Handles(band: Band) {
 }
 
 view PegHandle(peg: Peg, y: F64) {
+  fn tap() {
+    // If this hangs a seesaw, the seesaw's button takes the place of both pegs.
+    var lane = peg.lane
+    if hands.anchor is some(anchor) and anchor.row == peg.row { lane = min(lane, anchor.lane) }
+    hands.tap_peg(peg)
+    cursor.move_to(Spot { row: peg.row, lane })
+  }
+
   <Handle
     class="peg"
+    spot={Spot { row: peg.row, lane: peg.lane }}
     x={lane_x(peg.lane)}
     y={y}
     span={lane_gap}
     aria-label={peg_name(peg)}
     aria-pressed={hands.anchor == peg}
-    on.click={if hands.is_tap(event) { hands.tap_peg(peg) }}
+    on.click={if hands.is_tap(event) { tap() }}
     on.pointerdown={hands.begin_drag(:drawing(peg, peg.lane), event)}
     on.pointermove={}
   />
 }
 
-// The second half of a double click is ignored, since the first may have just hung this seesaw.
 view SeesawHandle(plank: Plank) {
+  live spot = Spot { row: plank.seesaw.row, lane: plank.seesaw.left }
+
+  fn tap() {
+    workshop.take_down(plank.seesaw)
+    cursor.move_to(@spot)
+  }
+
   seesaw = plank.seesaw
   (left, right) = (lane_x(seesaw.left), lane_x(seesaw.right))
 
   <Handle
     class="grip"
+    spot={@spot}
     x={(left + right) / 2.0}
     y={plank.y}
     span={right - left + 44.0}
     aria-label="Take down {seesaw_name(seesaw)}"
-    on.click={if hands.is_tap(event) and event.click_count < 2 { workshop.take_down(seesaw) }}
+    on.click={if hands.is_tap(event) { tap() }}
     on.pointerdown={hands.begin_drag(:sliding(seesaw, seesaw.row), event)}
     on.pointermove={}
   />
@@ -45,6 +62,7 @@ view SeesawHandle(plank: Plank) {
 view RowHandle(band: Band) {
   <Handle
     class="row-number"
+    spot={Spot { row: band.row, lane: cursor.number_lane }}
     x={side_margin / 2.0 + 4.0}
     y={(band.top + band.bottom) / 2.0}
     span={tier_gap}
@@ -57,9 +75,12 @@ view RowHandle(band: Band) {
 }
 
 // A button that's centered on a point of the drawing, and scales with it.
-view Handle(x: F64, y: F64, span: F64, ...button) {
+view Handle(spot: Spot, x: F64, y: F64, span: F64, ...button) {
   (across, down) = (100.0 / workshop.layout.width(), 100.0 / workshop.layout.height())
   <button
+    id={cursor.element_id(spot)}
+    tabindex={if cursor.spot == spot { 0 } else { -1 }}
+    on.focus={cursor.note_focus(spot)}
     style.left="{x * across}%"
     style.top="{y * down}%"
     style.width="{span * across}%"

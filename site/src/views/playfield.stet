@@ -1,3 +1,4 @@
+import ../cursor
 import ../hands
 import ../layout { Plank }
 import ../workshop
@@ -13,6 +14,7 @@ pub view Playfield() {
   <div class="frame" style.max-width="{layout.width() * scale}px">
     <div
       class="field"
+      on.keydown={cursor.press(event)}
       on.pointermove={hands.follow_drag(event)}
       on.pointerup={hands.end_drag(event)}
       on.pointercancel={hands.cancel_drag()}
