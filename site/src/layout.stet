@@ -92,3 +92,8 @@ pub fn Layout.lane_nearest(self, x: F64) -> Lane {
 pub fn Layout.row_nearest(self, y: F64) -> Row {
   @bands.find_where(band => y < band.bottom) else (@bands.size - 1)
 }
+
+pub fn Layout.plank_y(self, seesaw: Seesaw) -> F64 {
+  plank = @bands[seesaw.row].planks.first_where(it => it.seesaw == seesaw)
+  plank?.y else panic("the seesaw isn't on the board that was laid out")
+}
