@@ -4,6 +4,7 @@
 
 :root {
   --radius: 10px;
+  --font-size: 15px;
   --font-heading: "Iowan Old Style", "Palatino Linotype", Palatino, Georgia, serif;
   --paper: light-dark(#f6efe1, #191714);
   --sheet: light-dark(#fffaf0, #24211c);
@@ -17,7 +18,9 @@
   --jam: light-dark(#9c2a8c, #e88ad9);
 }
 
-body { background: var(--paper); }
+html, body { background: var(--paper); }
+h1, h2, h3 { margin: 0; font-family: var(--font-heading); }
+p { margin: 0; }
 
 .game { max-width: 84rem; margin-inline: auto; padding: 0 clamp(0.6rem, 2vw, 2rem) 2rem; }
 
@@ -35,10 +38,35 @@ body { background: var(--paper); }
 
 main {
   display: grid;
-  grid-template: "brief bench verdict" / minmax(14rem, 1fr) minmax(0, 38rem) minmax(19rem, 1fr);
+  grid-template: "brief bench results" / minmax(14rem, 1fr) minmax(0, 38rem) minmax(19rem, 1fr);
   align-items: start;
   gap: 1.25rem 2rem;
 }
 
 .brief { grid-area: brief; }
 .bench { grid-area: bench; }
+.results { grid-area: results; }
+.brief, .results { position: sticky; top: 1rem; display: grid; gap: 0.75rem; }
+
+.sheet {
+  display: grid;
+  gap: 0.7rem;
+  padding: 0.9rem 1rem;
+  border: 1px solid var(--rule);
+  border-radius: 14px;
+  background: var(--sheet);
+}
+
+.sheet > header { display: flex; align-items: center; justify-content: space-between; }
+.sheet h3 { font-size: 1rem; }
+
+@media (width < 72rem) {
+  main { grid-template: "brief brief" "bench results" / minmax(0, 1fr) 19rem; }
+  .brief { position: static; }
+}
+
+@media (width < 48rem) {
+  .game { padding-bottom: 11rem; }
+  main { grid-template: "brief" "bench" "results" / minmax(0, 1fr); gap: 0.75rem; }
+  .results { position: static; }
+}

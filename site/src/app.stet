@@ -1,7 +1,10 @@
 import widgets/shortcuts
 import widgets/tooltips
 import ./commands
+import ./replay
 import ./views/bench { Bench }
+import ./views/transport { Transport }
+import ./views/verdict { Verdict }
 import ./workshop
 
 view Page() {
@@ -17,6 +20,10 @@ view Page() {
     <main>
       <section class="brief"><h2>{workshop.level.title}</h2><p>{workshop.level.story}</p></section>
       <Bench/>
+      <div class="results">
+        <Verdict/>
+        if replay.has_begun { <Transport/> }
+      </div>
     </main>
     <tooltips.Tooltips/>
   </div>

@@ -1,9 +1,12 @@
 // The things that have both a button and a key.
 import widgets/shortcuts
 import ./hands
+import ./referee
 import ./workshop
 
 pub table Command | label: Str | keys: Str     | tip: Str {
+  go              | "Go"       | "g"           | "Hunt for an order that defeats this board"
+  shuffle         | "Shuffle"  | "s"           | "Roll one order at random"
   undo            | "Undo"     | "mod+z"       | "Take back the last change"
   redo            | "Redo"     | "mod+shift+z" | "Make that change again"
   tidy            | "Tidy"     | "t"           | "Slide every seesaw up as far as it can go"
@@ -23,12 +26,14 @@ pub fn is_available(command: Command) -> Bool {
     :redo => workshop.history.can_redo()
     :tidy => not workshop.is_tidy
     :clear => not workshop.board.seesaws.is_empty()
-    :let_go => true
+    :go | :shuffle | :let_go => true
   }
 }
 
 pub fn run(command: Command) {
   match command {
+    :go => referee.go()
+    :shuffle => referee.roll_at_random()
     :undo => workshop.undo_change()
     :redo => workshop.redo_change()
     :tidy => workshop.tidy()

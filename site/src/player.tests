@@ -17,3 +17,17 @@ pub fn shows_board(tab: BrowserTab, seesaws: [(Int, Int, Int)]) -> Bool {
   tab.count(css(".seesaw")) == seesaws.size
     and seesaws.all(((row, left, right)) => tab.is_visible(seesaw(row, left, right)))
 }
+
+// Reads the marbles off the drawing, from left to right.
+pub fn marbles_drawn(tab: BrowserTab) -> Text {
+  labels = tab.texts(css(".marble"))
+  var placed = List<(F64, Text)>()
+  for at, label in labels {
+    transform =
+      tab.attribute(css(".marbles > :nth-child({at + 1})"), "transform") else panic("no marble")
+    x = transform.replace("translate(", "").cut(' ').0.to_float() else panic("no position")
+    placed.push((x, label))
+  }
+
+  placed.sorted_by(((x, _)) => x).map(((_, label)) => label).join(" ")
+}

@@ -7,3 +7,5 @@ pub fn peg_name(peg: Peg) -> Text { "Peg in row {peg.row + 1}, lane {peg.lane + 
 pub fn seesaw_name(seesaw: Seesaw) -> Text {
   "the seesaw in row {seesaw.row + 1}, lanes {seesaw.left + 1} and {seesaw.right + 1}"
 }
+
+pub fn number_list(marbles: [Int]) -> Text { marbles.map(number => "{number}").join(" ") }

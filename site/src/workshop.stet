@@ -5,6 +5,8 @@ import ./hands
 import ./layout { Layout }
 import ./levels { all_levels }
 import ./rearrange { tidied, with_row_opened, with_seesaw_moved }
+import ./referee
+import ./replay
 import ./score { cost_of }
 
 const no_room = "A lane can't touch two seesaws in the same row."
@@ -82,4 +84,6 @@ fn put_on_bench(changed: Board) {
 fn forget_old_board() {
   @refusal = none
   hands.let_go()
+  referee.forget_report()
+  replay.follow_change()
 }

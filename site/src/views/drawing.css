@@ -10,3 +10,7 @@
 
 .outline { stroke: var(--maple); stroke-width: 12; stroke-linecap: round; opacity: 0.6; }
 .outline.blocked { stroke: #ff6f61; opacity: 0.8; }
+
+.stuck .plank, .stuck .pan { fill: #d9a3d0; }
+.blob { fill: #c42fa6; stroke: #5c0f4e; }
+.glint { fill: none; stroke: #ffd9f7; stroke-width: 2; stroke-linecap: round; }

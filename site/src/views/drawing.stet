@@ -1,5 +1,8 @@
 // The parts of the board that are drawn in SVG.
+import math { pi }
 import ../layout { Layout, Plank, hopper_height, lane_x, side_margin, tray_height }
+import ../motion
+import ../replay
 
 pub view Backboard(layout: Layout) {
   for band in layout.bands {
@@ -29,17 +32,27 @@ pub view Backboard(layout: Layout) {
 }
 
 pub view SeesawShape(plank: Plank) {
+  live dip = motion.dip(replay.descent, plank.seesaw, replay.time)
+  live is_stuck = replay.descent.trial.jam == plank.seesaw
+
   (left, right) = (lane_x(plank.seesaw.left), lane_x(plank.seesaw.right))
   arm = (right - left) / 2.0
 
-  <g class="seesaw" transform="translate({left + arm} {plank.y})">
+  <g class="seesaw" class.stuck={@is_stuck} transform="translate({left + arm} {plank.y})">
     <path class="stand" d="M0 -1 L10 16 H-10 Z"/>
-    <g>
+    <g transform="rotate({((@dip / arm).atan() * 180.0 / pi).to_fixed(2)})">
       <rect class="plank" x={-arm} y="-4" width={2.0 * arm} height="8" rx="4"/>
       <path class="pan" d="M{-arm - 14.0} -6 h28 q-2 12 -14 12 t-14 -12 Z"/>
       <path class="pan" d="M{arm - 14.0} -6 h28 q-2 12 -14 12 t-14 -12 Z"/>
     </g>
     <circle class="pivot" r="3"/>
+    if @is_stuck {
+      <path
+        class="blob"
+        d="M-15 0 C-16 -13 15 -14 15 0 V9 a3.5 3.5 0 0 1 -7 0 a2 2 0 0 0 -4 0 V18 a4 4 0 0 1 -8 0 V8 a2 2 0 0 0 -4 0 V12 a3.5 3.5 0 0 1 -7 0 Z"
+      />
+      <path class="glint" d="M-9 -3 q3 -4 8 -4"/>
+    }
   </g>
 }
 

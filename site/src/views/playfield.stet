@@ -4,6 +4,7 @@ import ../layout { Plank }
 import ../workshop
 import ./drawing { Backboard, Ghost, SeesawShape }
 import ./handles { Handles }
+import ./rolling { Marbles, Trail }
 
 pub view Playfield() {
   layout = workshop.layout
@@ -21,9 +22,11 @@ pub view Playfield() {
     >
       <svg viewBox="0 0 {layout.width()} {layout.height()}" role="img" aria-label="The board">
         <Backboard layout={layout}/>
+        for start in 0..layout.lanes { <Trail start={start}/> }
         for band in layout.bands {
           for plank in band.planks key plank.seesaw.left { <SeesawShape plank={plank}/> }
         }
+        <Marbles/>
         if hands.ghost is some(seesaw) {
           fits = workshop.level.can_reach(seesaw) and workshop.board.has_room_for(seesaw)
           <Ghost plank={Plank { seesaw, y: layout.bands[seesaw.row].peg_y }} fits={fits}/>

@@ -1,0 +1,52 @@
+import test_tabs { css, open_tab, wait }
+import ./player { hang, marbles_drawn }
+
+with test_tabs
+
+test "Go rolls an order that defeats the board, in slow motion" {
+  tab = open_tab("/")
+  tab.click("Go")
+  expect tab.is_visible("Defeated by 3 2 1") and tab.is_checked("Slow motion")
+  expect marbles_drawn(tab) == "3 2 1"
+  wait(1.6s)
+  expect marbles_drawn(tab) == "2 3 1" and tab.texts(css(".account dd")) == ["3 2 1", "…"]
+  wait(4s)
+  expect marbles_drawn(tab) == "2 1 3" and tab.texts(css(".marble.astray")) == ["2", "1"]
+  expect tab.texts(css(".account dd")) == ["3 2 1", "2 1 3, not sorted"]
+}
+
+test "a change in mid-roll drops the verdict, and shows where the same marbles now land" {
+  tab = open_tab("/")
+  tab.click("Go")
+  wait(1s)
+  hang(tab, 3, 1, 2)
+  expect not tab.is_visible("Defeated by 3 2 1") and not tab.is_visible("It sorts every order!")
+  expect marbles_drawn(tab) == "1 2 3"
+  expect tab.texts(css(".account dd")) == ["3 2 1", "1 2 3, sorted"]
+  tab.press("g")
+  expect tab.is_visible("It sorts every order!")
+  tab.click("Undo")
+  expect not tab.is_visible("It sorts every order!")
+}
+
+test "a roll can be paused, wound to any row, and played again" {
+  tab = open_tab("/")
+  tab.click("Go")
+  tab.click("Pause")
+  wait(5s)
+  expect marbles_drawn(tab) == "3 2 1"
+  tab.type("Rows rolled", "1")
+  expect marbles_drawn(tab) == "2 3 1"
+  tab.click("Play")
+  wait(4s)
+  tab.click("Roll again")
+  expect marbles_drawn(tab) == "3 2 1"
+}
+
+test "an empty board lets the marbles fall straight through" {
+  tab = open_tab("/")
+  tab.click("Clear")
+  tab.click("Go")
+  wait(2s)
+  expect tab.is_visible("Defeated by 2 3 1") and marbles_drawn(tab) == "2 3 1"
+}

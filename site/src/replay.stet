@@ -1,0 +1,72 @@
+// The marbles that are on the board, and how far they've rolled.
+import ./descent { Descent }
+import ./hunt { Trial }
+import ./motion
+import ./workshop
+
+pub table Pace | rows_per_second: F64 {
+  slow         | 0.65
+  brisk        | 1.6
+}
+
+// The marbles that wait in the hopper before anything has been rolled.
+const opening_order = [6, 3, 8, 2, 5, 7, 1, 4]
+
+var trial: Trial? = none
+pub var time = 0.0
+pub var pace = Pace.slow
+pub var is_playing = false
+
+pub live descent = Descent(workshop.board, @trial else opening_trial(workshop.board.lanes))
+pub live duration = motion.duration(@descent)
+pub live has_begun = @trial is not none
+pub live has_landed = @time >= @duration
+
+fn opening_trial(lanes: Int) -> Trial {
+  Trial { marbles: opening_order.filter(number => number <= lanes), jam: none }
+}
+
+pub fn roll(chosen: Trial, chosen_pace: Pace) {
+  @trial = chosen
+  @pace = chosen_pace
+  @time = 0.0
+  @is_playing = true
+}
+
+pub fn play_or_pause() {
+  if @has_landed { @time = 0.0 }
+  @is_playing = @has_begun and not @is_playing
+}
+
+pub fn seek(moment: F64) {
+  @is_playing = false
+  @time = moment
+}
+
+pub fn set_pace(chosen: Pace) { @pace = chosen }
+
+// The same marbles stay on a board that's changed, so that the player sees at once what the change
+// does to them. Their jam goes if its seesaw has.
+pub fn follow_change() {
+  if edit @trial is some(current) {
+    if current.jam is some(jam) and not workshop.board.seesaws.has(jam) { current.jam = none }
+  }
+
+  if @has_begun { seek(@duration) }
+}
+
+task advance {
+  run while @is_playing
+
+  var last_frame = await Window.next_frame()
+  while not @has_landed {
+    now = await Window.next_frame()
+
+    // A hidden tab gets no frames, so the gap is limited.
+    seconds = min(now - last_frame, 100.0) / 1000.0
+    last_frame = now
+    @time = min(@time + seconds * @pace.rows_per_second, @duration)
+  }
+
+  @is_playing = false
+}

@@ -1,0 +1,67 @@
+// The controls for the marbles that are on the board, and an account of their trip.
+import icons { Icon }
+import ../marbles { is_sorted }
+import ../replay
+import ../wording { number_list, seesaw_name }
+
+pub view Transport() {
+  (label, icon) = if replay.is_playing {
+    ("Pause", icons.pause)
+  } else if replay.has_landed {
+    ("Roll again", icons.rotate_ccw)
+  } else {
+    ("Play", icons.play)
+  }
+
+  <section class="sheet" aria-label="This roll">
+    <header>
+      <h3>"This roll"</h3>
+      <label>
+        <input
+          type="checkbox"
+          role="switch"
+          checked={replay.pace == :slow}
+          on.change={replay.set_pace(if checked { :slow } else { :brisk })}
+        />
+        "Slow motion"
+      </label>
+    </header>
+    <div class="controls">
+      <button class="icon" aria-label={label} on.click={replay.play_or_pause()}>
+        <Icon name={icon}/>
+      </button>
+      <input
+        type="range"
+        aria-label="Rows rolled"
+        min="0"
+        max={replay.duration}
+        step="0.05"
+        value={replay.time}
+        on.input={replay.seek(value)}
+      />
+    </div>
+    <Account/>
+  </section>
+}
+
+view Account() {
+  trial = replay.descent.trial
+  landing = replay.descent.landing()
+
+  <dl class="account">
+    <dt>"In"</dt>
+    <dd>{number_list(trial.marbles)}</dd>
+    if trial.jam is some(jam) {
+      <dt>"Stuck"</dt>
+      <dd class="jam">{seesaw_name(jam)}</dd>
+    }
+    <dt>"Out"</dt>
+    if not replay.has_landed {
+      <dd>"…"</dd>
+    } else if is_sorted(landing) {
+      <dd class="sorted">"{number_list(landing)}, sorted"</dd>
+    } else {
+      <dd class="unsorted">"{number_list(landing)}, not sorted"</dd>
+    }
+  </dl>
+}
