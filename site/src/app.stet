@@ -3,9 +3,9 @@ import widgets/tooltips
 import ./commands
 import ./replay
 import ./views/bench { Bench }
+import ./views/brief { Brief }
 import ./views/transport { Transport }
 import ./views/verdict { Verdict }
-import ./workshop
 
 view Page() {
   var listener = shortcuts.Listener()
@@ -18,7 +18,7 @@ view Page() {
   >
     <header class="masthead"><h1>"Seesaws " <em>"that sort"</em> " Marbles"</h1></header>
     <main>
-      <section class="brief"><h2>{workshop.level.title}</h2><p>{workshop.level.story}</p></section>
+      <Brief/>
       <Bench/>
       <div class="results">
         <Verdict/>

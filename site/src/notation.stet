@@ -18,6 +18,12 @@ fn parse_seesaw(row: Row, word: Str) -> Seesaw? {
   if left < right { Seesaw { row, left, right } } else { none }
 }
 
+pub fn write(board: Board) -> Text {
+  var rows = List.filled(board.length(), List<Text>())
+  for seesaw in board.seesaws { rows[seesaw.row].push("{seesaw.left + 1}{seesaw.right + 1}") }
+  rows.map(words => words.join(" ")).join(" / ")
+}
+
 // This is for a board that's written in the source, where a mistake is a bug.
 pub fn written(lanes: LaneCount, text: Str) -> Board {
   parse(lanes, text) else panic("a board in the source is miswritten")

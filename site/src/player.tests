@@ -1,5 +1,15 @@
 // What a player does and sees, for the page tests. Rows and lanes count from 1.
-import test_tabs { BrowserTab, css }
+import json
+import test_tabs { BrowserTab, css, open_tab }
+
+// Opens a level with this board on the bench, as if it had been left there on an earlier visit.
+pub fn open_with(level_id: Str, board: Str) -> BrowserTab {
+  tab = open_tab("/")
+  tab.store(:local, "seesaws.level", json.quote(level_id))
+  tab.store(:local, "seesaws.drafts", json.object().put(level_id, board).finish())
+  tab.reload()
+  tab
+}
 
 pub fn peg(row: Int, lane: Int) -> Text { "Peg in row {row}, lane {lane}" }
 

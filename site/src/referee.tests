@@ -50,3 +50,25 @@ test "an empty board lets the marbles fall straight through" {
   wait(2s)
   expect tab.is_visible("Defeated by 2 3 1") and marbles_drawn(tab) == "2 3 1"
 }
+
+test "a jam is named and drawn, and goes when its seesaw does" {
+  tab = player.open_with("jam-three", "12 / 23 / 12")
+  tab.click("Go")
+  wait(8s)
+  expect tab.is_visible("Defeated by 2 3 1")
+  expect tab.is_visible("It slips when the seesaw in row 2, lanes 2 and 3, sticks.")
+  expect tab.attribute(css(".seesaw.stuck"), "transform") == "translate(164 180)"
+  expect marbles_drawn(tab) == "2 3 1"
+  tab.click(player.seesaw(2, 2, 3))
+  hang(tab, 2, 2, 3)
+  expect tab.count(css(".seesaw.stuck")) == 0 and marbles_drawn(tab) == "1 2 3"
+}
+
+test "leaving a level in mid-roll leaves its marbles and its verdict behind" {
+  tab = open_tab("/")
+  tab.click("Go")
+  wait(1s)
+  tab.click("Forward a level")
+  wait(5s)
+  expect marbles_drawn(tab) == "3 2 1 4" and not tab.is_visible("Defeated by 3 2 1")
+}

@@ -33,6 +33,11 @@ pub fn roll(chosen: Trial, chosen_pace: Pace) {
   @is_playing = true
 }
 
+pub fn reset() {
+  @trial = none
+  seek(0.0)
+}
+
 pub fn play_or_pause() {
   if @has_landed { @time = 0.0 }
   @is_playing = @has_begun and not @is_playing

@@ -1,6 +1,7 @@
 // How the page speaks of the game's things. People count rows and lanes from 1.
 import ./board { Seesaw }
 import ./layout { Peg }
+import ./levels { Level }
 
 pub fn peg_name(peg: Peg) -> Text { "Peg in row {peg.row + 1}, lane {peg.lane + 1}" }
 
@@ -9,3 +10,12 @@ pub fn seesaw_name(seesaw: Seesaw) -> Text {
 }
 
 pub fn number_list(marbles: [Int]) -> Text { marbles.map(number => "{number}").join(" ") }
+
+pub fn level_tags(level: Level) -> List<Text> {
+  lanes = "{level.lanes} marbles"
+  match level.reach {
+    none => [lanes]
+    some(1) => [lanes, "Neighbors only"]
+    some(reach) => [lanes, "Reach of {reach}"]
+  }
+}

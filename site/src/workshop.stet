@@ -4,6 +4,7 @@ import ./board { Board, Row, Seesaw, max_rows }
 import ./hands
 import ./layout { Layout }
 import ./levels { all_levels }
+import ./progress
 import ./rearrange { tidied, with_row_opened, with_seesaw_moved }
 import ./referee
 import ./replay
@@ -11,17 +12,37 @@ import ./score { cost_of }
 
 const no_room = "A lane can't touch two seesaws in the same row."
 
-pub var level_index = 0
-pub var board = all_levels[0].starting_board()
+pub var level_index = progress.last_level_index()
+pub var board = progress.draft(all_levels[@level_index])
 pub var history = undo.History<Board>.new()
 
 // Why the latest change was refused, if it was.
 pub var refusal: Text? = none
 
 pub live level = all_levels[@level_index]
+pub live is_last_level = @level_index == all_levels.size - 1
 pub live par = cost_of(@level.par_board())
 pub live layout = Layout(@board, max(@par.rows, 4))
 pub live is_tidy = tidied(@board) == @board
+
+pub fn open_level(index: Int) {
+  if index == @level_index { return }
+  @level_index = index
+  progress.save_level(@level)
+  load_draft()
+}
+
+// Another tab has saved a board, which may be this level's.
+pub fn catch_up() {
+  if progress.draft(@level) != @board { load_draft() }
+}
+
+fn load_draft() {
+  replay.reset()
+  @board = progress.draft(@level)
+  @history.clear()
+  forget_old_board()
+}
 
 pub fn hang(seesaw: Seesaw) {
   var changed = copy @board
@@ -78,6 +99,7 @@ pub fn dismiss_refusal() { @refusal = none }
 
 fn put_on_bench(changed: Board) {
   @board = changed
+  progress.save_draft(@level, changed)
   forget_old_board()
 }
 

@@ -52,3 +52,12 @@ test "a board stops growing at twenty rows, and says so" {
   expect shows_board(tab, [(1, 1, 2), (20, 2, 3)])
   expect tab.is_visible("A board can't be longer than 20 rows.")
 }
+
+test "a plank that's too long for the level is refused" {
+  tab = player.open_with("neighbors", "")
+  player.hang(tab, 1, 1, 3)
+  expect shows_board(tab, []) and tab.is_visible("The planks on this level don't reach that far.")
+  player.hang(tab, 1, 1, 2)
+  expect shows_board(tab, [(1, 1, 2)])
+  expect not tab.is_visible("The planks on this level don't reach that far.")
+}

@@ -1,0 +1,6 @@
+import ./model { any_board }
+
+test "a written board reads back" (lanes: LaneCount, picks: List<(Row, Lane, Lane)>) {
+  board = any_board(lanes, picks)
+  expect parse(lanes, write(board)) == board
+}
