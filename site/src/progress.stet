@@ -1,14 +1,24 @@
 // What the browser keeps between visits. Boards are kept in their notation, by the level's id.
 import storage
 import ./board { Board }
+import ./hunt { Report }
 import ./levels { Level, all_levels }
 import ./notation
+import ./score { Score }
 import ./workshop
+
+pub data Record { board: Board, score: Score }
 
 live open_level = storage.slot("seesaws.level", "")
 
 live drafts =
   storage.slot("seesaws.drafts", Map<Text, Text>(), on.outside_change: workshop.catch_up())
+
+live best_boards = storage.slot("seesaws.best", Map<Text, Text>())
+
+// Scores aren't saved. Each best board is hunted again, so a score always has a true pass behind
+// it.
+pub live records = all_levels.map(level => record_in(@best_boards.value, level))
 
 pub fn last_level_index() -> Int {
   id = @open_level.value
@@ -21,6 +31,18 @@ pub fn draft(level: Level) -> Board { board_in(@drafts.value, level) else level.
 
 pub fn save_draft(level: Level, board: Board) {
   @drafts.change(boards => boards[level.id] = notation.write(board))
+}
+
+pub fn save_if_best(level: Level, record: Record) {
+  @best_boards.change(boards => {
+    if record_in(boards, level) is some(best) and not record.score.beats(best.score) { return }
+    boards[level.id] = notation.write(record.board)
+  })
+}
+
+fn record_in(boards: Map<Text, Text>, level: Level) -> Record? {
+  board = try board_in(boards, level)
+  Record { board, score: try score.earned(level, Report(board, level.has_jams)) }
 }
 
 // What's saved may have been damaged, so a board that breaks a rule counts as no board.

@@ -1,4 +1,4 @@
-import test_tabs { open_tab }
+import test_tabs { css, open_tab }
 import ./player { hang, open_with, shows_board }
 
 with test_tabs
@@ -29,4 +29,48 @@ test "two tabs build on each other's work, and can't undo it" {
   first.click("Forward a level")
   hang(first, 1, 1, 2)
   expect second.is_enabled("Undo")
+}
+
+test "a pass is scored against par, and a leaner board becomes the best" {
+  tab = open_with("four", "12 / 34 / 13 / 24 / 23 14")
+  expect tab.texts(css(".goals li"))
+    == ["Sort every order", "At most 5 seesaws 6 used", "At most 3 rows 5 used"]
+  tab.click("Go")
+  expect tab.is_visible("950 points") and tab.count(css(".goals .won")) == 1
+  expect tab.is_visible("That's 1 seesaw over and 2 rows over par.")
+  tab.click("Tidy")
+  tab.click("Go")
+  expect tab.is_visible("Best: 990") and tab.count(css(".prize .won")) == 2
+  expect tab.count(css(".goals li:nth-child(3) .won")) == 1
+  tab.click(player.seesaw(3, 1, 4))
+  tab.click("Go")
+  expect tab.is_visible("1,000 points") and tab.is_visible("That's right on par.")
+  tab.click("Next level")
+  expect tab.is_visible("Spring Cleaning") and tab.count(css(".best, .won")) == 0
+}
+
+test "a worse board doesn't replace the best, which can be restored" {
+  tab = open_with("three", "12 / 23 / 12")
+  tab.click("Go")
+  hang(tab, 4, 1, 3)
+  tab.click("Go")
+  tab.reload()
+  expect tab.is_visible("Best: 1,000")
+  tab.click("Restore")
+  expect shows_board(tab, [(1, 1, 2), (2, 2, 3), (3, 1, 2)])
+}
+
+test "a board that fails has no score, even if it's saved as the best" {
+  tab = open_with("jam-two", "12")
+  tab.store(:local, "seesaws.best", `{"jam-two":"12"}`)
+  tab.click("Go")
+  expect tab.count(css(".best, .won")) == 0
+}
+
+test "the game can be played when the browser's storage is full" {
+  tab = open_tab("/")
+  tab.set_storage_full(true)
+  hang(tab, 3, 1, 2)
+  tab.click("Go")
+  expect tab.is_visible("1,000 points")
 }

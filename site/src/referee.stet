@@ -1,11 +1,19 @@
 // What happens when the player presses Go.
 import ./board { Seesaw }
 import ./hunt { Report, Trial }
+import ./progress { Record }
 import ./replay
+import ./score { Score }
 import ./workshop
 
 // The hunt's report on the board as it now stands, if there's been one.
 pub var report: Report? = none
+
+pub live earned_score: Score? = if @report is some(report) {
+  score.earned(workshop.level, report)
+} else {
+  none
+}
 
 pub fn go() {
   found = Report(workshop.board, workshop.level.has_jams)
@@ -15,6 +23,9 @@ pub fn go() {
   }
 
   @report = found
+  if @earned_score is some(earned) {
+    progress.save_if_best(workshop.level, Record { board: found.board, score: earned })
+  }
 }
 
 pub fn roll_at_random() {

@@ -41,6 +41,13 @@ pub fn Score.stars(self) -> Int {
   1 + (if @is_thrifty() { 1 } else { 0 }) + (if @is_short() { 1 } else { 0 })
 }
 
+// Stars come before points, so that a new best never takes a star away.
+pub fn Score.beats(self, other: Score) -> Bool {
+  claim if result { @stars() >= other.stars() }
+
+  (@stars(), @points()) > (other.stars(), other.points())
+}
+
 // Saving a seesaw or a row, at no cost in the other, always gains points and never loses a star.
 pub proof fn thrift_pays(leaner: Score, other: Score) {
   require leaner.par == other.par and leaner.cost != other.cost

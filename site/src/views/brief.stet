@@ -3,6 +3,7 @@ import icons { Icon }
 import ../levels { all_levels }
 import ../wording { level_tags }
 import ../workshop
+import ./goals { Goals }
 
 pub view Brief() {
   (level, index) = (workshop.level, workshop.level_index)
@@ -33,5 +34,6 @@ pub view Brief() {
       if level.has_jams { <li class="jam">"Any one seesaw may stick"</li> }
     </ul>
     <p>{level.story}</p>
+    <Goals/>
   </section>
 }

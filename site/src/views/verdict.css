@@ -8,6 +8,16 @@ p { font-size: 0.9rem; }
 .defeated { color: var(--bad); }
 .passed { color: var(--good); }
 
+.prize { display: flex; flex-wrap: wrap; align-items: center; gap: 0.4rem; }
+.prize button { margin-left: auto; }
+.medal { display: flex; font-size: 1.2rem; }
+
+@media (prefers-reduced-motion: no-preference) {
+  .medal { animation: award 600ms cubic-bezier(0.3, 1.9, 0.5, 1); }
+}
+
+@keyframes award { from { scale: 0; rotate: -20deg; } }
+
 /* On a phone, Go and its verdict stay at the bottom of the screen. */
 @media (width < 48rem) {
   .launch.sheet {

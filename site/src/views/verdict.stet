@@ -1,9 +1,12 @@
 // The Go button, and what the hunt found.
-import icons
+import icons { Icon }
 import ../hunt { Report }
 import ../referee
-import ../wording { number_list, seesaw_name }
+import ../score { Score }
+import ../wording { against_par, number_list, seesaw_name }
+import ../workshop
 import ./bench { CommandButton }
+import ./goals { Stars }
 
 pub view Verdict() {
   <section class="launch sheet" aria-label="Verdict">
@@ -16,6 +19,7 @@ pub view Verdict() {
         some(report) => <Findings report={report}/>
         none => <p class="muted">"Go hunts for an order that defeats your board."</p>
       }
+      if referee.earned_score is some(earned) { <Prize earned={earned}/> }
     </div>
   </section>
 }
@@ -28,4 +32,18 @@ view Findings(report: Report) {
     <h2 class="passed">"It sorts every order!"</h2>
     if report.has_jams { <p>"It doesn't matter which seesaw sticks."</p> }
   }
+}
+
+view Prize(earned: Score) {
+  <div class="prize">
+    <span class="medal"><Stars count={earned.stars()}/></span>
+    <strong>"{earned.points().with_commas()} points"</strong>
+    if not workshop.is_last_level {
+      <button class="small" on.click={workshop.open_level(workshop.level_index + 1)}>
+        "Next level"
+        <Icon name={icons.arrow_right}/>
+      </button>
+    }
+  </div>
+  <p class="muted">{against_par(earned)}</p>
 }
