@@ -1,9 +1,11 @@
 import widgets/shortcuts
 import widgets/tooltips
 import ./commands
+import ./referee
 import ./replay
 import ./views/bench { Bench }
 import ./views/brief { Brief }
+import ./views/pattern_grid { PatternGrid }
 import ./views/transport { Transport }
 import ./views/verdict { Verdict }
 
@@ -23,6 +25,7 @@ view Page() {
       <div class="results">
         <Verdict/>
         if replay.has_begun { <Transport/> }
+        if referee.report is some(report) { <PatternGrid report={report}/> }
       </div>
     </main>
     <tooltips.Tooltips/>

@@ -9,6 +9,12 @@ pub spec fn is_pattern(marbles: [Int]) -> Bool {
   every weight in marbles { weight is 0 | 1 }
 }
 
+pub fn are_light_and_heavy(marbles: [Int]) -> Bool {
+  claim result == is_pattern(marbles)
+
+  marbles.all(weight => 0 <= weight <= 1)
+}
+
 pub fn pattern_count(lanes: LaneCount) -> Int {
   claim result <= 256
 

@@ -1,6 +1,7 @@
 // What happens when the player presses Go.
 import ./board { Seesaw }
 import ./hunt { Report, Trial }
+import ./patterns { pattern }
 import ./progress { Record }
 import ./replay
 import ./score { Score }
@@ -37,6 +38,26 @@ pub fn roll_at_random() {
   }
 
   replay.roll(Trial { marbles, jam }, :brisk)
+}
+
+pub fn roll_pattern(code: Int) {
+  found = @report else return
+  replay.roll(
+    Trial { marbles: pattern(found.board.lanes, code), jam: found.findings[code].jam() },
+    replay.pace,
+  )
+}
+
+// Goes on from the pattern that's on the board, and back to the first after the last.
+pub fn roll_next_failure() {
+  found = @report else return
+  codes = List.filled_by(found.findings.size, code => Int(code))
+  shown = codes.first_where(
+    code => pattern(found.board.lanes, code) == replay.descent.trial.marbles
+  ) else -1
+  failures = codes.filter(code => found.findings[code] != :sorted)
+  first = failures.first() else return
+  roll_pattern(failures.first_where(code => code > shown) else first)
 }
 
 pub fn forget_report() { @report = none }

@@ -72,3 +72,38 @@ test "leaving a level in mid-roll leaves its marbles and its verdict behind" {
   wait(5s)
   expect marbles_drawn(tab) == "3 2 1 4" and not tab.is_visible("Defeated by 3 2 1")
 }
+
+test "the tiles show each pattern's fate, and roll it" {
+  tab = open_tab("/")
+  tab.click("Go")
+  expect tab.texts(css(".tally")) == ["7 of the 8 patterns come out sorted."]
+  expect tab.count(css(".tile")) == 8 and tab.name_of(css(".tile.unsorted")) == "H H L: not sorted"
+  tab.click("H L L: sorted")
+  wait(6s)
+  expect marbles_drawn(tab) == "L L H"
+  tab.click("Next failure")
+  wait(6s)
+  expect tab.texts(css(".account dd")) == ["H H L", "H L H, not sorted"]
+}
+
+test "Next failure goes round the failures, each with a jam that spoils it" {
+  tab = player.open_with("jam-three", "12 / 23 / 12")
+  tab.click("Go")
+  expect tab.texts(css(".tally")) == [
+    "5 of the 8 patterns come out sorted, whatever sticks. A jam can spoil 3 others, shown in purple.",
+  ]
+  for (start, landing) in [
+    ("L H L", "L H L"), ("H L L", "L H L"), ("H H L", "H H L"), ("L H L", "L H L"),
+  ] {
+    tab.click("Next failure")
+    expect marbles_drawn(tab) == start
+    tab.type("Rows rolled", "4")
+    expect marbles_drawn(tab) == landing
+  }
+}
+
+test "eight lanes have 256 patterns, of which nine start out sorted" {
+  tab = player.open_with("eight", "")
+  tab.click("Go")
+  expect tab.count(css(".tile")) == 256 and tab.count(css(".tile.unsorted")) == 247
+}

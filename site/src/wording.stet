@@ -1,7 +1,9 @@
 // How the page speaks of the game's things. People count rows and lanes from 1.
 import ./board { Seesaw }
+import ./hunt { Report }
 import ./layout { Peg }
 import ./levels { Level }
+import ./patterns { are_light_and_heavy }
 import ./score { Score }
 
 pub fn peg_name(peg: Peg) -> Text { "Peg in row {peg.row + 1}, lane {peg.lane + 1}" }
@@ -10,7 +12,22 @@ pub fn seesaw_name(seesaw: Seesaw) -> Text {
   "the seesaw in row {seesaw.row + 1}, lanes {seesaw.left + 1} and {seesaw.right + 1}"
 }
 
-pub fn number_list(marbles: [Int]) -> Text { marbles.map(number => "{number}").join(" ") }
+pub fn marble_list(marbles: [Int]) -> Text {
+  marbles.map(weight => marble_label(marbles, weight)).join(" ")
+}
+
+pub fn marble_label(marbles: [Int], weight: Int) -> Text {
+  if not are_light_and_heavy(marbles) { "{weight}" } else if weight == 0 { "L" } else { "H" }
+}
+
+pub fn tally(report: Report) -> Text {
+  sorted = report.findings.count(finding => finding == :sorted)
+  start = "{sorted} of the {report.findings.size} patterns come out sorted"
+  if not report.has_jams { return "{start}." }
+  jammed = report.findings.count(finding => finding is :unsorted_by_jam(_))
+  if jammed == 0 { return "{start}, whatever sticks." }
+  "{start}, whatever sticks. A jam can spoil {jammed.with_noun("other", "others")}, shown in purple."
+}
 
 pub fn level_tags(level: Level) -> List<Text> {
   lanes = "{level.lanes} marbles"

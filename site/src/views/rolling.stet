@@ -2,7 +2,9 @@
 import ../descent { Descent, Leg }
 import ../layout { Layout, lane_x }
 import ../motion { entry_y, position, resting_y }
+import ../patterns { are_light_and_heavy }
 import ../replay
+import ../wording { marble_label }
 import ../workshop
 
 data Look { hue: F64, lightness: Int = 68, radius: F64, label: Text }
@@ -10,8 +12,17 @@ data Look { hue: F64, lightness: Int = 68, radius: F64, label: Text }
 // Numbered marbles make a rainbow when they're sorted, and grow with their weight.
 fn look_of(descent: Descent, start: Int) -> Look {
   weight = descent.trial.marbles[start]
+  label = marble_label(descent.trial.marbles, weight)
+  if are_light_and_heavy(descent.trial.marbles) {
+    if weight == 0 {
+      return Look { hue: 45.0, lightness: 93, radius: 13.5, label }
+    }
+
+    return Look { hue: 230.0, radius: 17.5, label }
+  }
+
   rank = F64(weight - 1) / F64(descent.board.lanes - 1)
-  Look { hue: 230.0 - 230.0 * rank, radius: 13.5 + 4.0 * rank, label: "{weight}" }
+  Look { hue: 230.0 - 230.0 * rank, radius: 13.5 + 4.0 * rank, label }
 }
 
 pub view Marbles() {

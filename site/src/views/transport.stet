@@ -2,7 +2,7 @@
 import icons { Icon }
 import ../marbles { is_sorted }
 import ../replay
-import ../wording { number_list, seesaw_name }
+import ../wording { marble_list, seesaw_name }
 
 pub view Transport() {
   (label, icon) = if replay.is_playing {
@@ -50,7 +50,7 @@ view Account() {
 
   <dl class="account">
     <dt>"In"</dt>
-    <dd>{number_list(trial.marbles)}</dd>
+    <dd>{marble_list(trial.marbles)}</dd>
     if trial.jam is some(jam) {
       <dt>"Stuck"</dt>
       <dd class="jam">{seesaw_name(jam)}</dd>
@@ -59,9 +59,9 @@ view Account() {
     if not replay.has_landed {
       <dd>"…"</dd>
     } else if is_sorted(landing) {
-      <dd class="sorted">"{number_list(landing)}, sorted"</dd>
+      <dd class="sorted">"{marble_list(landing)}, sorted"</dd>
     } else {
-      <dd class="unsorted">"{number_list(landing)}, not sorted"</dd>
+      <dd class="unsorted">"{marble_list(landing)}, not sorted"</dd>
     }
   </dl>
 }

@@ -3,7 +3,7 @@ import icons { Icon }
 import ../hunt { Report }
 import ../referee
 import ../score { Score }
-import ../wording { against_par, number_list, seesaw_name }
+import ../wording { against_par, marble_list, seesaw_name }
 import ../workshop
 import ./bench { CommandButton }
 import ./goals { Stars }
@@ -26,7 +26,7 @@ pub view Verdict() {
 
 view Findings(report: Report) {
   if report.defeat() is some(trial) {
-    <h2 class="defeated">"Defeated by {number_list(trial.marbles)}"</h2>
+    <h2 class="defeated">"Defeated by {marble_list(trial.marbles)}"</h2>
     if trial.jam is some(jam) { <p>"It slips when {seesaw_name(jam)}, sticks."</p> }
   } else {
     <h2 class="passed">"It sorts every order!"</h2>

@@ -1,0 +1,31 @@
+p { font-size: 0.85rem; }
+
+.tiles { display: grid; grid-template-columns: repeat(16, 1fr); gap: 2px; }
+.tiles.pictured { grid-template-columns: repeat(4, 1fr); gap: 4px; }
+
+.tile {
+  all: unset;
+  display: flex;
+  align-items: center;
+  justify-content: center;
+  gap: 2px;
+  height: 14px;
+  border-radius: 99px;
+  background: light-dark(#9fcdb9, #4b8873);
+  cursor: pointer;
+}
+
+/* A failure has square corners too, so that color isn't the only sign of one. */
+.tile.unsorted { border-radius: 2px; background: #e5584b; }
+.tile.jammed { border-radius: 2px; background: #c956b6; }
+.tile:hover, .tile[aria-pressed="true"] { outline: 2px solid var(--foreground); }
+.pictured .tile { height: 24px; }
+
+i { width: 7px; height: 7px; margin: 1px; border-radius: 50%; background: white; }
+i.heavy { width: 9px; height: 9px; margin: 0; background: #1b2150; }
+
+@media (prefers-reduced-motion: no-preference) {
+  .tile { animation: sweep 200ms backwards; }
+}
+
+@keyframes sweep { from { background: var(--rule); } }
