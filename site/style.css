@@ -6,16 +6,30 @@
   --radius: 10px;
   --font-size: 15px;
   --font-heading: "Iowan Old Style", "Palatino Linotype", Palatino, Georgia, serif;
-  --paper: light-dark(#f6efe1, #191714);
-  --sheet: light-dark(#fffaf0, #24211c);
-  --rule: light-dark(#e2d5bb, #3b362d);
+  --paper: #f6efe1;
+  --sheet: #fffaf0;
+  --rule: #e2d5bb;
   --felt: #143a35;
   --maple: #f0d5a3;
   --brass: #e2b04a;
-  --star: light-dark(#c28400, #f2bd45);
-  --good: light-dark(#1c7a5c, #5fd0a6);
-  --bad: light-dark(#c2362b, #ff8a7d);
-  --jam: light-dark(#9c2a8c, #e88ad9);
+  --star: #c28400;
+  --good: #1c7a5c;
+  --good-tile: #8cc2ab;
+  --bad: #c2362b;
+  --jam: #9c2a8c;
+}
+
+@media (prefers-color-scheme: dark) {
+  :root {
+    --paper: #191714;
+    --sheet: #24211c;
+    --rule: #3b362d;
+    --star: #f2bd45;
+    --good: #5fd0a6;
+    --good-tile: #4b8873;
+    --bad: #ff8a7d;
+    --jam: #e88ad9;
+  }
 }
 
 html, body { background: var(--paper); }

@@ -11,7 +11,7 @@ p { font-size: 0.85rem; }
   gap: 2px;
   height: 14px;
   border-radius: 99px;
-  background: light-dark(#9fcdb9, #4b8873);
+  background: var(--good-tile);
   cursor: pointer;
 }
 
