@@ -38,18 +38,6 @@ p { margin: 0; }
 
 .game { max-width: 84rem; margin-inline: auto; padding: 0 clamp(0.6rem, 2vw, 2rem) 2rem; }
 
-.masthead {
-  display: flex;
-  align-items: center;
-  gap: 0.4rem;
-  margin-bottom: 1.25rem;
-  padding-block: 0.75rem;
-  border-bottom: 1px solid var(--rule);
-}
-
-.masthead h1 { margin: 0 auto 0 0; font-size: clamp(1rem, 3.6vw, 1.5rem); line-height: 1.1; }
-.masthead em { font-weight: 400; }
-
 main {
   display: grid;
   grid-template: "brief bench results" / minmax(14rem, 1fr) minmax(0, 38rem) minmax(19rem, 1fr);

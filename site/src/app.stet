@@ -5,6 +5,7 @@ import ./referee
 import ./replay
 import ./views/bench { Bench }
 import ./views/brief { Brief }
+import ./views/masthead { Masthead }
 import ./views/pattern_grid { PatternGrid }
 import ./views/transport { Transport }
 import ./views/verdict { Verdict }
@@ -18,7 +19,7 @@ view Page() {
       if @listener.press(event, commands.with_keys) is some(command) { commands.run(command) }
     }
   >
-    <header class="masthead"><h1>"Seesaws " <em>"that sort"</em> " Marbles"</h1></header>
+    <Masthead/>
     <main>
       <Brief/>
       <Bench/>

@@ -1,4 +1,6 @@
 import test_tabs { css, open_tab }
+import ./levels { all_levels }
+import ./player { hang, open_with }
 
 with test_tabs
 
@@ -6,4 +8,32 @@ test "the first level opens with three lanes and two seesaws" {
   tab = open_tab("/")
   expect tab.is_visible("One Short")
   expect tab.count(css(".groove")) == 3 and tab.count(css(".seesaw")) == 2
+}
+
+test "the list of levels shows what's been won, and opens any level" {
+  tab = open_with("four", "12 34 / 13 24 / / 23")
+  tab.click("Go")
+  tab.click("Levels")
+  expect tab.count(css(".level")) == 17 and tab.texts(css(".total")) == ["2 / 51 stars"]
+  expect tab.texts(css(".level:has(.won) .name")) == ["2. Four Abreast"]
+  expect tab.texts(css(".standing:has(.won)")) == ["980"] and tab.count(css(".level .won")) == 2
+  tab.click(css(".name", text: "17. The Masterpiece"))
+  expect tab.is_visible("Level 17 of 17") and tab.is_disabled("Forward a level")
+  expect tab.count(css(".marble")) == 8 and tab.count(css("dialog")) == 0
+}
+
+test "the whole game can be played to three stars on every level" {
+  set_time_limit(5m)
+  tab = open_tab("/")
+  for index, level in all_levels {
+    if index > 0 { tab.click("Next level") }
+    if tab.is_enabled("Clear") { tab.click("Clear") }
+    for seesaw in level.par_board().seesaws {
+      hang(tab, seesaw.row + 1, seesaw.left + 1, seesaw.right + 1)
+    }
+
+    tab.click("Go")
+  }
+
+  expect tab.texts(css(".total")) == ["51 / 51 stars"] and not tab.is_visible("Next level")
 }

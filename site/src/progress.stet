@@ -19,6 +19,7 @@ live best_boards = storage.slot("seesaws.best", Map<Text, Text>())
 // Scores aren't saved. Each best board is hunted again, so a score always has a true pass behind
 // it.
 pub live records = all_levels.map(level => record_in(@best_boards.value, level))
+pub live total_stars = @records.sum(record => record?.score.stars() else 0)
 
 pub fn last_level_index() -> Int {
   id = @open_level.value

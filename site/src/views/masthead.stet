@@ -1,0 +1,22 @@
+import icons { Icon }
+import ../levels { all_levels }
+import ../progress
+import ../score { stars_per_level }
+import ./level_picker { LevelPicker }
+
+pub view Masthead() {
+  var shows_levels = false
+
+  <header class="masthead">
+    <h1>"Seesaws " <em>"that sort"</em> " Marbles"</h1>
+    <span class="total">
+      <Icon name={icons.star} class="gold"/>
+      "{progress.total_stars} / {all_levels.size * stars_per_level}"
+      <span class="sr-only">" stars"</span>
+    </span>
+    <button class="ghost" on.click={@shows_levels = true}>
+      <Icon name={icons.layout_grid}/>"Levels"
+    </button>
+  </header>
+  if @shows_levels { <LevelPicker on.close={@shows_levels = false}/> }
+}
