@@ -37,3 +37,22 @@ test "the whole game can be played to three stars on every level" {
 
   expect tab.texts(css(".total")) == ["51 / 51 stars"] and not tab.is_visible("Next level")
 }
+
+test "a peek at par shows the level's answer, and leaves the board alone" {
+  tab = open_with("jam-two", "12")
+  tab.click("Stumped? Peek at a par board")
+  expect tab.is_visible("It has 2 seesaws in 2 rows. Each stripe is a row.")
+  expect tab.count(css("dialog .bridge")) == 2
+  tab.press("escape")
+  expect tab.count(css("dialog")) == 0 and player.shows_board(tab, [(1, 1, 2)])
+}
+
+test "the game's keys do nothing behind the help" {
+  tab = open_tab("/")
+  tab.click("How to play")
+  tab.press("g")
+  tab.click("Close")
+  expect not tab.is_visible("Defeated by 3 2 1")
+  tab.press("g")
+  expect tab.is_visible("Defeated by 3 2 1")
+}

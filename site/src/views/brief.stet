@@ -4,8 +4,11 @@ import ../levels { all_levels }
 import ../wording { level_tags }
 import ../workshop
 import ./goals { Goals }
+import ./help { ParBoard }
 
 pub view Brief() {
+  var shows_par = false
+
   (level, index) = (workshop.level, workshop.level_index)
 
   <section class="brief" aria-label="Level">
@@ -35,5 +38,7 @@ pub view Brief() {
     </ul>
     <p>{level.story}</p>
     <Goals/>
+    <button class="link peek" on.click={@shows_par = true}>"Stumped? Peek at a par board"</button>
   </section>
+  if @shows_par { <ParBoard on.close={@shows_par = false}/> }
 }

@@ -2,10 +2,12 @@ import icons { Icon }
 import ../levels { all_levels }
 import ../progress
 import ../score { stars_per_level }
+import ./help { Help }
 import ./level_picker { LevelPicker }
 
 pub view Masthead() {
   var shows_levels = false
+  var shows_help = false
 
   <header class="masthead">
     <h1>"Seesaws " <em>"that sort"</em> " Marbles"</h1>
@@ -17,6 +19,15 @@ pub view Masthead() {
     <button class="ghost" on.click={@shows_levels = true}>
       <Icon name={icons.layout_grid}/>"Levels"
     </button>
+    <button
+      class="ghost icon"
+      aria-label="How to play"
+      data-tip="How to play"
+      on.click={@shows_help = true}
+    >
+      <Icon name={icons.circle_question_mark}/>
+    </button>
   </header>
+  if @shows_help { <Help on.close={@shows_help = false}/> }
   if @shows_levels { <LevelPicker on.close={@shows_levels = false}/> }
 }

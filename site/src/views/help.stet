@@ -1,0 +1,52 @@
+import widgets/shortcuts
+import ../commands
+import ../score { points_at_par, points_per_row, points_per_seesaw }
+import ../wording { seesaw_name }
+import ../workshop
+import ./diagram { Diagram }
+import ./popup { Popup }
+
+pub view Help(on.close) {
+  <Popup title="How to play" on.close={on.close()}>
+    <p>
+      "Hang seesaws so that the marbles land in order, with the lightest on the left, however they "
+      "start. Each seesaw weighs the marbles at its two ends, and sends the heavier to the right."
+    </p>
+    <h3>"Building"</h3>
+    <p>
+      "Drag from one peg to another in its row, or tap them both. Tap a seesaw to take it down, or "
+      "drag it to another row with a mouse. Tap a row's number to make room above it. With a "
+      "keyboard, Tab to the board and use the arrows and Enter."
+    </p>
+    <h3>"The hunt"</h3>
+    <p>
+      "Go tries every pattern of light (L) and heavy (H) marbles. That's enough! If a 5 could land "
+      "left of a 4, call everything from 5 up heavy, and that pattern goes wrong too. On sticky "
+      "days, each pattern must also come out right with each seesaw stuck in turn."
+    </p>
+    <h3>"Scoring"</h3>
+    <p>
+      "A board at par scores {points_at_par.with_commas()}. Each extra seesaw costs "
+      "{points_per_seesaw}, and each extra row {points_per_row}. Rows count down to the lowest "
+      "seesaw, so Tidy can save some. Par is the best board that we found, and you may beat it."
+    </p>
+    <h3>"Keys"</h3>
+    <shortcuts.Sheet commands={commands.with_keys}/>
+  </Popup>
+}
+
+pub view ParBoard(on.close) {
+  board = workshop.level.par_board()
+
+  <Popup title="One way to make par" on.close={on.close()}>
+    <p>
+      "It has {workshop.par.seesaws} seesaws in {workshop.par.rows} rows. Each stripe is a row."
+    </p>
+    <Diagram
+      board={board}
+      style.height="min(60vh, 28rem)"
+      role="img"
+      aria-label={board.seesaws.map(seesaw_name).join("; ")}
+    />
+  </Popup>
+}
