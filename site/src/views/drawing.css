@@ -1,6 +1,7 @@
-.band { fill: rgb(255 255 255 / 0.065); }
-.band.odd { fill: rgb(255 255 255 / 0.02); }
-.groove { stroke: rgb(0 12 10 / 0.3); stroke-width: 42; stroke-linecap: round; }
+.band { fill: rgb(255 255 255 / 0.09); }
+.band.odd { fill: rgb(255 255 255 / 0.015); }
+.groove { stroke: rgb(0 12 10 / 0.22); stroke-width: 42; stroke-linecap: round; }
+.lane-number { fill: #a9c9bf; font-size: 11px; text-anchor: middle; }
 .legend { fill: #a9c9bf; font: italic 12px var(--font-heading); }
 
 .stand { fill: #94683a; stroke: #94683a; stroke-width: 2; stroke-linejoin: round; }

@@ -19,6 +19,7 @@ pub view Backboard(layout: Layout) {
       class="groove"
       d="M{lane_x(lane)} {hopper_height / 2.0} V{layout.tray_top + tray_height / 2.0}"
     />
+    <text class="lane-number" x={lane_x(lane)} y={layout.height() - 6.0}>"{lane + 1}"</text>
   }
   <text class="legend" x={side_margin - 18.0} y={layout.height() - 6.0}>"light"</text>
   <text

@@ -61,9 +61,11 @@ pub view Trail(start: Int) {
     class.astray={replay.has_landed and replay.descent.goes_astray(start)}
     stroke="hsl({look.hue} 82% {look.lightness}%)"
   >
-    <text x={lane_x(start)} y={entry_y(layout, 0) - 4.0}>
-      if replay.time > 0.0 { {look.label} }
-    </text>
+    // A ring marks where the marble began.
+    if replay.time > 0.0 {
+      <circle cx={lane_x(start)} cy={entry_y(layout, 0) - 11.0} r="11"/>
+      <text x={lane_x(start)} y={entry_y(layout, 0) - 6.5}>{look.label}</text>
+    }
     for leg in @legs {
       if replay.time >= F64(leg.row + 1) { <path d={leg_path(layout, leg)}/> }
     }
@@ -78,7 +80,7 @@ fn leg_path(layout: Layout, leg: Leg) -> Text {
   var path = "M{from} {entry_y(layout, leg.row)}"
   if leg.seesaw is some(seesaw) {
     y = layout.plank_y(seesaw)
-    path += " V{y - 38.0} C{from} {y - 14.0} {to} {y - 28.0} {to} {y - 4.0}"
+    path += " V{y - 28.0} C{from} {y - 8.0} {to} {y - 22.0} {to} {y - 4.0}"
   }
 
   "{path} V{entry_y(layout, leg.row + 1)}"

@@ -4,7 +4,7 @@ label { font-size: 0.85rem; }
 
 .account { display: grid; grid-template-columns: 2.6rem 1fr; gap: 0.15rem 0.5rem; margin: 0; font-size: 0.9rem; }
 dt { color: var(--muted-foreground); font-weight: 400; }
-dd { margin: 0; font-weight: 600; font-variant-numeric: tabular-nums; }
-.jam { color: var(--jam); font-weight: 400; }
+dd { margin: 0; font-weight: 600; word-spacing: 0.2em; font-variant-numeric: tabular-nums; }
+.jam { color: var(--jam); font-weight: 400; word-spacing: normal; }
 .sorted { color: var(--good); }
 .unsorted { color: var(--bad); }

@@ -5,11 +5,12 @@
 .verdict { display: grid; gap: 0.3rem; }
 h2 { font-size: 1.4rem; }
 p { font-size: 0.9rem; }
-.defeated { color: var(--bad); }
+.defeated { color: var(--bad); font-variant-numeric: lining-nums; }
 .passed { color: var(--good); }
 
 .prize { display: flex; flex-wrap: wrap; align-items: center; gap: 0.4rem; }
-.prize button { margin-left: auto; }
+.prize p { width: 100%; }
+.prize button { flex: 1; background: #f2bd45; color: #2b1d00; font-weight: 600; }
 .medal { display: flex; font-size: 1.2rem; }
 
 @media (prefers-reduced-motion: no-preference) {
@@ -30,6 +31,6 @@ p { font-size: 0.9rem; }
     box-shadow: 0 -4px 20px rgb(0 0 0 / 0.2);
   }
 
-  .buttons { order: 1; }
+  .buttons, .prize p { order: 1; }
   h2 { font-size: 1.05rem; }
 }

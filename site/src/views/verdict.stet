@@ -38,12 +38,12 @@ view Prize(earned: Score) {
   <div class="prize">
     <span class="medal"><Stars count={earned.stars()}/></span>
     <strong>"{earned.points().with_commas()} points"</strong>
+    <p class="muted">{against_par(earned)}</p>
     if not workshop.is_last_level {
-      <button class="small" on.click={workshop.open_level(workshop.level_index + 1)}>
+      <button on.click={workshop.open_level(workshop.level_index + 1)}>
         "Next level"
         <Icon name={icons.arrow_right}/>
       </button>
     }
   </div>
-  <p class="muted">{against_par(earned)}</p>
 }
