@@ -68,7 +68,11 @@ main {
 }
 
 @media (width < 48rem) {
-  .game { padding-bottom: 11rem; }
+  .game { padding-bottom: 14rem; }
   main { grid-template: "brief" "bench" "results" / minmax(0, 1fr); gap: 0.75rem; }
   .results { position: static; }
+}
+
+@media (prefers-reduced-motion: no-preference) {
+  html { scroll-behavior: smooth; }
 }

@@ -17,8 +17,12 @@ pub var time = 0.0
 pub var pace = Pace.slow
 pub var is_playing = false
 
+// The page scrolls after the marbles, until the player scrolls it somewhere else.
+pub var is_followed = true
+
 pub live descent = Descent(workshop.board, @trial else opening_trial(workshop.board.lanes))
 pub live duration = motion.duration(@descent)
+pub live row = @time.floor().to_int_clamped(0, workshop.board.length())
 pub live has_begun = @trial is not none
 pub live has_landed = @time >= @duration
 
@@ -31,6 +35,7 @@ pub fn roll(chosen: Trial, chosen_pace: Pace) {
   @pace = chosen_pace
   @time = 0.0
   @is_playing = true
+  @is_followed = true
 }
 
 pub fn reset() {
@@ -41,6 +46,7 @@ pub fn reset() {
 pub fn play_or_pause() {
   if @has_landed { @time = 0.0 }
   @is_playing = @has_begun and not @is_playing
+  @is_followed = true
 }
 
 pub fn seek(moment: F64) {
@@ -74,4 +80,11 @@ task advance {
   }
 
   @is_playing = false
+}
+
+task notice_scrolling {
+  run while @is_followed
+
+  await Window.wait_for(["wheel", "touchmove"])
+  @is_followed = false
 }

@@ -9,7 +9,7 @@ nav { display: flex; align-items: center; margin-bottom: -0.6rem; }
   text-transform: uppercase;
 }
 
-h2 { font-size: clamp(1.6rem, 3vw, 2.2rem); line-height: 1.1; }
+h2 { font-size: clamp(1.6rem, 3vw, 2.2rem); line-height: 1.1; outline: none; }
 p { max-width: 44rem; line-height: 1.55; }
 
 .tags { display: flex; flex-wrap: wrap; gap: 0.35rem; margin: 0; padding: 0; list-style: none; }

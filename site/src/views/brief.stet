@@ -31,7 +31,7 @@ pub view Brief() {
         <Icon name={icons.chevron_right}/>
       </button>
     </nav>
-    <h2>{level.title}</h2>
+    <h2 id="level-title" tabindex="-1">{level.title}</h2>
     <ul class="tags">
       for tag in level_tags(level) { <li>{tag}</li> }
       if level.has_jams { <li class="jam">"Any one seesaw may stick"</li> }

@@ -9,7 +9,7 @@ pub view Masthead() {
   var shows_levels = false
   var shows_help = false
 
-  <header class="masthead">
+  <header id="top" class="masthead">
     <h1>"Seesaws " <em>"that sort"</em> " Marbles"</h1>
     <span class="total">
       <Icon name={icons.star} class="gold"/>

@@ -1,6 +1,8 @@
 import ../cursor
 import ../hands
 import ../layout { Plank }
+import ../motion { entry_y, resting_y }
+import ../replay
 import ../workshop
 import ./drawing { Backboard, Ghost, SeesawShape }
 import ./handles { Handles }
@@ -32,7 +34,33 @@ pub view Playfield() {
           <Ghost plank={Plank { seesaw, y: layout.bands[seesaw.row].peg_y }} fits={fits}/>
         }
       </svg>
+      <Follower/>
       for band in layout.bands { <Handles band={band}/> }
     </div>
   </div>
+}
+
+// An unseen box round the row that the marbles are in. The page scrolls to keep it in sight.
+view Follower() {
+  task keep_in_sight {
+    run while replay.is_playing and replay.is_followed
+    restart on replay.row
+
+    await next_draw()
+    Window.scroll_into_view("follower")
+  }
+
+  layout = workshop.layout
+  top = entry_y(layout, replay.row)
+  bottom = if replay.row < workshop.board.length() {
+    entry_y(layout, replay.row + 1)
+  } else {
+    resting_y(layout)
+  }
+
+  <div
+    id="follower"
+    style.top="{100.0 * top / layout.height()}%"
+    style.height="{100.0 * (bottom - top) / layout.height()}%"
+  ></div>
 }

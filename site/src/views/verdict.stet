@@ -40,10 +40,17 @@ view Prize(earned: Score) {
     <strong>"{earned.points().with_commas()} points"</strong>
     <p class="muted">{against_par(earned)}</p>
     if not workshop.is_last_level {
-      <button on.click={workshop.open_level(workshop.level_index + 1)}>
+      <button on.click={open_next_level()}>
         "Next level"
         <Icon name={icons.arrow_right}/>
       </button>
     }
   </div>
+}
+
+// The button is about to go, and the new level's story may be off the top of the screen.
+fn open_next_level() {
+  workshop.open_level(workshop.level_index + 1)
+  Window.focus("level-title")
+  Window.scroll_to("top")
 }
