@@ -69,3 +69,13 @@ test "on a phone the widest board fits, and the page follows the marbles down to
   marble = tab.bounding_box(css(".marble", text: "8"))
   expect 0.0 < marble.y and marble.y + marble.height < tab.bounding_box(css(".launch")).y
 }
+
+test "a roll plays to its end with the sound on" {
+  tab = open_tab("/")
+  tab.set_frame_rate(10)
+  tab.click("Sound")
+  expect tab.attribute("Sound", "aria-pressed") == "true"
+  tab.click("Go")
+  wait(6s)
+  expect tab.is_visible("2 1 3, not sorted")
+}

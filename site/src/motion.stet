@@ -6,8 +6,8 @@ import ./descent { Descent, Leg, Swing }
 import ./layout { Layout, hopper_height, lane_x, tray_height }
 
 // In each row the marbles drop onto a seesaw, are weighed, may cross over, and then leave.
-pub const touch_down = 0.22
-const weighed = 0.4
+const touch_down = 0.22
+pub const weighed = 0.4
 const crossed = 0.8
 
 const greatest_dip = 9.0

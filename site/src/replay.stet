@@ -2,6 +2,7 @@
 import ./descent { Descent }
 import ./hunt { Trial }
 import ./motion
+import ./sound
 import ./workshop
 
 pub table Pace | rows_per_second: F64 {
@@ -76,7 +77,9 @@ task advance {
     // A hidden tab gets no frames, so the gap is limited.
     seconds = min(now - last_frame, 100.0) / 1000.0
     last_frame = now
-    @time = min(@time + seconds * @pace.rows_per_second, @duration)
+    later = min(@time + seconds * @pace.rows_per_second, @duration)
+    sound.accompany(@time, later)
+    @time = later
   }
 
   @is_playing = false

@@ -1,7 +1,7 @@
 .masthead {
   display: flex;
   align-items: center;
-  gap: 0.4rem;
+  gap: clamp(0px, 0.5vw, 0.4rem);
   margin-bottom: 1.25rem;
   padding-block: 0.75rem;
   border-bottom: 1px solid var(--rule);

@@ -2,6 +2,7 @@ import icons { Icon }
 import ../levels { all_levels }
 import ../progress
 import ../score { stars_per_level }
+import ../sound
 import ./help { Help }
 import ./level_picker { LevelPicker }
 
@@ -18,6 +19,15 @@ pub view Masthead() {
     </span>
     <button class="ghost" on.click={@shows_levels = true}>
       <Icon name={icons.layout_grid}/>"Levels"
+    </button>
+    <button
+      class="ghost icon"
+      aria-label="Sound"
+      data-tip="Sound"
+      aria-pressed={sound.is_on}
+      on.click={sound.toggle()}
+    >
+      <Icon name={if sound.is_on { icons.volume_2 } else { icons.volume_x }}/>
     </button>
     <button
       class="ghost icon"
