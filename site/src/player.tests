@@ -6,7 +6,11 @@ import test_tabs { BrowserTab, css, open_tab }
 pub fn open_with(level_id: Str, board: Str) -> BrowserTab {
   tab = open_tab("/")
   tab.store(:local, "seesaws.level", json.quote(level_id))
-  tab.store(:local, "seesaws.drafts", json.object().put(level_id, board).finish())
+  tab.store(
+    :local,
+    "seesaws.drafts",
+    `{"boards":` + json.object().put(level_id, board).finish() + "}",
+  )
   tab.reload()
   tab
 }

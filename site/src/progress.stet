@@ -1,4 +1,5 @@
-// What the browser keeps between visits. Boards are kept in their notation, by the level's id.
+// What the browser keeps between visits.
+import json { Json }
 import storage
 import ./board { Board }
 import ./hunt { Report }
@@ -7,14 +8,16 @@ import ./notation
 import ./score { Score }
 import ./workshop
 
+// Boards are kept in their notation, by the level's id.
+data Shelf is Json { boards: Map<Text, Text> = Map() }
+
 pub data Record { board: Board, score: Score }
 
 live open_level = storage.slot("seesaws.level", "")
 
-live drafts =
-  storage.slot("seesaws.drafts", Map<Text, Text>(), on.outside_change: workshop.catch_up())
+live drafts = storage.slot("seesaws.drafts", Shelf {}, on.outside_change: workshop.catch_up())
 
-live best_boards = storage.slot("seesaws.best", Map<Text, Text>())
+live best_boards = storage.slot("seesaws.best", Shelf {})
 
 // Scores aren't saved. Each best board is hunted again, so a score always has a true pass behind
 // it.
@@ -31,23 +34,23 @@ pub fn save_level(level: Level) { @open_level.set(level.id) }
 pub fn draft(level: Level) -> Board { board_in(@drafts.value, level) else level.starting_board() }
 
 pub fn save_draft(level: Level, board: Board) {
-  @drafts.change(boards => boards[level.id] = notation.write(board))
+  @drafts.change(shelf => shelf.boards[level.id] = notation.write(board))
 }
 
 pub fn save_if_best(level: Level, record: Record) {
-  @best_boards.change(boards => {
-    if record_in(boards, level) is some(best) and not record.score.beats(best.score) { return }
-    boards[level.id] = notation.write(record.board)
+  @best_boards.change(shelf => {
+    if record_in(shelf, level) is some(best) and not record.score.beats(best.score) { return }
+    shelf.boards[level.id] = notation.write(record.board)
   })
 }
 
-fn record_in(boards: Map<Text, Text>, level: Level) -> Record? {
-  board = try board_in(boards, level)
+fn record_in(shelf: Shelf, level: Level) -> Record? {
+  board = try board_in(shelf, level)
   Record { board, score: try score.earned(level, Report(board, level.has_jams)) }
 }
 
 // What's saved may have been damaged, so a board that breaks a rule counts as no board.
-fn board_in(boards: Map<Text, Text>, level: Level) -> Board? {
-  board = try notation.parse(level.lanes, try boards.get(level.id))
+fn board_in(shelf: Shelf, level: Level) -> Board? {
+  board = try notation.parse(level.lanes, try shelf.boards.get(level.id))
   if level.allows(board) { board } else { none }
 }

@@ -62,9 +62,9 @@ test "a worse board doesn't replace the best, which can be restored" {
 
 test "a board that fails has no score, even if it's saved as the best" {
   tab = open_with("jam-two", "12")
-  tab.store(:local, "seesaws.best", `{"jam-two":"12"}`)
+  tab.store(:local, "seesaws.best", `{"boards":{"jam-two":"12","three":"12 / 23 / 12"}}`)
   tab.click("Go")
-  expect tab.count(css(".best, .won")) == 0
+  expect tab.count(css(".best, .won")) == 0 and tab.texts(css(".total")) == ["3 / 51 stars"]
 }
 
 test "the game can be played when the browser's storage is full" {
