@@ -79,3 +79,10 @@ test "a roll plays to its end with the sound on" {
   wait(6s)
   expect tab.is_visible("2 1 3, not sorted")
 }
+
+test "random clicks and keys never break the page" {
+  set_time_limit(5m)
+  tab = open_with(each("three", "jam-three", "jam-neighbors"), "12 / 23 / 12")
+  tab.set_frame_rate(4)
+  tab.run_random_steps(120)
+}

@@ -13,6 +13,13 @@ test "Go rolls an order that defeats the board, in slow motion" {
   wait(4s)
   expect marbles_drawn(tab) == "2 1 3" and tab.texts(css(".marble.astray")) == ["2", "1"]
   expect tab.texts(css(".account dd")) == ["3 2 1", "2 1 3, not sorted"]
+
+  // Each trail starts at its marble's number, and ends in the lane where that landed.
+  expect tab.texts(css(".trail")) == ["3", "2", "1"]
+  for (place, x) in [(1, 196), (2, 68), (3, 132)] {
+    last_leg = tab.attribute(css(".trail:nth-of-type({place}) path:last-of-type"), "d")
+    expect last_leg?.starts_with("M{x} ") == true
+  }
 }
 
 test "a change in mid-roll drops the verdict, and shows where the same marbles now land" {
