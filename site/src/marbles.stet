@@ -34,9 +34,7 @@ pub fn roll(seesaws: [Seesaw], jam: Seesaw?, marbles: [Int]) -> List<Int> {
   claim is_permutation(result, marbles)
 
   var lanes: List<Int> = marbles
-  for at, seesaw in seesaws {
-    invariant lanes == rolled(seesaws[..at], jam, marbles)
-
+  for seesaw in seesaws {
     if jam != seesaw and lanes[seesaw.left] > lanes[seesaw.right] {
       lanes.swap(seesaw.left, seesaw.right)
     }

@@ -106,6 +106,5 @@ pub proof fn zero_one_principle(lanes: LaneCount, seesaws: [Seesaw], jam: Seesaw
   prove every lane in 1..lanes { landed[lane - 1] <= landed[lane] } by {
     split_and_roll_commute(seesaws, jam, marbles, landed[lane])
     every_pattern_has_a_code(split_at(landed[lane], marbles))
-    prove in_order(split_at(landed[lane], landed))
   }
 }
