@@ -40,7 +40,7 @@ p { margin: 0; }
 
 main {
   display: grid;
-  grid-template: "brief bench results" / minmax(14rem, 1fr) minmax(0, 38rem) minmax(19rem, 1fr);
+  grid-template: "brief bench results" / minmax(16rem, 1fr) minmax(0, 38rem) minmax(19rem, 1fr);
   align-items: start;
   gap: 1.25rem 2rem;
 }

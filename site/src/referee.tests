@@ -114,3 +114,11 @@ test "eight lanes have 256 patterns, of which nine start out sorted" {
   tab.click("Go")
   expect tab.count(css(".tile")) == 256 and tab.count(css(".tile.unsorted")) == 247
 }
+
+test "the fullest board that can be built is hunted with every jam" {
+  set_time_limit(2m)
+  tab = player.open_with("jam-eight", "12 34 56 78 / 18 23 45 67 /".repeat(10))
+  tab.click("Go")
+  expect tab.count(css(".seesaw")) == 80 and tab.is_visible("240 points")
+  wait(1s)
+}

@@ -8,8 +8,10 @@ import ./score { Score }
 
 pub fn peg_name(peg: Peg) -> Text { "Peg in row {peg.row + 1}, lane {peg.lane + 1}" }
 
-pub fn seesaw_name(seesaw: Seesaw) -> Text {
-  "the seesaw in row {seesaw.row + 1}, lanes {seesaw.left + 1} and {seesaw.right + 1}"
+pub fn seesaw_name(seesaw: Seesaw) -> Text { "the seesaw in {seesaw_place(seesaw)}" }
+
+pub fn seesaw_place(seesaw: Seesaw) -> Text {
+  "row {seesaw.row + 1}, lanes {seesaw.left + 1} and {seesaw.right + 1}"
 }
 
 pub fn marble_list(marbles: [Int]) -> Text {

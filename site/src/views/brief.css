@@ -16,4 +16,10 @@ p { max-width: 44rem; line-height: 1.55; }
 .tags li { margin: 0; padding: 0.1rem 0.6rem; border-radius: 99px; background: var(--rule); font-size: 0.8rem; }
 .tags .jam { background: #9c2a8c; color: white; }
 
+.aims { display: grid; gap: 0.75rem; }
 .peek { justify-self: start; font-size: 0.85rem; }
+
+@media (48rem <= width < 72rem) {
+  .brief { grid-template-columns: 1fr 19rem; align-items: start; column-gap: 2rem; }
+  .aims { grid-area: 1 / 2 / span 4; }
+}

@@ -37,8 +37,10 @@ pub view Brief() {
       if level.has_jams { <li class="jam">"Any one seesaw may stick"</li> }
     </ul>
     <p>{level.story}</p>
-    <Goals/>
-    <button class="link peek" on.click={@shows_par = true}>"Stumped? Peek at a par board"</button>
+    <div class="aims">
+      <Goals/>
+      <button class="link peek" on.click={@shows_par = true}>"Stumped? Peek at a par board"</button>
+    </div>
   </section>
   if @shows_par { <ParBoard on.close={@shows_par = false}/> }
 }

@@ -7,7 +7,7 @@ pub view Diagram(board: Board, ...svg) {
   bottom = layout.bands[max(board.length(), 3) - 1].bottom
   <svg viewBox="0 {hopper_height} {layout.width()} {bottom - hopper_height}" ...>
     for band in layout.bands {
-      if band.row % 2 == 0 and band.top < bottom {
+      if band.top < bottom {
         <rect
           y={band.top + 8.0}
           width={layout.width()}

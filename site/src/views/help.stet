@@ -27,8 +27,8 @@ pub view Help(on.close) {
     <h3>"Scoring"</h3>
     <p>
       "A board at par scores {points_at_par.with_commas()}. Each extra seesaw costs "
-      "{points_per_seesaw}, and each extra row {points_per_row}. Rows count down to the lowest "
-      "seesaw, so Tidy can save some. Par is the best board that we found, and you may beat it."
+      "{points_per_seesaw}, and each extra row {points_per_row}. A board ends at its lowest "
+      "seesaw, so Tidy can save some. Par is the best board that we know of."
     </p>
     <h3>"Keys"</h3>
     <shortcuts.Sheet commands={commands.with_keys}/>

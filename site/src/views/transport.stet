@@ -2,7 +2,7 @@
 import icons { Icon }
 import ../marbles { is_sorted }
 import ../replay
-import ../wording { marble_list, seesaw_name }
+import ../wording { marble_list, seesaw_place }
 
 pub view Transport() {
   (label, icon) = if replay.is_playing {
@@ -53,7 +53,7 @@ view Account() {
     <dd>{marble_list(trial.marbles)}</dd>
     if trial.jam is some(jam) {
       <dt>"Stuck"</dt>
-      <dd class="jam">{seesaw_name(jam)}</dd>
+      <dd class="jam">{seesaw_place(jam)}</dd>
     }
     <dt>"Out"</dt>
     if not replay.has_landed {
