@@ -41,7 +41,7 @@ test "a pass is scored against par, and a leaner board becomes the best" {
   tab.click("Tidy")
   tab.click("Go")
   expect tab.is_visible("Best: 990") and tab.count(css(".prize .won")) == 2
-  expect tab.count(css(".goals li:nth-child(3) .won")) == 1
+  expect tab.texts(css(".goals li:has(.won)")) == ["Sort every order", "At most 3 rows 3 used"]
   tab.click(player.seesaw(3, 1, 4))
   tab.click("Go")
   expect tab.is_visible("1,000 points") and tab.is_visible("That's right on par.")

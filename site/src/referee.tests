@@ -85,6 +85,7 @@ test "the tiles show each pattern's fate, and roll it" {
   tab.click("Go")
   expect tab.texts(css(".tally")) == ["7 of the 8 patterns come out sorted."]
   expect tab.count(css(".tile")) == 8 and tab.name_of(css(".tile.unsorted")) == "H H L: not sorted"
+  expect tab.count(css(".tile.unsorted .heavy:not(:last-child)")) == 2
   tab.click("H L L: sorted")
   wait(6s)
   expect marbles_drawn(tab) == "L L H"
@@ -121,4 +122,13 @@ test "the fullest board that can be built is hunted with every jam" {
   tab.click("Go")
   expect tab.count(css(".seesaw")) == 80 and tab.is_visible("240 points")
   wait(1s)
+}
+
+test "Shuffle rolls every marble, with a jam only on a sticky day, and gives no verdict" {
+  (level, jams) = each(("three", 0), ("jam-three", 1))
+  tab = player.open_with(level, "12 / 23 / 12")
+  tab.click("Shuffle")
+  expect tab.texts(css(".marble")).sorted() == ["1", "2", "3"] and tab.is_visible("Pause")
+  expect tab.count(css(".seesaw.stuck")) == jams
+  expect tab.is_visible("Go hunts for an order that defeats your board.")
 }
