@@ -45,3 +45,6 @@ pub fn marbles_drawn(tab: BrowserTab) -> Text {
 
   placed.sorted_by(((x, _)) => x).map(((_, label)) => label).join(" ")
 }
+
+// The "Stuck" line, if there is one, and the "Out" line.
+pub fn outcome(tab: BrowserTab) -> List<Text> { tab.texts(css(".account dd"))[1..] }

@@ -1,5 +1,5 @@
 import test_tabs { css, open_tab, wait }
-import ./player
+import ./player { hang, marbles_drawn, outcome, peg, seesaw }
 
 with test_tabs
 
@@ -23,4 +23,79 @@ test "the plank dips under the heavy marble, whose trail then crosses to the rig
   tab.type("Rows rolled", "1")
   expect tab.attribute(css(".trail:first-of-type path"), "d")
     == "M68 38 V88 C68 108 132 94 132 112 V140"
+}
+
+test "a jam moves down with its seesaw when a row is inserted, and through Undo and Redo" {
+  tab = player.open_with("jam-two", "12")
+  tab.click("Go")
+  for (button, row, y) in [
+    ("Insert a row above row 1", 2, 180),
+    ("Undo", 1, 116),
+    ("Redo", 2, 180),
+  ] {
+    tab.click(button)
+    expect outcome(tab) == ["row {row}, lanes 1 and 2", "2 1, not sorted"]
+    expect tab.attribute(css(".seesaw.stuck"), "transform") == "translate(100 {y})"
+    expect marbles_drawn(tab) == "2 1"
+    expect tab.is_visible("Go hunts for an order that defeats your board.")
+  }
+
+  // The heavy marble's trail goes straight past the seesaw in its new row.
+  expect tab.attribute(css(".trail:first-of-type path:nth-of-type(2)"), "d")
+    == "M68 140 V152 C68 172 68 158 68 176 V204"
+}
+
+test "a jam that has moved is mended only by a spare" {
+  tab = player.open_with("jam-four", "14 23 / 12 34 / 23")
+  tab.click("Go")
+  expect tab.texts(css(".account dd")) == ["3 2 4 1", "row 2, lanes 3 and 4", "…"]
+  tab.click("Insert a row above row 1")
+  expect outcome(tab) == ["row 3, lanes 3 and 4", "1 2 4 3, not sorted"]
+  hang(tab, 5, 3, 4)
+  expect outcome(tab) == ["row 3, lanes 3 and 4", "1 2 3 4, sorted"]
+}
+
+test "a jam moves up with its seesaw when the board is tidied" {
+  tab = player.open_with("jam-three", "12 / / 23 / 12")
+  tab.click("Go")
+  expect tab.texts(css(".account dd")) == ["2 3 1", "row 3, lanes 2 and 3", "…"]
+  tab.click("Tidy")
+  expect outcome(tab) == ["row 2, lanes 2 and 3", "2 3 1, not sorted"]
+}
+
+test "Tidy doesn't pass a jam to the twin that lands in its old place" {
+  tab = player.open_with("jam-three", "/ / 12 / 23 / 12")
+  tab.click("Go")
+  tab.click("H L L: spoiled by a jam")
+  expect outcome(tab) == ["row 3, lanes 1 and 2", "…"]
+  tab.click("Tidy")
+  expect outcome(tab) == ["row 1, lanes 1 and 2", "L H L, not sorted"]
+}
+
+test "a stuck seesaw stays stuck when it's dragged past its twin" {
+  tab = player.open_with("jam-three", "12 / 23 / 12")
+  tab.click("Go")
+  tab.click("H L L: spoiled by a jam")
+  tab.drag(seesaw(1, 1, 2), peg(4, 1))
+  expect outcome(tab) == ["row 4, lanes 1 and 2", "L H L, not sorted"]
+  tab.click("Undo")
+  expect outcome(tab) == ["row 1, lanes 1 and 2", "L H L, not sorted"]
+}
+
+test "a jam follows its seesaw back through a change that was made before the roll" {
+  tab = player.open_with("jam-three", "12 / / 23 / 12")
+  for button in ["Tidy", "Go", "Undo"] { tab.click(button) }
+  expect outcome(tab) == ["row 3, lanes 2 and 3", "2 3 1, not sorted"]
+}
+
+test "a stuck seesaw that's brought back is stuck again, but a new one in its place works" {
+  tab = player.open_with("jam-two", "12")
+  tab.click("Go")
+  tab.click(seesaw(1, 1, 2))
+  expect outcome(tab) == ["2 1, not sorted"]
+  tab.click("Undo")
+  expect outcome(tab) == ["row 1, lanes 1 and 2", "2 1, not sorted"]
+  tab.click(seesaw(1, 1, 2))
+  hang(tab, 1, 1, 2)
+  expect outcome(tab) == ["1 2, sorted"]
 }
