@@ -44,6 +44,11 @@ or, on levels with jams or short planks, the best that a computer search found.
 ## Choices that the brief left open
 
 - A stuck seesaw lets both of its marbles roll straight past.
+- A jam belongs to its seesaw, wherever that's moved, and never passes to another. If the seesaw is
+  taken down, nothing is stuck. If Undo or Redo brings it back before another roll is chosen, it's
+  stuck again.
+- Restore leaves a seesaw up, stuck or not, if the best board has one in just that place. It takes
+  down the others, and hangs new ones in the places that are left.
 - A seesaw touches only the lanes at its ends. Seesaws that overlap in a row are drawn one below
   another, inside that row's stripe.
 - A board ends at its lowest seesaw, so empty rows above that count. It may have up to 20 rows.

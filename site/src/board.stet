@@ -9,7 +9,10 @@ pub type Lane = Int where 0 <= it < max_lanes
 pub type Row = Int where 0 <= it < max_rows
 
 // A seesaw touches only the lanes at its two ends, and passes over any between them.
-pub data Seesaw { row: Row, left: Lane, right: Lane } where left < right
+// It keeps its id wherever it's moved, and another that's hung in its place has a different one.
+pub data Seesaw { id: Int, row: Row, left: Lane, right: Lane } where left < right
+
+pub fn Seesaw.place(self) -> (Row, Lane, Lane) { (@row, @left, @right) }
 
 pub fn Seesaw.touches(self, lane: Int) -> Bool { lane == @left or lane == @right }
 
@@ -32,8 +35,20 @@ pub type Board { pub readonly lanes: LaneCount, pub readonly seesaws: List<Seesa
   claim every later in 0..@seesaws.size {
     every earlier in 0..later { comes_before(@seesaws[earlier], @seesaws[later]) }
   }
+  // No two seesaws have the same id.
+  claim every later in 0..@seesaws.size {
+    every earlier in 0..later { @seesaws[earlier].id != @seesaws[later].id }
+  }
 
 pub fn Board.new(lanes: LaneCount) -> Board { Board { lanes, seesaws: [] } }
+
+// Ids aren't saved, so this is the way to compare a board with a saved one.
+pub fn Board.looks_like(self, other: Board) -> Bool {
+  @lanes == other.lanes and @seesaws.map(it => it.place()) == other.seesaws.map(it => it.place())
+}
+
+// Neither this id nor any above it is on the board.
+pub fn Board.first_free_id(self) -> Int { @seesaws.map(seesaw => seesaw.id + 1).max() else 0 }
 
 // A board is as long as its lowest seesaw, so an empty row above that one counts.
 pub fn Board.length(self) -> Int {
@@ -58,6 +73,7 @@ pub fn Board.has_room_for(self, seesaw: Seesaw) -> Bool {
 
 // Returns false if there's no room for it.
 pub fn Board.hang(edit self, seesaw: Seesaw) -> Bool {
+  require every other in @seesaws { other.id != seesaw.id }
   claim result == (old self).has_room_for(seesaw)
   claim @lanes == old @lanes
   claim if result { is_permutation(@seesaws, old @seesaws + [seesaw]) }

@@ -84,5 +84,10 @@ fn finish_seesaw(from: Peg, lane: Lane) {
 
 fn bridge(from: Peg, lane: Lane) -> Seesaw? {
   if from.lane == lane { return none }
-  Seesaw { row: from.row, left: min(from.lane, lane), right: max(from.lane, lane) }
+  Seesaw {
+    id: workshop.next_id,
+    row: from.row,
+    left: min(from.lane, lane),
+    right: max(from.lane, lane),
+  }
 }

@@ -7,6 +7,16 @@ import ./patterns { binary, is_order, numbered, pattern, pattern_count }
 // Marbles to roll, and the seesaw that's stuck while they do.
 pub data Trial { marbles: List<Int>, jam: Seesaw? }
 
+// The same trial on a board that has changed. The seesaw that was stuck is stuck wherever it now
+// hangs, and no other one is.
+pub fn Trial.carried_to(self, board: Board) -> Trial {
+  claim result.marbles == @marbles
+  claim every seesaw in board.seesaws { (result.jam == seesaw) == (@jam?.id == seesaw.id) }
+  claim if result.jam is some(jam) { board.seesaws.has(jam) }
+
+  Trial { ..self, jam: board.seesaws.first_where(seesaw => @jam?.id == seesaw.id) }
+}
+
 pub type Finding = sorted | unsorted | unsorted_by_jam(Seesaw)
 
 pub fn Finding.jam(self) -> Seesaw? {

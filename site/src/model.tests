@@ -36,10 +36,10 @@ pub fn sorts_every_order(board: Board, has_jams: Bool) -> Bool {
 // Builds a board from generated numbers, leaving out the seesaws that don't fit.
 pub fn any_board(lanes: LaneCount, picks: [(Row, Lane, Lane)]) -> Board {
   var board = Board(lanes)
-  for (row, first, second) in picks {
+  for id, (row, first, second) in picks {
     (a, b) = (first % lanes, second % lanes)
     if a != b {
-      _ = board.hang(Seesaw { row, left: min(a, b), right: max(a, b) })
+      _ = board.hang(Seesaw { id, row, left: min(a, b), right: max(a, b) })
     }
   }
 

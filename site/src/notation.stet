@@ -5,17 +5,19 @@ import ./board { Board, Lane, LaneCount, Row, Seesaw }
 pub fn parse(lanes: LaneCount, text: Str) -> Board? {
   var seesaws = List<Seesaw>()
   for row, line in text.split('/').list() {
-    for word in line.words() { seesaws.push(try parse_seesaw(try Row.of(row), word)) }
+    for word in line.words() {
+      seesaws.push(try parse_seesaw(seesaws.size, try Row.of(row), word))
+    }
   }
 
   Board.holding(lanes, seesaws)
 }
 
-fn parse_seesaw(row: Row, word: Str) -> Seesaw? {
+fn parse_seesaw(id: Int, row: Row, word: Str) -> Seesaw? {
   digits = try word.to_int()
   left = try Lane.of(digits / 10 - 1)
   right = try Lane.of(digits % 10 - 1)
-  if left < right { Seesaw { row, left, right } } else { none }
+  if left < right { Seesaw { id, row, left, right } } else { none }
 }
 
 pub fn write(board: Board) -> Text {
@@ -30,9 +32,9 @@ pub fn written(lanes: LaneCount, text: Str) -> Board {
 }
 
 expect written(4, "34 12 / / 23").seesaws == [
-  Seesaw { row: 0, left: 0, right: 1 },
-  Seesaw { row: 0, left: 2, right: 3 },
-  Seesaw { row: 2, left: 1, right: 2 },
+  Seesaw { id: 1, row: 0, left: 0, right: 1 },
+  Seesaw { id: 0, row: 0, left: 2, right: 3 },
+  Seesaw { id: 2, row: 2, left: 1, right: 2 },
 ]
 
 expect parse(3, each("21", "11", "14", "1", "123", "x", "12 23")) is none

@@ -31,3 +31,15 @@ pub fn with_seesaw_moved(take board: Board, seesaw: Seesaw, row: Row) -> Board? 
   board.take_down(seesaw)
   if board.hang(Seesaw { ..seesaw, row }) { board } else { none }
 }
+
+// Makes the board look like the plan. A seesaw stays up if the plan has one in just that place, and
+// the plan's other places get new seesaws.
+pub fn rebuilt_like(board: Board, plan: Board, first_new_id: Int) -> Board {
+  var seesaws = List<Seesaw>()
+  for at, planned in plan.seesaws {
+    kept = board.seesaws.first_where(seesaw => seesaw.place() == planned.place())
+    seesaws.push(kept else Seesaw { ..planned, id: first_new_id + at })
+  }
+
+  Board.holding(plan.lanes, seesaws) else panic("the plan has room for each seesaw")
+}

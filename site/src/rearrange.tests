@@ -3,7 +3,7 @@ import ./hunt { Report }
 import ./model { all_orders, any_board, landing }
 import ./notation { written }
 
-expect tidied(written(4, "/ 12 / / 34 / 23 / 14")) == written(4, "12 34 / 14 23")
+expect tidied(written(4, "/ 12 / / 34 / 23 / 14")).looks_like(written(4, "12 34 / 14 23"))
 
 test "tidying never changes what a board does" (picks: List<(Row, Lane, Lane)>) {
   board = any_board(4, picks)
@@ -21,5 +21,7 @@ test "a seesaw moves only to a row that has room" {
   board = written(4, "12 / 23 / 34")
   expect with_seesaw_moved(board, board.seesaws[0], 0) == board
   expect with_seesaw_moved(board, board.seesaws[0], 1) is none
-  expect with_seesaw_moved(board, board.seesaws[0], 2) == written(4, "/ 23 / 12 34")
+  moved = with_seesaw_moved(board, board.seesaws[0], 2) else panic("row 3 has room")
+  expect moved.looks_like(written(4, "/ 23 / 12 34"))
+  expect moved.seesaws.map(seesaw => seesaw.id) == [1, 0, 2]
 }

@@ -13,6 +13,7 @@ pub table Pace | rows_per_second: F64 {
 // The marbles that wait in the hopper before anything has been rolled.
 const opening_order = [6, 3, 8, 2, 5, 7, 1, 4]
 
+// This stays as it was chosen, so a stuck seesaw that's taken down and brought back is stuck again.
 var trial: Trial? = none
 pub var time = 0.0
 pub var pace = Pace.slow
@@ -21,7 +22,11 @@ pub var is_playing = false
 // The page scrolls after the marbles, until the player scrolls it somewhere else.
 pub var is_followed = true
 
-pub live descent = Descent(workshop.board, @trial else opening_trial(workshop.board.lanes))
+pub live descent = Descent(
+  workshop.board,
+  @trial?.carried_to(workshop.board) else opening_trial(workshop.board.lanes),
+)
+
 pub live duration = motion.duration(@descent)
 pub live row = @time.floor().to_int_clamped(0, workshop.board.length())
 pub live has_begun = @trial is not none
@@ -58,12 +63,8 @@ pub fn seek(moment: F64) {
 pub fn set_pace(chosen: Pace) { @pace = chosen }
 
 // The same marbles stay on a board that's changed, so that the player sees at once what the change
-// does to them. Their jam goes if its seesaw has.
+// does to them.
 pub fn follow_change() {
-  if edit @trial is some(current) {
-    if current.jam is some(jam) and not workshop.board.seesaws.has(jam) { current.jam = none }
-  }
-
   if @has_begun { seek(@duration) }
 }
 

@@ -99,3 +99,21 @@ test "a stuck seesaw that's brought back is stuck again, but a new one in its pl
   hang(tab, 1, 1, 2)
   expect outcome(tab) == ["1 2, sorted"]
 }
+
+test "a seesaw that's hung after an Undo doesn't get the jam of the one that was undone" {
+  tab = player.open_with("jam-two", "")
+  hang(tab, 1, 1, 2)
+  for button in ["Shuffle", "Undo", "Redo"] { tab.click(button) }
+  expect outcome(tab)[0] == "row 1, lanes 1 and 2"
+  tab.click("Undo")
+  hang(tab, 1, 1, 2)
+  expect outcome(tab) == ["1 2, sorted"]
+}
+
+test "a seesaw that's brought back after another roll was chosen is no longer stuck" {
+  tab = player.open_with("jam-two", "12")
+  (roll, expected): (Str, List<Text>) =
+    each(("Go", ["1 2, sorted"]), ("Roll again", ["row 1, lanes 1 and 2", "2 1, not sorted"]))
+  for button in ["Go", "Clear", roll, "Undo"] { tab.click(button) }
+  expect outcome(tab) == expected
+}

@@ -5,7 +5,7 @@ import ./hands
 import ./layout { Layout }
 import ./levels { all_levels }
 import ./progress
-import ./rearrange { tidied, with_row_opened, with_seesaw_moved }
+import ./rearrange { rebuilt_like, tidied, with_row_opened, with_seesaw_moved }
 import ./referee
 import ./replay
 import ./score { cost_of }
@@ -15,6 +15,10 @@ const no_room = "A lane can't touch two seesaws in the same row."
 pub var level_index = progress.last_level_index()
 pub var board = progress.draft(all_levels[@level_index])
 pub var history = undo.History<Board>.new()
+
+// The id of the next seesaw to be hung. Undo doesn't wind it back, or a new seesaw could get the id
+// of one that's gone, and its jam.
+pub var next_id = @board.first_free_id()
 
 // Why the latest change was refused, if it was.
 pub var refusal: Text? = none
@@ -34,12 +38,13 @@ pub fn open_level(index: Int) {
 
 // Another tab has saved a board, which may be this level's.
 pub fn catch_up() {
-  if progress.draft(@level) != @board { load_draft() }
+  if not progress.draft(@level).looks_like(@board) { load_draft() }
 }
 
 fn load_draft() {
   replay.reset()
   @board = progress.draft(@level)
+  @next_id = @board.first_free_id()
   @history.clear()
   forget_old_board()
 }
@@ -79,7 +84,9 @@ pub fn tidy() { replace_board(tidied(@board)) }
 
 pub fn clear() { replace_board(Board(@board.lanes)) }
 
-pub fn replace_board(changed: Board) {
+pub fn restore(saved: Board) { replace_board(rebuilt_like(@board, saved, @next_id)) }
+
+fn replace_board(changed: Board) {
   if changed == @board { return }
   @history.record(@board)
   put_on_bench(changed)
@@ -99,6 +106,7 @@ pub fn dismiss_refusal() { @refusal = none }
 
 fn put_on_bench(changed: Board) {
   @board = changed
+  @next_id = max(@next_id, changed.first_free_id())
   progress.save_draft(@level, changed)
   forget_old_board()
 }

@@ -24,8 +24,8 @@ pub view Goals() {
         <Stars count={best.score.stars()}/>
         <button
           class="ghost small"
-          disabled={best.board == workshop.board}
-          on.click={workshop.replace_board(best.board)}
+          disabled={best.board.looks_like(workshop.board)}
+          on.click={workshop.restore(best.board)}
         >
           "Restore"
         </button>
