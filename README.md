@@ -28,6 +28,8 @@ These are proved for every board that can be built. The files are in site/src.
 | A board that passes sorts any marbles at all, whatever they weigh, even with ties. | hunt.stet, patterns.stet |
 | If a board doesn't pass, the hunt gives an order of the numbered marbles that really comes out unsorted. So does each pattern that it marks as failing. A jam that it blames is one of the board's own seesaws, in a hunt with jams. | hunt.stet |
 | The landing that's worked out for a replay is the one that the rules give. | descent.stet |
+| No two seesaws on a board have the same id. When a roll is carried to a changed board, the seesaw with the stuck one's id is stuck, and no other is. | board.stet, hunt.stet |
+| Inserting a row or tidying never changes how any marbles come out, with or without a jam. | rearrange.stet |
 | A board earns a score only by passing, with jams if its level has them. Saving a seesaw or a row, at no cost in the other, always gains points. | score.stet |
 
 ## What's only tested
@@ -35,7 +37,10 @@ These are proved for every board that can be built. The files are in site/src.
 - All that the page draws and says: that it hands the hunt the board on the screen, rolls the order
   that was found, moves each marble along its true route, and drops a verdict when the board changes.
 - That every level can be passed at par, the exact points and stars, and the limits on reach.
-- That Tidy doesn't change what a board does. Also Undo, dragging, the keys, saving, and two tabs.
+- That a seesaw keeps its id, and so its jam, through a drag, Restore, Undo and Redo, and that a new
+  seesaw never gets the id of one that's gone. jams.tests plays random sessions against a model.
+- Which rows Tidy and an inserted row put the seesaws in. Also Undo, dragging, the keys, saving, and
+  two tabs.
 - The choice of notes. Nobody has listened to them.
 
 Nothing here shows that par is the best possible. The par boards are well-known sorting networks,

@@ -94,6 +94,8 @@ pub fn Board.take_down(edit self, seesaw: Seesaw) {
 
 // Returns none unless there's room for all of the seesaws, which may be in any order.
 pub fn Board.holding(lanes: LaneCount, seesaws: [Seesaw]) -> Board? {
+  claim if result is some(full) { is_permutation(full.seesaws, seesaws) }
+
   var board = Board(lanes)
   for seesaw in seesaws {
     if not board.hang(seesaw) { return none }
