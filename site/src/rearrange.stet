@@ -20,8 +20,7 @@ pub fn tidied(board: Board) -> Board {
   claim roll_alike(board, result)
 
   var first_free_row = List.filled(board.lanes, 0), seesaws = List<Seesaw>()
-  for at, seesaw in board.seesaws {
-    invariant differ_only_in_rows(seesaws, board.seesaws[..at]) and runs_down(seesaws)
+  for seesaw in board.seesaws {
     invariant every it in seesaws {
       it.row < first_free_row[it.left] and it.row < first_free_row[it.right]
     }

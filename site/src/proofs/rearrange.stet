@@ -19,6 +19,7 @@ spec fn differ_only_in_rows(a: [Seesaw], b: [Seesaw]) -> Bool {
   }
 }
 
+// `slid` has the seesaws in their old order, but with their new rows.
 proof fn sliding_changes_nothing(before: Board, slid: [Seesaw], after: Board) {
   require differ_only_in_rows(slid, before.seesaws) and runs_down(slid)
   require is_permutation(after.seesaws, slid)
@@ -26,7 +27,6 @@ proof fn sliding_changes_nothing(before: Board, slid: [Seesaw], after: Board) {
 
   prove every trial: Trial { landed(after, trial) == landed(before, trial) } by {
     (old_jam, new_jam) = (trial.carried_to(before).jam, trial.carried_to(after).jam)
-    prove every at in 0..slid.size { after.seesaws.has(slid[at]) }
     rows_are_ignored(slid, new_jam, before.seesaws, old_jam, trial.marbles)
     only_each_lanes_order_matters(slid, after.seesaws, new_jam, trial.marbles)
   }
@@ -53,8 +53,9 @@ proof fn only_each_lanes_order_matters(a: [Seesaw], b: [Seesaw], jam: Seesaw?, m
   claim rolled(a, jam, marbles) == rolled(b, jam, marbles)
 
   if a.last() is some(last) {
-    prove b.has(last)
     if b.find(last) is some(at) {
+      // The last seesaw of one list is the lowest on both of its lanes, so it's last on them in the
+      // other list too.
       prove every later in at + 1..b.size { not share_a_lane(last, b[later]) } by {
         prove a.has(b[later])
       }
