@@ -8,6 +8,7 @@ that sorts every order. In the last eight of the seventeen levels, any one seesa
   another row with a mouse. Tap a row's number to insert a row. The arrow keys and Enter work too.
 - **Press Go.** The game hunts for an order that defeats your board, and rolls it in slow motion.
   Those marbles stay on the board while you mend it, so you see what each change does to them.
+  A stuck seesaw stays stuck wherever you move it.
 - **Whittle.** There's a star for passing, one for few seesaws, and one for few rows.
 
 It's written in Stet, whose pages are experimental, and it has been tried only in Chromium.
@@ -28,7 +29,7 @@ These are proved for every board that can be built. The files are in site/src.
 | A board that passes sorts any marbles at all, whatever they weigh, even with ties. | hunt.stet, patterns.stet |
 | If a board doesn't pass, the hunt gives an order of the numbered marbles that really comes out unsorted. So does each pattern that it marks as failing. A jam that it blames is one of the board's own seesaws, in a hunt with jams. | hunt.stet |
 | The landing that's worked out for a replay is the one that the rules give. | descent.stet |
-| No two seesaws on a board have the same id. When a roll is carried to a changed board, the seesaw with the stuck one's id is stuck, and no other is. | board.stet, hunt.stet |
+| No two seesaws on a board have the same id, which is checked each time that one is hung. When a roll is carried to a changed board, the seesaw with the stuck one's id is stuck, and no other is. | board.stet, hunt.stet |
 | Inserting a row or tidying never changes how any marbles come out, with or without a jam. | rearrange.stet |
 | A board earns a score only by passing, with jams if its level has them. Saving a seesaw or a row, at no cost in the other, always gains points. | score.stet |
 
