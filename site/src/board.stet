@@ -48,7 +48,11 @@ pub fn Board.looks_like(self, other: Board) -> Bool {
 }
 
 // Neither this id nor any above it is on the board.
-pub fn Board.first_free_id(self) -> Int { @seesaws.map(seesaw => seesaw.id + 1).max() else 0 }
+pub fn Board.first_free_id(self) -> Int {
+  claim every seesaw in @seesaws { seesaw.id < result }
+
+  @seesaws.map(seesaw => seesaw.id + 1).max() else 0
+}
 
 // A board is as long as its lowest seesaw, so an empty row above that one counts.
 pub fn Board.length(self) -> Int {
@@ -86,15 +90,27 @@ pub fn Board.hang(edit self, seesaw: Seesaw) -> Bool {
 }
 
 pub fn Board.take_down(edit self, seesaw: Seesaw) {
+  claim @lanes == old @lanes
   claim not @seesaws.has(seesaw)
   claim every other in old @seesaws { other == seesaw or @seesaws.has(other) }
+  claim every other in @seesaws { (old @seesaws).has(other) }
+  claim @seesaws.size == old @seesaws.size - (if (old @seesaws).has(seesaw) { 1 } else { 0 })
 
   if @seesaws.find(seesaw) is some(place) { _ = @seesaws.remove(place) }
 }
 
+pub spec fn fit_together(lanes: Int, seesaws: [Seesaw]) -> Bool {
+  every later, seesaw in seesaws {
+    seesaw.right < lanes and every earlier in 0..later { not clash(seesaws[earlier], seesaw) }
+  }
+}
+
 // Returns none unless there's room for all of the seesaws, which may be in any order.
 pub fn Board.holding(lanes: LaneCount, seesaws: [Seesaw]) -> Board? {
-  claim if result is some(full) { is_permutation(full.seesaws, seesaws) }
+  claim (result is not none) == fit_together(lanes, seesaws)
+  claim if result is some(full) {
+    full.lanes == lanes and is_permutation(full.seesaws, seesaws)
+  }
 
   var board = Board(lanes)
   for seesaw in seesaws {
