@@ -16,6 +16,10 @@ pub fn Seesaw.place(self) -> (Row, Lane, Lane) { (@row, @left, @right) }
 
 pub fn Seesaw.touches(self, lane: Int) -> Bool { lane == @left or lane == @right }
 
+pub spec fn in_same_place(a: Seesaw, b: Seesaw) -> Bool {
+  a.row == b.row and a.left == b.left and a.right == b.right
+}
+
 pub spec fn clash(a: Seesaw, b: Seesaw) -> Bool {
   a.row == b.row
     and (a.left == b.left or a.left == b.right or a.right == b.left or a.right == b.right)
@@ -44,6 +48,11 @@ pub fn Board.new(lanes: LaneCount) -> Board { Board { lanes, seesaws: [] } }
 
 // Ids aren't saved, so this is the way to compare a board with a saved one.
 pub fn Board.looks_like(self, other: Board) -> Bool {
+  claim result
+    == (@lanes == other.lanes
+      and @seesaws.size == other.seesaws.size
+      and every at, seesaw in @seesaws { in_same_place(seesaw, other.seesaws[at]) })
+
   @lanes == other.lanes and @seesaws.map(it => it.place()) == other.seesaws.map(it => it.place())
 }
 
@@ -99,6 +108,12 @@ pub fn Board.take_down(edit self, seesaw: Seesaw) {
   if @seesaws.find(seesaw) is some(place) { _ = @seesaws.remove(place) }
 }
 
+pub spec fn are_in_turn(seesaws: [Seesaw]) -> Bool {
+  every later, seesaw in seesaws {
+    every earlier in 0..later { comes_before(seesaws[earlier], seesaw) }
+  }
+}
+
 pub spec fn fit_together(lanes: Int, seesaws: [Seesaw]) -> Bool {
   every later, seesaw in seesaws {
     seesaw.right < lanes and every earlier in 0..later { not clash(seesaws[earlier], seesaw) }
@@ -107,13 +122,22 @@ pub spec fn fit_together(lanes: Int, seesaws: [Seesaw]) -> Bool {
 
 // Returns none unless there's room for all of the seesaws, which may be in any order.
 pub fn Board.holding(lanes: LaneCount, seesaws: [Seesaw]) -> Board? {
+  require every later, seesaw in seesaws {
+    every earlier in 0..later { seesaws[earlier].id != seesaw.id }
+  }
+
+  claim never panics
   claim (result is not none) == fit_together(lanes, seesaws)
   claim if result is some(full) {
     full.lanes == lanes and is_permutation(full.seesaws, seesaws)
   }
 
+  claim if result is some(full) and are_in_turn(seesaws) { full.seesaws == seesaws }
+
   var board = Board(lanes)
-  for seesaw in seesaws {
+  for at, seesaw in seesaws {
+    invariant if are_in_turn(seesaws) { board.seesaws == seesaws[..at] }
+
     if not board.hang(seesaw) { return none }
   }
 

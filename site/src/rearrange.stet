@@ -1,5 +1,5 @@
 // Changes that move the seesaws that are already on a board.
-import ./board { Board, Row, Seesaw }
+import ./board { Board, Row, Seesaw, clash, in_same_place }
 import ./hunt { Trial }
 import ./marbles { rolled, weighed }
 
@@ -53,13 +53,49 @@ pub fn with_row_opened(board: Board, opened: Row) -> Board? {
 
 // Returns none if there's no room for the seesaw in that row.
 pub fn with_seesaw_moved(take board: Board, seesaw: Seesaw, row: Row) -> Board? {
+  require board.seesaws.has(seesaw)
+
+  spec moved = Seesaw { ..seesaw, row }
+  claim (result is none) == any other in board.seesaws { other != seesaw and clash(other, moved) }
+
+  // It keeps its id and its lanes, and every other seesaw stays as it was.
+  claim if result is some(changed) {
+    changed.lanes == board.lanes
+      and changed.seesaws.size == board.seesaws.size
+      and changed.seesaws.has(moved)
+      and every other in board.seesaws { other == seesaw or changed.seesaws.has(other) }
+  }
+
+  claim never panics
+
   board.take_down(seesaw)
   if board.hang(Seesaw { ..seesaw, row }) { board } else { none }
 }
 
+// Moving a stuck seesaw doesn't free it, and moving another doesn't disturb the jam.
+pub proof fn a_move_keeps_the_jam(board: Board, seesaw: Seesaw, row: Row, trial: Trial) {
+  require board.seesaws.has(seesaw)
+
+  spec jam = trial.carried_to(board).jam
+  claim if with_seesaw_moved(board, seesaw, row) is some(changed) {
+    trial.carried_to(changed).jam
+      == if jam == seesaw { some(Seesaw { ..seesaw, row }) } else { jam }
+  }
+}
+
 // Makes the board look like the plan. A seesaw stays up if the plan has one in just that place, and
 // the plan's other places get new seesaws.
-pub fn rebuilt_like(board: Board, plan: Board, first_new_id: Int) -> Board {
+pub fn rebuilt_like(board: Board, plan: Board, first_new_id: Size) -> Board {
+  require every seesaw in board.seesaws { seesaw.id < first_new_id }
+  claim result.looks_like(plan)
+  claim every seesaw in board.seesaws {
+    result.seesaws.has(seesaw) == any planned in plan.seesaws { in_same_place(planned, seesaw) }
+  }
+
+  // No seesaw is moved, and no new one gets an old one's id, or it could get its jam too.
+  claim every seesaw in result.seesaws { board.seesaws.has(seesaw) or seesaw.id >= first_new_id }
+  claim never panics
+
   var seesaws = List<Seesaw>()
   for at, planned in plan.seesaws {
     kept = board.seesaws.first_where(seesaw => seesaw.place() == planned.place())
@@ -67,4 +103,20 @@ pub fn rebuilt_like(board: Board, plan: Board, first_new_id: Int) -> Board {
   }
 
   Board.holding(plan.lanes, seesaws) else panic("the plan has room for each seesaw")
+}
+
+// After a rebuild, the stuck seesaw is stuck if it's still up, and otherwise nothing is.
+pub proof fn a_rebuild_passes_on_no_jam(
+  board: Board,
+  plan: Board,
+  first_new_id: Size,
+  trial: Trial,
+) {
+  require every seesaw in board.seesaws { seesaw.id < first_new_id }
+  require if trial.jam is some(stuck) { stuck.id < first_new_id }
+
+  spec rebuilt = rebuilt_like(board, plan, first_new_id)
+  claim every seesaw in rebuilt.seesaws {
+    (trial.carried_to(rebuilt).jam == seesaw) == (trial.carried_to(board).jam == seesaw)
+  }
 }
