@@ -1,5 +1,5 @@
 // Changes that move the seesaws that are already on a board.
-import ./board { Board, Row, Seesaw, clash, in_same_place }
+import ./board { Board, Row, Seesaw, clash, in_same_place, max_rows }
 import ./hunt { Trial }
 import ./marbles { rolled, weighed }
 
@@ -14,15 +14,39 @@ pub spec fn roll_alike(before: Board, after: Board) -> Bool {
   every trial: Trial { landed(after, trial) == landed(before, trial) }
 }
 
+// It's in the top row, or there's a seesaw on one of its lanes in the row just above.
+pub spec fn cannot_rise(seesaw: Seesaw, seesaws: [Seesaw]) -> Bool {
+  seesaw.row == 0
+    or any above in seesaws { above.row == seesaw.row - 1 and share_a_lane(above, seesaw) }
+}
+
 // Slides each seesaw up as far as it can go without passing another on either of its lanes. Every
 // marble then meets the same seesaws in the same order.
 pub fn tidied(board: Board) -> Board {
   claim roll_alike(board, result)
+  claim result.lanes == board.lanes and result.seesaws.size == board.seesaws.size
+  claim every seesaw in board.seesaws {
+    any slid in result.seesaws {
+      slid == Seesaw { ..seesaw, row: slid.row } and slid.row <= seesaw.row
+    }
+  }
+
+  claim every seesaw in result.seesaws { cannot_rise(seesaw, result.seesaws) }
+  claim never panics
 
   var first_free_row = List.filled(board.lanes, 0), seesaws = List<Seesaw>()
-  for seesaw in board.seesaws {
+  for done, seesaw in board.seesaws {
+    invariant differ_only_in_rows(seesaws, board.seesaws[..done])
+    invariant every at, it in seesaws {
+      it.row <= board.seesaws[at].row and cannot_rise(it, seesaws)
+    }
+
     invariant every it in seesaws {
       it.row < first_free_row[it.left] and it.row < first_free_row[it.right]
+    }
+
+    invariant every lane, free in first_free_row {
+      free == 0 or any it in seesaws { it.touches(lane) and it.row == free - 1 }
     }
 
     row = max(first_free_row[seesaw.left], first_free_row[seesaw.right])
@@ -39,6 +63,14 @@ pub fn tidied(board: Board) -> Board {
 // Pushes this row and those below it down by one. Returns none if that would run off the board.
 pub fn with_row_opened(board: Board, opened: Row) -> Board? {
   claim if result is some(changed) { roll_alike(board, changed) }
+  claim (result is none) == (board.length() == max_rows)
+  claim if result is some(changed) {
+    changed.lanes == board.lanes
+      and differ_only_in_rows(changed.seesaws, board.seesaws)
+      and every at, seesaw in board.seesaws {
+        changed.seesaws[at].row == seesaw.row + (if seesaw.row >= opened { 1 } else { 0 })
+      }
+  }
 
   var seesaws = List<Seesaw>()
   for seesaw in board.seesaws {
