@@ -25,6 +25,14 @@ pub fn Level.can_reach(self, seesaw: Seesaw) -> Bool {
 }
 
 pub fn Level.allows(self, board: Board) -> Bool {
+  spec is_in_reach = if @reach is some(reach) {
+    every seesaw in board.seesaws { seesaw.right <= seesaw.left + reach }
+  } else {
+    true
+  }
+
+  claim result == (board.lanes == @lanes and is_in_reach)
+
   board.lanes == @lanes and board.seesaws.all(seesaw => @can_reach(seesaw))
 }
 

@@ -16,6 +16,7 @@ test "every level starts with something left to do" {
     or start.seesaws.size > level.par_board().seesaws.size
 }
 
+expect all_levels.map(level => level.has_jams) == List.filled(9, false) + List.filled(8, true)
 expect Set.of(all_levels.map(level => level.id)).size == all_levels.size
 
 test "a level's reach limits how far apart the ends may be" {

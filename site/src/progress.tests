@@ -98,3 +98,11 @@ test "the game can be played when the browser's storage is full" {
   tab.click("Go")
   expect tab.is_visible("1,000 points")
 }
+
+test "a board that only ties with the best doesn't replace it" {
+  tab = open_with("three", "23 / 12 / 23")
+  tab.store(:local, "seesaws.best", `{"boards":{"three":"12 / 23 / 12"}}`)
+  tab.click("Go")
+  tab.click("Restore")
+  expect shows_board(tab, [(1, 1, 2), (2, 2, 3), (3, 1, 2)])
+}
