@@ -85,7 +85,7 @@ fn finish_seesaw(from: Peg, lane: Lane) {
 fn bridge(from: Peg, lane: Lane) -> Seesaw? {
   if from.lane == lane { return none }
   Seesaw {
-    id: workshop.next_id,
+    id: workshop.attempt.next_id,
     row: from.row,
     left: min(from.lane, lane),
     right: max(from.lane, lane),

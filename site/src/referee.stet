@@ -1,29 +1,22 @@
 // What happens when the player presses Go.
 import ./board { Seesaw }
-import ./hunt { Report, Trial }
+import ./hunt { Trial }
 import ./patterns { pattern }
 import ./progress { Record }
 import ./replay
-import ./score { Score }
 import ./workshop
 
 // The hunt's report on the board as it now stands, if there's been one.
-pub var report: Report? = none
-
-pub live earned_score: Score? = if @report is some(report) {
-  score.earned(workshop.level, report)
-} else {
-  none
-}
+pub live report = workshop.attempt.report
+pub live earned_score = workshop.attempt.earned_score()
 
 pub fn go() {
-  found = Report(workshop.board, workshop.level.has_jams)
+  found = workshop.judge()
   match found.defeat() {
     some(trial) => replay.roll(trial, :slow)
     none => roll_at_random()
   }
 
-  @report = found
   if @earned_score is some(earned) {
     progress.save_if_best(workshop.level, Record { board: found.board, score: earned })
   }
@@ -59,5 +52,3 @@ pub fn roll_next_failure() {
   first = failures.first() else return
   roll_pattern(failures.first_where(code => code > shown) else first)
 }
-
-pub fn forget_report() { @report = none }

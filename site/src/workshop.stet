@@ -1,29 +1,27 @@
-// The level that's open, and the board that's being built for it.
+// The level that's open, the board that's being built for it, and the verdict on that board.
 import extra/undo
+import ./attempt { Attempt }
 import ./board { Board, Row, Seesaw, max_rows }
 import ./hands
+import ./hunt { Report }
 import ./layout { Layout }
-import ./levels { all_levels }
+import ./levels { Level, all_levels }
 import ./progress
 import ./rearrange { rebuilt_like, tidied, with_row_opened, with_seesaw_moved }
-import ./referee
 import ./replay
 import ./score { cost_of }
 
 const no_room = "A lane can't touch two seesaws in the same row."
 
-pub var level_index = progress.last_level_index()
-pub var board = progress.draft(all_levels[@level_index])
+pub var attempt = resumed(all_levels[progress.last_level_index()])
 pub var history = undo.History<Board>.new()
-
-// The id of the next seesaw to be hung. Undo doesn't wind it back, or a new seesaw could get the id
-// of one that's gone, and its jam.
-pub var next_id = @board.first_free_id()
 
 // Why the latest change was refused, if it was.
 pub var refusal: Text? = none
 
-pub live level = all_levels[@level_index]
+pub live level = @attempt.level
+pub live board = @attempt.board
+pub live level_index = all_levels.find(@level) else panic("only a listed level is ever opened")
 pub live is_last_level = @level_index == all_levels.size - 1
 pub live par = cost_of(@level.par_board())
 pub live layout = Layout(@board, max(@par.rows, 4))
@@ -31,20 +29,20 @@ pub live is_tidy = tidied(@board) == @board
 
 pub fn open_level(index: Int) {
   if index == @level_index { return }
-  @level_index = index
+  load_draft(all_levels[index])
   progress.save_level(@level)
-  load_draft()
 }
 
 // Another tab has saved a board, which may be this level's.
 pub fn catch_up() {
-  if not progress.draft(@level).looks_like(@board) { load_draft() }
+  if not progress.draft(@level).looks_like(@board) { load_draft(@level) }
 }
 
-fn load_draft() {
+fn resumed(chosen: Level) -> Attempt { Attempt(chosen, progress.draft(chosen)) }
+
+fn load_draft(chosen: Level) {
   replay.reset()
-  @board = progress.draft(@level)
-  @next_id = @board.first_free_id()
+  @attempt = resumed(chosen)
   @history.clear()
   forget_old_board()
 }
@@ -84,7 +82,7 @@ pub fn tidy() { replace_board(tidied(@board)) }
 
 pub fn clear() { replace_board(Board(@board.lanes)) }
 
-pub fn restore(saved: Board) { replace_board(rebuilt_like(@board, saved, @next_id)) }
+pub fn restore(saved: Board) { replace_board(rebuilt_like(@board, saved, @attempt.next_id)) }
 
 fn replace_board(changed: Board) {
   if changed == @board { return }
@@ -102,11 +100,12 @@ pub fn redo_change() {
   if @history.redo(edit changed) { put_on_bench(changed) }
 }
 
+pub fn judge() -> Report { @attempt.judge() }
+
 pub fn dismiss_refusal() { @refusal = none }
 
 fn put_on_bench(changed: Board) {
-  @board = changed
-  @next_id = max(@next_id, changed.first_free_id())
+  @attempt.change_board(changed)
   progress.save_draft(@level, changed)
   forget_old_board()
 }
@@ -114,6 +113,5 @@ fn put_on_bench(changed: Board) {
 fn forget_old_board() {
   @refusal = none
   hands.let_go()
-  referee.forget_report()
   replay.follow_change()
 }
