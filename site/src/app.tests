@@ -1,4 +1,5 @@
 import test_tabs { css, open_tab, wait }
+import ./audit { audit_page }
 import ./levels { all_levels }
 import ./player { hang, open_with }
 
@@ -80,9 +81,18 @@ test "a roll plays to its end with the sound on" {
   expect tab.is_visible("2 1 3, not sorted")
 }
 
-test "random clicks and keys never break the page" {
+test "random clicks and keys never break the page, or have it say something untrue" {
   set_time_limit(5m)
   tab = open_with(each("three", "jam-three", "jam-neighbors"), "12 / 23 / 12")
   tab.set_frame_rate(4)
-  tab.run_random_steps(120)
+  for step in 0..120 {
+    // Random steps seldom press Go, and a verdict has to be up before it can go stale.
+    if step % 5 == 0 and tab.count(css("dialog")) == 0 {
+      tab.press_in("Go", "enter")
+      expect audit_page(tab) != :no_verdict
+    }
+
+    tab.run_random_steps(1)
+    _ = audit_page(tab)
+  }
 }
