@@ -58,6 +58,12 @@ fn audit_roll(tab: BrowserTab, level: Level, places: [Place]) {
   jam = places.first_where(place => account.has(place_name(place)))
   jams = if jam is none { 0 } else { 1 }
   expect tab.count(css(".seesaw.stuck")) == jams and (level.has_jams or jam is none)
+  if jam is some((_, left, right)) {
+    // The first lane is drawn at 68, and they're 64 apart. The pivot is midway between the ends.
+    pivot = tab.attribute(css(".seesaw.stuck"), "transform")
+    expect pivot?.starts_with("translate({4 + 32 * (left + right)} ") == true
+  }
+
   if account.is_empty() { return }
   expect account.size == 2 + jams
   if account.last() == "…" { return }

@@ -2,6 +2,8 @@
 // model shares no code with the game. Rows and lanes count from 1.
 import random
 import test_tabs { BrowserTab, css }
+import ./audit { Place, audit_page, has_room, place_name, places_in, share_a_lane }
+import ./levels { Level, all_levels }
 import ./player { outcome, shows_board }
 
 with test_tabs
@@ -11,97 +13,151 @@ type Step = hang | take_down | drag | insert | tidy | clear | restore | undo | r
 data Piece { name: Int, row: Int, left: Int, right: Int }
 
 data Session {
+  level: Level,
+  best: List<Place>,
   pieces: List<Piece> = [],
   past: List<List<Piece>> = [],
   future: List<List<Piece>> = [],
   names_given: Int = 0,
   marbles: List<Text> = [],
   stuck: Int? = none,
+  has_verdict: Bool = false,
 }
-
-const lane_pairs = [(1, 2), (2, 3), (1, 3)]
-const first_places = [(1, 1, 2), (3, 1, 2), (5, 2, 3)]
-const best_places = [(1, 1, 3), (2, 2, 3), (3, 1, 2), (4, 1, 2), (5, 2, 3)]
 
 test "whatever is done to the board, a jam stays with its own seesaw" {
   set_time_limit(5m)
-  var rng = random.new(each(1, 2, 3)), session = Session {}
-  tab = player.open_with("jam-three", "12 / / 12 / / 23")
-  tab.store(:local, "seesaws.best", `{"boards":{"jam-three":"13 / 23 / 12 / 12 / 23"}}`)
+  _ = play_session("jam-three", "12 / / 12 / / 23", each(1, 2, 3))
+}
+
+test "a jam stays with its own seesaw when that shares its row with others" {
+  set_time_limit(5m)
+
+  // Some of each board's seesaws are in par's places, so that Restore leaves them up.
+  (level_id, board, seed): (Str, Str, u64) = each(
+    ("jam-four", "14 23 / / 13 24 / 12 34", 4),
+    ("jam-neighbors", "12 34 / 12 34 / / 23", 5),
+    ("jam-six", "15 24 / 13 25 46 / / 12 34 56", 6),
+    ("jam-eight", "17 24 36 58 / / 15 26 / 18 23 45", 7),
+  )
+
+  crowded = play_session(level_id, board, seed)
+  for step in [Step.drag, :restore, :undo, :redo] { expect crowded.has(step) }
+}
+
+// Returns the steps that changed the board while the stuck seesaw shared a row, before or after.
+fn play_session(level_id: Str, board: Str, seed: u64) -> List<Step> {
+  level = all_levels.first_where(it => it.id == level_id) else panic("no such level")
+  var rng = random.new(seed), session = Session { level, best: places_in(level.par) }
+  tab = player.open_with(level_id, board)
+  tab.store(:local, "seesaws.best", player.shelf_with(level_id, level.par))
   tab.resize(1280, 2200)
   tab.set_frame_rate(4)
-  session.pieces = first_places.map(place => session.new_piece(place))
+  session.pieces = places_in(board).map(place => session.new_piece(place))
   session.roll(tab, rng.below(4))
+  var crowded = List<Step>()
   for _ in 0..6 {
     // Undo and the moves come up more often, so that a jam lives through several of them.
     var steps: List<Step> = Step.all + [:undo, :undo, :drag, :drag, :hang]
     rng.shuffle(edit steps)
-    for step in steps {
-      landing_before = session.landing()
+    for step in steps + [:undo, :redo] {
+      before = copy session
       if not session.play(tab, step, rng.below(1000), rng.below(1000)) { continue }
-      expect shows_board(tab, session.pieces.map(piece => piece.place()))
-      stuck_lines = session.pieces.filter(piece => piece.name == session.stuck).map(stuck_line)
-      expect outcome(tab) == stuck_lines + [session.landing()]
-      expect tab.count(css(".seesaw.stuck")) == stuck_lines.size
-      if step is :insert | :tidy { expect outcome(tab).last() == landing_before }
+      session.compare_with(tab)
+      if step is :insert | :tidy { expect outcome(tab).last() == before.landing() }
+      if before.pieces != session.pieces and (before.is_crowded() or session.is_crowded()) {
+        crowded.push(step)
+      }
     }
   }
+
+  crowded
 }
 
-// Takes the step on the page and in the model. Returns false if it can't be taken now.
+fn Session.compare_with(self, tab: BrowserTab) {
+  expect shows_board(tab, @places())
+  stuck_lines: List<Text> = if @jam() is some(jam) { [place_name(jam)] } else { [] }
+  expect outcome(tab) == stuck_lines + [@landing()]
+  expect tab.count(css(".seesaw.stuck")) == stuck_lines.size
+  expect (audit_page(tab) != :no_verdict) == @has_verdict
+}
+
+// Takes the step on the page and in the model. Returns false if it can't be tried now.
 fn Session.play(edit self, tab: BrowserTab, step: Step, pick: Int, row_pick: Int) -> Bool {
   var pieces = copy @pieces
-  length = pieces.map(piece => piece.row).max() else 0
-  row = row_pick % (length + 1) + 1
+  length = audit.length(@places())
+  row = row_pick % min(length + 1, 20) + 1
   if pieces.is_empty() and step is :take_down | :drag | :insert | :clear { return false }
   match step {
     :hang => {
-      (left, right) = lane_pairs[pick % lane_pairs.size]
-      if is_taken(pieces, row) { return false }
+      free = @free_places(row)
+      if free.is_empty() { return false }
+      (_, left, right) = free[pick % free.size]
       player.hang(tab, row, left, right)
-      pieces.push(@new_piece((row, left, right)))
+      if right - left <= (@level.reach else 8) { pieces.push(@new_piece((row, left, right))) }
     }
     :take_down => tab.click(pieces.remove(pick % pieces.size).handle())
     :drag => {
-      if is_taken(pieces, row) { return false }
-      edit piece = pieces[pick % pieces.size]
-      tab.drag(piece.handle(), player.peg(row, 1))
-      piece.row = row
+      // Half of the drags are of the stuck seesaw.
+      stuck_at = pieces.find_where(it => pick < 500 and it.name == @stuck)
+      edit piece = pieces[stuck_at else (pick % pieces.size)]
+      if row == piece.row { return false }
+      if has_room(@places(), (row, piece.left, piece.right)) {
+        tab.drag(piece.handle(), player.peg(row, piece.left))
+        piece.row = row
+      } else {
+        tab.drag(piece.handle(), "Insert a row above row {row}")
+      }
     }
     :insert => {
       opened = min(row, length)
       tab.click("Insert a row above row {opened}")
       for edit piece in pieces {
-        if piece.row >= opened { piece.row += 1 }
+        if piece.row >= opened and length < 20 { piece.row += 1 }
       }
     }
     :tidy => {
-      if length == pieces.size { return false }
-      tab.click("Tidy")
-      for at in 0..pieces.size { pieces[at].row = at + 1 }
+      for at in 0..pieces.size {
+        in_the_way = pieces[..at].filter(it => share_a_lane(it.place(), pieces[at].place()))
+        pieces[at].row = (in_the_way.map(it => it.row).max() else 0) + 1
+      }
+
+      // The button is off when the board is tidy already, but the key isn't.
+      expect tab.is_disabled("Tidy") == (pieces == @pieces)
+      if pieces == @pieces { tab.press_in("Go", "t") } else { tab.click("Tidy") }
     }
     :clear => {
       tab.click("Clear")
       pieces = []
     }
     :restore => {
-      if pieces.map(piece => piece.place()) == best_places { return false }
+      if @places() == @best { return false }
       tab.click("Restore")
-      pieces = best_places.map(
+      pieces = (copy @best).map(
         place => pieces.first_where(piece => piece.place() == place) else @new_piece(place)
       )
     }
-    :undo => return step_through(tab, "Undo", edit @pieces, edit @past, edit @future)
-    :redo => return step_through(tab, "Redo", edit @pieces, edit @future, edit @past)
+    :undo | :redo => {
+      has_moved = if step == :undo {
+        step_through(tab, "Undo", edit @pieces, edit @past, edit @future)
+      } else {
+        step_through(tab, "Redo", edit @pieces, edit @future, edit @past)
+      }
+
+      if has_moved { @has_verdict = false }
+      return has_moved
+    }
     :roll => {
       @roll(tab, pick % 4)
       return true
     }
   }
 
+  // A change that's refused leaves the verdict up, and is no step for Undo.
+  if pieces == @pieces { return true }
   @past.push(@pieces)
   @future.clear()
-  @pieces = pieces.sorted_by(piece => piece.row)
+  @pieces = pieces.sorted_by(piece => piece.place())
+  @has_verdict = false
   true
 }
 
@@ -121,42 +177,53 @@ fn step_through(
 // The page chooses the marbles and the jam, and the model reads them off it.
 fn Session.roll(edit self, tab: BrowserTab, source: Int) {
   tab.click(if source == 0 { "Shuffle" } else { "Go" })
+  if source != 0 { @has_verdict = true }
   if source == 2 { tab.click(css(".tile:nth-child(5)")) }
   if source == 3 and tab.is_visible("Next failure") { tab.click("Next failure") }
   tab.type("Rows rolled", tab.attribute("Rows rolled", "max") else panic("no slider"))
-  @marbles = tab.texts(css(".account dd"))[0].words().list().map(word => Text(word))
-  @stuck = @pieces.first_where(piece => outcome(tab).has(stuck_line(piece)))?.name
+  @marbles = audit.labels(tab.texts(css(".account dd"))[0])
+  lines = outcome(tab)
+  @stuck = @pieces.first_where(piece => lines.has(place_name(piece.place())))?.name
+
+  if audit.passes(@level, @places()) { return }
+  if source is 1 | 3 { expect @landing().ends_with(", not sorted") }
+  if source == 1 {
+    // What's rolled is the very defeat that's named.
+    var named: List<Text> = ["Defeated by {@marbles.join(" ")}"]
+    if @jam() is some(jam) {
+      named.push("It slips when the seesaw in {place_name(jam)}, sticks.")
+    }
+
+    expect tab.texts(css(".verdict > *")) == named
+  }
 }
 
-fn Session.new_piece(edit self, place: (Int, Int, Int)) -> Piece {
+fn Session.new_piece(edit self, place: Place) -> Piece {
   @names_given += 1
   Piece { name: @names_given, row: place.0, left: place.1, right: place.2 }
 }
 
-fn Session.landing(self) -> Text {
-  var lanes = copy @marbles
-  for piece in @pieces {
-    (left, right) = (piece.left - 1, piece.right - 1)
-    if piece.name != @stuck and weight(lanes[left]) > weight(lanes[right]) {
-      lanes.swap(left, right)
+fn Session.places(self) -> List<Place> { @pieces.map(piece => piece.place()) }
+
+fn Session.free_places(self, row: Int) -> List<Place> {
+  var free = List<Place>()
+  for right in 1..=@level.lanes {
+    for left in 1..right {
+      if has_room(@places(), (row, left, right)) { free.push((row, left, right)) }
     }
   }
 
-  verdict = if lanes == lanes.sorted_by(label => weight(label)) { "sorted" } else { "not sorted" }
-  "{lanes.join(" ")}, {verdict}"
+  free
 }
 
-table weight(label: Str) -> Int {
-  "L" or "1" => 1
-  "2"        => 2
-  else       => 3
+fn Session.jam(self) -> Place? { @pieces.first_where(piece => piece.name == @stuck)?.place() }
+
+fn Session.is_crowded(self) -> Bool {
+  @jam() is some(jam) and @pieces.count(piece => piece.row == jam.0) > 1
 }
 
-// On three lanes, a row has room for only one seesaw.
-fn is_taken(pieces: [Piece], row: Int) -> Bool { pieces.any(piece => piece.row == row) }
+fn Session.landing(self) -> Text { audit.out_line(audit.landing(@places(), @jam(), @marbles)) }
 
-fn Piece.place(self) -> (Int, Int, Int) { (@row, @left, @right) }
+fn Piece.place(self) -> Place { (@row, @left, @right) }
 
 fn Piece.handle(self) -> Text { player.seesaw(@row, @left, @right) }
-
-fn stuck_line(piece: Piece) -> Text { "row {piece.row}, lanes {piece.left} and {piece.right}" }

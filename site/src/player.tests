@@ -6,13 +6,13 @@ import test_tabs { BrowserTab, css, open_tab }
 pub fn open_with(level_id: Str, board: Str) -> BrowserTab {
   tab = open_tab("/")
   tab.store(:local, "seesaws.level", json.quote(level_id))
-  tab.store(
-    :local,
-    "seesaws.drafts",
-    `{"boards":` + json.object().put(level_id, board).finish() + "}",
-  )
+  tab.store(:local, "seesaws.drafts", shelf_with(level_id, board))
   tab.reload()
   tab
+}
+
+pub fn shelf_with(level_id: Str, board: Str) -> Text {
+  `{"boards":` + json.object().put(level_id, board).finish() + "}"
 }
 
 pub fn peg(row: Int, lane: Int) -> Text { "Peg in row {row}, lane {lane}" }
