@@ -79,7 +79,7 @@ fn audit_roll(tab: BrowserTab, level: Level, places: [Place]) {
   expect tab.texts(css(".marble.astray")).sorted() == astray.sorted()
 }
 
-fn places_shown(tab: BrowserTab) -> List<Place> {
+pub fn places_shown(tab: BrowserTab) -> List<Place> {
   var places = List<Place>()
   for at in 1..=tab.count(css(".grip")) {
     name = tab.attribute(css(":nth-child({at} of .grip)"), "aria-label") else panic("no name")
