@@ -1,4 +1,6 @@
+import ./board { Board, Lane, LaneCount, Row }
 import ./hunt { Trial }
+import ./model { any_board }
 import ./notation { written }
 
 test "a marble never jumps, on any length of board" {
@@ -14,6 +16,27 @@ test "a marble never jumps, on any length of board" {
     }
 
     expect before.y > layout.tray_top
+  }
+}
+
+test "between rows, each marble is drawn in the lane where the model has it" (
+  lanes: LaneCount,
+  picks: List<(Row, Lane, Lane)>,
+  ranks: [Lane; 8],
+  jam_at: Lane,
+) {
+  // Few rows make for crowded ones.
+  board = any_board(lanes, picks.map(((row, a, b)) => (Row(row % 4), a, b)))
+  marbles = List.filled_by(lanes, lane => Int(lanes - lane)).sorted_by(number => ranks[number - 1])
+  trial = Trial { marbles, jam: board.seesaws.get(jam_at) }
+  (descent, layout) = (Descent(board, trial), Layout(board, 4))
+  for rows in 0..=board.length() + 1 {
+    upper = Board.holding(lanes, board.seesaws.filter(it => it.row < rows)) else panic("no room")
+    stage = model.landing(upper, trial.jam, marbles)
+    for start, number in marbles {
+      expect stage.find(number).map(lane => lane_x(lane))
+        == position(descent, layout, start, F64(rows)).x
+    }
   }
 }
 
