@@ -106,3 +106,12 @@ test "a board that only ties with the best doesn't replace it" {
   tab.click("Restore")
   expect shows_board(tab, [(1, 1, 2), (2, 2, 3), (3, 1, 2)])
 }
+
+test "another tab's change to this level ends the roll, so no seesaw inherits its jam" {
+  first = open_with("jam-two", "/ 12")
+  first.click("Go")
+  expect first.count(css(".seesaw.stuck")) == 1
+  hang(open_tab("/"), 1, 1, 2)
+  expect shows_board(first, [(1, 1, 2), (2, 1, 2)])
+  expect first.count(css(".seesaw.stuck, .account")) == 0
+}

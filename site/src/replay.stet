@@ -22,6 +22,11 @@ pub var is_playing = false
 // The page scrolls after the marbles, until the player scrolls it somewhere else.
 pub var is_followed = true
 
+// Otherwise a new seesaw could be given the stuck one's id, and with it the jam.
+tested claim if @trial is some(chosen) and chosen.jam is some(jam) {
+  jam.id < workshop.attempt.next_id
+}
+
 pub live descent = Descent(
   workshop.board,
   @trial?.carried_to(workshop.board) else opening_trial(workshop.board.lanes),
