@@ -93,9 +93,9 @@ pub fn places_shown(tab: BrowserTab) -> List<Place> {
 // Matches only a tile that has this pattern, with the right words and color.
 fn tile_selector(level: Level, places: [Place], marbles: [Text]) -> Text {
   (class, words) = if not is_in_order(landing(places, none, marbles)) {
-    (".unsorted", "not sorted")
+    (".unsorted:not(.jammed)", "not sorted")
   } else if not is_safe(level, places, marbles) {
-    (".jammed", "spoiled by a jam")
+    (".jammed:not(.unsorted)", "spoiled by a jam")
   } else {
     (":not(.unsorted, .jammed)", "sorted")
   }

@@ -20,6 +20,10 @@ test "a saved board that breaks a rule isn't loaded" {
   expect shows_board(tab, [(1, 1, 2), (2, 2, 3)])
 }
 
+test "a saved board with a plank that's too long for its level isn't loaded" {
+  expect shows_board(open_with("neighbors", "12 / 13"), [])
+}
+
 test "two tabs build on each other's work, and can't undo it" {
   (first, second) = (open_tab("/"), open_tab("/"))
   hang(first, 3, 1, 2)
@@ -97,6 +101,16 @@ test "the game can be played when the browser's storage is full" {
   hang(tab, 3, 1, 2)
   tab.click("Go")
   expect tab.is_visible("1,000 points")
+}
+
+test "the best board is the one with more stars, even if the other has more points" {
+  (one_star, two_stars) = ("12 34 / 13 24 / 23 / 14", "12 34 / 13 24 / / / 23")
+  (saved, built, before) = each((one_star, two_stars, 970), (two_stars, one_star, 960))
+  tab = open_with("four", built)
+  tab.store(:local, "seesaws.best", player.shelf_with("four", saved))
+  expect tab.is_visible("Best: {before}")
+  tab.click("Go")
+  expect tab.is_visible("Best: 960") and tab.count(css(".best .won")) == 2
 }
 
 test "a board that only ties with the best doesn't replace it" {
