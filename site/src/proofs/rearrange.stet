@@ -56,9 +56,7 @@ proof fn only_each_lanes_order_matters(a: [Seesaw], b: [Seesaw], jam: Seesaw?, m
     if b.find(last) is some(at) {
       // The last seesaw of one list is the lowest on both of its lanes, so it's last on them in the
       // other list too.
-      prove every later in at + 1..b.size { not share_a_lane(last, b[later]) } by {
-        prove a.has(b[later])
-      }
+      prove every later in at + 1..b.size { not share_a_lane(last, b[later]) }
 
       can_go_last(b, at, jam, marbles)
       only_each_lanes_order_matters(a[..a.size - 1], b[..at] + b[at + 1..], jam, marbles)
