@@ -9,7 +9,7 @@ that sorts every order. In the last eight of the seventeen levels, any one seesa
 - **Press Go.** The game hunts for an order that defeats your board, and rolls it in slow motion.
   Those marbles stay on the board while you mend it, so you see what each change does to them.
   A stuck seesaw stays stuck wherever you move it.
-- **Whittle.** There's a star for passing, one for few seesaws, and one for few rows.
+- **Whittle.** There's a star for passing, one for making par in seesaws, and one for par in rows.
 
 It's written in Stet, whose pages are experimental, and it has been tried only in Chromium.
 
@@ -28,20 +28,45 @@ These are proved for every board that can be built. The files are in site/src.
 | A board passes only if it sorts every pattern of light and heavy marbles, of which there are at most 256. In a hunt with jams, it must do so with no seesaw stuck, and with each one stuck. | hunt.stet |
 | A board that passes sorts any marbles at all, whatever they weigh, even with ties. | hunt.stet, patterns.stet |
 | If a board doesn't pass, the hunt gives an order of the numbered marbles that really comes out unsorted. So does each pattern that it marks as failing. A jam that it blames is one of the board's own seesaws, in a hunt with jams. | hunt.stet |
-| The landing that's worked out for a replay is the one that the rules give. | descent.stet |
-| No two seesaws on a board have the same id, which is checked each time that one is hung. When a roll is carried to a changed board, the seesaw with the stuck one's id is stuck, and no other is. | board.stet, hunt.stet |
-| Inserting a row or tidying never changes how any marbles come out, with or without a jam. | rearrange.stet |
-| A board earns a score only by passing, with jams if its level has them. Saving a seesaw or a row, at no cost in the other, always gains points. | score.stet |
+| The verdict that the game holds is about the open level's board as it stands, with jams just if that level has them. Changing the board drops it, and a level opens without one. So a pass means that this board sorts any marbles, and a defeat really defeats this board. | attempt.stet |
+| A replay starts with the marbles that it's given. In each row, every working seesaw sends its heavier marble right and the other marbles go straight on, down to the landing that the rules give. | descent.stet |
+| A marble's route has no gaps, crosses over just where a working seesaw has its heavier marble on the left, and agrees with the replay at every row. No two routes enter a row, or land, in the same lane. A marble is astray just if it lands where another weight belongs. | descent.stet |
+| No two seesaws on a board have the same id, and the next id is above them all. No change to the board winds that back. When a roll is carried to a changed board, the seesaw with the stuck one's id is stuck, and no other is. | board.stet, attempt.stet, hunt.stet |
+| Hanging a seesaw adds just that one, and taking one down removes just that one. | board.stet |
+| A move is refused just if another seesaw has one of its lanes in that row. Otherwise only its row changes, and the same seesaw is stuck as before. | rearrange.stet |
+| Restore gives a board that looks like the one that it's handed. A seesaw stays up just if that has one in its place, and a jam never passes to another seesaw. | rearrange.stet |
+| Inserting a row moves the seesaws from there on down by one, and is refused just if the board has 20 rows. Tidy only slides seesaws up, until none can rise any more. Neither changes how any marbles come out, with or without a jam. | rearrange.stet |
+| A board earns a score just if it passes, with jams if its level has them. The score counts that board's seesaws and rows against those of its own level's par board, for the points and stars that are given on this page. | score.stet, attempt.stet |
+| One score beats another just if it has more stars, or as many stars and more points. Saving a seesaw or a row, at no cost in the other, always gains points and beats the old score. | score.stet |
+
+The proofs stop at those files. None is about a handler, the browser's storage or what a view draws.
+
+## What's checked as the game runs
+
+The proofs take these for granted, and each is checked on every call. If a bug broke one, the game
+would stop that step with an error.
+
+- A board that's put on the bench has its level's lanes, and no plank that's too long for the level.
+- A seesaw that's hung has an id that isn't on the board, and Restore's new ids are above the old.
+- A seesaw that's moved is on the board.
+- A replay has one marble for each lane, and a route starts in one of those lanes.
 
 ## What's only tested
 
-- All that the page draws and says: that it hands the hunt the board on the screen, rolls the order
-  that was found, moves each marble along its true route, and drops a verdict when the board changes.
-- That every level can be passed at par, the exact points and stars, and the limits on reach.
-- That a seesaw keeps its id, and so its jam, through a drag, Restore, Undo and Redo, and that a new
-  seesaw never gets the id of one that's gone. jams.tests plays random sessions against a model.
-- Which rows Tidy and an inserted row put the seesaws in. Also Undo, dragging, the keys, saving, and
-  two tabs.
+- That the page shows the level, the board, the verdict and the score that the game holds, and rolls
+  the order that was found. audit.tests reads the board off the page, and works out what the verdict,
+  the tiles, the score and the landing should be. It runs after each random click or key in
+  app.tests, and after each step of the sessions below.
+- That each button and drag makes the change that it should, and that Undo and Redo bring back the
+  same seesaws, and so the same jam. jams.tests plays random sessions against a model, on three,
+  four, six and eight lanes.
+- That a new seesaw is given the next id, and that a stuck seesaw's id is below that even once it's
+  been taken down. The proof that Restore passes on no jam relies on this.
+- Saving, reloading, two tabs, and that each level keeps its best board. visits.tests plays random
+  sessions in two tabs against a model.
+- Reading and writing a board's notation, which is how the par boards and the saved boards are kept,
+  and that every level can be passed at par.
+- That each marble is drawn along its route. Also the layout and the keys.
 - The choice of notes. Nobody has listened to them.
 
 Nothing here shows that par is the best possible. The par boards are well-known sorting networks,
