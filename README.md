@@ -31,7 +31,7 @@ These are proved for every board that can be built. The files are in site/src.
 | The verdict that the game holds is about the open level's board as it stands, with jams just if that level has them. Changing the board drops it, and a level opens without one. So a pass means that this board sorts any marbles, and a defeat really defeats this board. | attempt.stet |
 | A replay starts with the marbles that it's given. In each row, every working seesaw sends its heavier marble right and the other marbles go straight on, down to the landing that the rules give. | descent.stet |
 | A marble's route has no gaps, crosses over just where a working seesaw has its heavier marble on the left, and agrees with the replay at every row. No two routes enter a row, or land, in the same lane. A marble is astray just if it lands where another weight belongs. | descent.stet |
-| No two seesaws on a board have the same id, and the next id is above them all. No change to the board winds that back. When a roll is carried to a changed board, the seesaw with the stuck one's id is stuck, and no other is. | board.stet, attempt.stet, hunt.stet |
+| No two seesaws on a board have the same id, and the next id is above them all. It starts over only when a saved board is loaded. When a roll is carried to a changed board, the seesaw with the stuck one's id is stuck, and no other is. | board.stet, attempt.stet, hunt.stet |
 | Hanging a seesaw adds just that one, and taking one down removes just that one. | board.stet |
 | A move is refused just if another seesaw has one of its lanes in that row. Otherwise only its row changes, and the same seesaw is stuck as before. | rearrange.stet |
 | Restore gives a board that looks like the one that it's handed. A seesaw stays up just if that has one in its place, and a jam never passes to another seesaw. | rearrange.stet |
@@ -61,7 +61,8 @@ would stop that step with an error.
   same seesaws, and so the same jam. jams.tests plays random sessions against a model, on three,
   four, six and eight lanes.
 - That a new seesaw is given the next id, and that a stuck seesaw's id is below that even once it's
-  been taken down. The proof that Restore passes on no jam relies on this.
+  been taken down. The proof that Restore passes on no jam relies on this. Opening a level, or
+  taking up another tab's change, ends the roll, so no jam outlives its ids.
 - Saving, reloading, two tabs, and that each level keeps its best board. visits.tests plays random
   sessions in two tabs against a model.
 - Reading and writing a board's notation, which is how the par boards and the saved boards are kept,
