@@ -129,3 +129,21 @@ test "another tab's change to this level ends the roll, so no seesaw inherits it
   expect shows_board(first, [(1, 1, 2), (2, 1, 2)])
   expect first.count(css(".seesaw.stuck, .account")) == 0
 }
+
+test "a change stays up when another tab has just saved a different level" {
+  tab = open_tab("/")
+  tab.store(:local, "seesaws.drafts", player.shelf_with("four", "12 34"), is_heard: false)
+  hang(tab, 3, 1, 2)
+  expect shows_board(tab, [(1, 1, 2), (2, 2, 3), (3, 1, 2)]) and tab.is_enabled("Undo")
+}
+
+test "a change to an outdated board gives way to the other tab's, and says so" {
+  tab = open_tab("/")
+  tab.store(:local, "seesaws.drafts", player.shelf_with("three", "13 / 23"), is_heard: false)
+  hang(tab, 3, 1, 2)
+  expect shows_board(tab, [(1, 1, 3), (2, 2, 3)])
+  hint = tab.texts(css(".hint"))
+  tab.reload()
+  expect shows_board(tab, [(1, 1, 3), (2, 2, 3)])
+  expect hint == ["Another tab has just changed this board."]
+}
