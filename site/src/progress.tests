@@ -1,4 +1,5 @@
-import test_tabs { css, open_tab }
+import test_tabs { BrowserTab, css, open_tab }
+import ./audit { places_in, places_shown }
 import ./player { hang, open_with, shows_board }
 
 with test_tabs
@@ -146,4 +147,57 @@ test "a change to an outdated board gives way to the other tab's, and says so" {
   tab.reload()
   expect shows_board(tab, [(1, 1, 3), (2, 2, 3)])
   expect hint == ["Another tab has just changed this board."]
+}
+
+type Change = hang | take_down | drag | insert | tidy | clear | restore | undo | redo
+
+// Every kind of change can be made to the board that this leaves.
+fn open_in_mid_work(browser: Str) -> BrowserTab {
+  tab = open_tab("/", browser: browser)
+  tab.store(:local, "seesaws.best", player.shelf_with("three", "12 / 23 / 12"))
+  for button in ["Insert a row above row 2", "Insert a row above row 1", "Undo"] {
+    tab.click(button)
+  }
+
+  tab
+}
+
+fn make(tab: BrowserTab, change: Change) {
+  match change {
+    :hang => hang(tab, 2, 1, 3)
+    :take_down => tab.click(player.seesaw(1, 1, 2))
+    :drag => tab.drag(player.seesaw(1, 1, 2), player.peg(4, 1))
+    :insert => tab.click("Insert a row above row 1")
+    :tidy => tab.click("Tidy")
+    :clear => tab.click("Clear")
+    :restore => tab.click("Restore")
+    :undo => tab.click("Undo")
+    :redo => tab.click("Redo")
+  }
+}
+
+test "no change erases a save that this tab hasn't heard of, and the board on show is the saved one" {
+  set_time_limit(3m)
+  (change, is_same_level) = (Change.all[each(0..Change.all.size)], each(true, false))
+  (tab, undisturbed) = (open_in_mid_work("shared"), open_in_mid_work("alone"))
+  theirs = "13 / / / 23"
+  saved = if is_same_level {
+    player.shelf_with("three", theirs)
+  } else {
+    `{"boards":{"three":"12 / / 23","four":"` + theirs + `"}}`
+  }
+
+  tab.store(:local, "seesaws.drafts", saved, is_heard: false)
+  make(tab, change)
+  make(undisturbed, change)
+  expected = if is_same_level { places_in(theirs) } else { places_shown(undisturbed) }
+  expect places_shown(tab) == expected
+  for button in ["Undo", "Redo"] {
+    expect tab.is_enabled(button) == (not is_same_level and undisturbed.is_enabled(button))
+  }
+
+  tab.reload()
+  expect places_shown(tab) == expected
+  if not is_same_level { tab.click("Forward a level") }
+  expect places_shown(tab) == places_in(theirs)
 }
