@@ -31,10 +31,15 @@ pub fn last_level_index() -> Int {
 
 pub fn save_level(level: Level) { @open_level.set(level.id) }
 
-pub fn draft(level: Level) -> Board { board_in(@drafts.value, level) else level.starting_board() }
+pub fn draft(level: Level) -> Board { draft_in(@drafts.value, level) }
 
-pub fn save_draft(level: Level, board: Board) {
-  @drafts.change(shelf => shelf.boards[level.id] = notation.write(board))
+// Returns false, and saves nothing, if another tab has already replaced the board that was changed.
+pub fn replace_draft(level: Level, before: Board, changed: Board) -> Bool {
+  @drafts.change(shelf => {
+    if not draft_in(shelf, level).looks_like(before) { return false }
+    shelf.boards[level.id] = notation.write(changed)
+    true
+  })
 }
 
 pub fn save_if_best(level: Level, record: Record) {
@@ -42,6 +47,10 @@ pub fn save_if_best(level: Level, record: Record) {
     if record_in(shelf, level) is some(best) and not record.score.beats(best.score) { return }
     shelf.boards[level.id] = notation.write(record.board)
   })
+}
+
+fn draft_in(shelf: Shelf, level: Level) -> Board {
+  board_in(shelf, level) else level.starting_board()
 }
 
 fn record_in(shelf: Shelf, level: Level) -> Record? {

@@ -100,8 +100,9 @@ test "the game can be played when the browser's storage is full" {
   tab = open_tab("/")
   tab.set_storage_full(true)
   hang(tab, 3, 1, 2)
-  tab.click("Go")
+  for button in ["Undo", "Redo", "Forward a level", "Back a level", "Go"] { tab.click(button) }
   expect tab.is_visible("1,000 points")
+  expect tab.has_text(css("[role=alert]"), "couldn't be saved")
 }
 
 test "the best board is the one with more stars, even if the other has more points" {

@@ -105,9 +105,15 @@ pub fn judge() -> Report { @attempt.judge() }
 pub fn dismiss_refusal() { @refusal = none }
 
 fn put_on_bench(changed: Board) {
-  @attempt.change_board(changed)
-  progress.save_draft(@level, changed)
-  forget_old_board()
+  // Saving comes first. If it finds news from another tab, it runs catch_up, which has to see the
+  // board as it was before this change.
+  if progress.replace_draft(copy @level, copy @board, changed) {
+    @attempt.change_board(changed)
+    forget_old_board()
+  } else {
+    load_draft(@level)
+    @refusal = "Another tab has just changed this board."
+  }
 }
 
 fn forget_old_board() {
