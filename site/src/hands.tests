@@ -54,3 +54,13 @@ test "a double click on the second peg leaves the new seesaw up" {
   tab.double_click(peg(3, 2))
   expect tab.is_visible(seesaw(3, 1, 2))
 }
+
+test "a press that's called off before it has moved doesn't take the seesaw down" {
+  tab = open_tab("/")
+  tab.point_at(seesaw(1, 1, 2), 20.0, 20.0)
+  tab.pointer_down()
+  tab.press("escape")
+  tab.point_at(peg(3, 1), 20.0, 20.0)
+  tab.pointer_up()
+  expect shows_board(tab, starting_board)
+}
