@@ -1,4 +1,5 @@
 import test_tabs { css, open_blank_tab, open_tab }
+import ./audit
 import ./player { peg, seesaw, shows_board }
 
 with test_tabs
@@ -63,4 +64,26 @@ test "a press that's called off before it has moved doesn't take the seesaw down
   tab.point_at(peg(3, 1), 20.0, 20.0)
   tab.pointer_up()
   expect shows_board(tab, starting_board)
+}
+
+test "once a press is interrupted, letting go of it does nothing" {
+  set_time_limit(3m)
+  tab = player.open_with("three", "12 / / 23")
+  tab.point_at(each(seesaw(1, 1, 2), peg(4, 1)), 20.0, 20.0)
+  tab.pointer_down()
+  if each(false, true) { tab.point_at(peg(4, 3), 20.0, 20.0) }
+  match each(0..3) {
+    0 => tab.press("escape")
+    1 => tab.press("t")
+    // Another tab puts a different seesaw under the pointer.
+    else => tab.store(:local, "seesaws.drafts", player.shelf_with("three", "13"))
+  }
+
+  (places, hint) = (audit.places_shown(tab), tab.texts(css(".hint")))
+  tab.pointer_up()
+  expect audit.places_shown(tab) == places and tab.texts(css(".hint")) == hint
+
+  // The next press is a tap again.
+  tab.click(peg(4, 2))
+  expect tab.is_visible("Now pick another peg in row 4.")
 }
