@@ -13,7 +13,10 @@ pub var anchor: Peg? = none
 var drag: Drag? = none
 var pointer_id = 0
 var pressed_at = (0.0, 0.0)
-var has_strayed = false
+
+// Whether the latest press can still end as a tap. It can't once it has strayed, or been called
+// off.
+var may_be_tap = true
 
 // The seesaw that would be hung if the drag ended now.
 pub live ghost: Seesaw? = match @drag {
@@ -32,24 +35,24 @@ pub fn tap_peg(peg: Peg) {
 }
 
 // A browser sends a click at the end of a drag too. A click from the keyboard has a count of 0.
-pub fn is_tap(click: PointerEvent) -> Bool { click.click_count == 0 or not @has_strayed }
+pub fn is_tap(click: PointerEvent) -> Bool { click.click_count == 0 or @may_be_tap }
 
 pub fn begin_drag(drag: Drag, press: PointerEvent) {
   if press.button != 0 { return }
   @drag = drag
   @pointer_id = press.id
   @pressed_at = (press.client_x, press.client_y)
-  @has_strayed = false
+  @may_be_tap = true
 }
 
 // The event has to come from an element that the drawing fills exactly.
 pub fn follow_drag(event: PointerEvent) {
   if @drag is none or event.id != @pointer_id { return }
   if (event.client_x - @pressed_at.0).hypot(event.client_y - @pressed_at.1) > tap_slack {
-    @has_strayed = true
+    @may_be_tap = false
   }
 
-  if not @has_strayed { return }
+  if @may_be_tap { return }
   layout = workshop.layout
   scale = layout.width() / event.width
   @drag = match @drag {
@@ -62,7 +65,7 @@ pub fn follow_drag(event: PointerEvent) {
 pub fn end_drag(release: PointerEvent) {
   if release.id != @pointer_id { return }
   finished = @drag.take() else return
-  if not @has_strayed { return }
+  if @may_be_tap { return }
   match finished {
     :drawing(from, lane) => finish_seesaw(from, lane)
     :sliding(seesaw, row) => workshop.move_seesaw(seesaw, row)
@@ -70,11 +73,13 @@ pub fn end_drag(release: PointerEvent) {
 }
 
 // The anchor stays, so that a finger can scroll the page between its two taps.
-pub fn cancel_drag() { @drag = none }
+pub fn cancel_drag() {
+  if @drag.take() is not none { @may_be_tap = false }
+}
 
 pub fn let_go() {
   @anchor = none
-  @drag = none
+  cancel_drag()
 }
 
 fn finish_seesaw(from: Peg, lane: Lane) {
