@@ -25,3 +25,11 @@ test "the arrows stop at the edges" {
 
   expect tab.is_focused(peg(4, 3))
 }
+
+test "the keys alone move a stuck seesaw, and it stays stuck" {
+  tab = player.open_with("jam-two", "12")
+  tab.press("g")
+  tab.press_in(seesaw(1, 1, 2), "shift+down")
+  expect shows_board(tab, [(2, 1, 2)]) and tab.is_focused(seesaw(2, 1, 2))
+  expect player.outcome(tab) == ["row 2, lanes 1 and 2", "2 1, not sorted"]
+}
