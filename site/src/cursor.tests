@@ -1,4 +1,5 @@
 import test_tabs { css, open_tab }
+import ./audit
 import ./player { peg, seesaw, shows_board }
 
 with test_tabs
@@ -32,4 +33,35 @@ test "the keys alone move a stuck seesaw, and it stays stuck" {
   tab.press_in(seesaw(1, 1, 2), "shift+down")
   expect shows_board(tab, [(2, 1, 2)]) and tab.is_focused(seesaw(2, 1, 2))
   expect player.outcome(tab) == ["row 2, lanes 1 and 2", "2 1, not sorted"]
+}
+
+test "the keys take any seesaw to each row that has room for it, and the jam stays with its own" {
+  board = "14 23 / 12 / 34 / 13 24 / / 23"
+  var others = audit.places_in(board)
+  var moved = others.remove(each(0..7))
+  tab = player.open_with("jam-four", board)
+  tab.press("s")
+  jam = tab.texts(css(".account .jam"))
+  expect jam.size == 1
+  is_stuck = jam == [audit.place_name(moved)]
+  (_, left, right) = copy moved
+  free_rows =
+    List.filled_by(20, at => at + 1).filter(row => audit.has_room(others, (row, left, right)))
+
+  // It goes to the bottom and then to the top, with one press too many at each.
+  down = free_rows.filter(row => row > moved.0) + [20]
+  up = free_rows.reversed()[1..] + [free_rows[0]]
+  tab.focus(seesaw(moved.0, left, right))
+  for (key, rows) in [("shift+down", down), ("shift+up", up)] {
+    for row in rows {
+      tab.press(key)
+      moved.0 = row
+      expect shows_board(tab, others + [moved]) and tab.is_focused(seesaw(row, left, right))
+      expect tab.texts(css(".account .jam"))
+        == if is_stuck { [audit.place_name(moved)] } else { jam }
+    }
+
+    expect tab.is_visible("There's no room for this seesaw any further that way.")
+    _ = audit.audit_page(tab)
+  }
 }
