@@ -5,7 +5,8 @@ lanes with seesaws, each of which sends the heavier of its two marbles to the ri
 that sorts every order. In the last eight of the seventeen levels, any one seesaw may stick.
 
 - **Build.** Drag between two pegs in a row, or tap both. Tap a seesaw to take it down, or drag it to
-  another row with a mouse. Tap a row's number to insert a row. The arrow keys and Enter work too.
+  another row with a mouse. Tap a row's number to insert a row. The arrow keys and Enter work too,
+  and Shift with the up or down arrow moves a seesaw to the next row that has room for it.
 - **Press Go.** The game hunts for an order that defeats your board, and rolls it in slow motion.
   Those marbles stay on the board while you mend it, so you see what each change does to them.
   A stuck seesaw stays stuck wherever you move it.

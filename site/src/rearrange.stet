@@ -104,6 +104,19 @@ pub fn with_seesaw_moved(take board: Board, seesaw: Seesaw, row: Row) -> Board? 
   if board.hang(Seesaw { ..seesaw, row }) { board } else { none }
 }
 
+pub type Direction = up | down
+
+// The nearest row in this direction that has room for the seesaw, if there is one.
+pub fn next_free_row(board: Board, seesaw: Seesaw, direction: Direction) -> Row? {
+  free = List
+    .filled_by(max_rows, row => Row(row))
+    .filter(row => board.has_room_for(Seesaw { ..seesaw, row }))
+  match direction {
+    :up => free.last_where(row => row < seesaw.row)
+    :down => free.first_where(row => row > seesaw.row)
+  }
+}
+
 // Moving a stuck seesaw doesn't free it, and moving another doesn't disturb the jam.
 pub proof fn a_move_keeps_the_jam(board: Board, seesaw: Seesaw, row: Row, trial: Trial) {
   require board.seesaws.has(seesaw)

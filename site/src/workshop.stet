@@ -7,7 +7,7 @@ import ./hunt { Report }
 import ./layout { Layout }
 import ./levels { Level, all_levels }
 import ./progress
-import ./rearrange { rebuilt_like, tidied, with_row_opened, with_seesaw_moved }
+import ./rearrange { Direction, next_free_row, rebuilt_like, tidied, with_row_opened, with_seesaw_moved }
 import ./replay
 import ./score { cost_of }
 
@@ -69,6 +69,17 @@ pub fn move_seesaw(seesaw: Seesaw, row: Row) {
     some(changed) => replace_board(changed)
     none => @refusal = no_room
   }
+}
+
+// Returns the row that the seesaw ends up in.
+pub fn nudge_seesaw(seesaw: Seesaw, direction: Direction) -> Row {
+  row = next_free_row(@board, seesaw, direction) else {
+    @refusal = "There's no room for this seesaw any further that way."
+    return seesaw.row
+  }
+
+  move_seesaw(seesaw, row)
+  row
 }
 
 pub fn open_row(row: Row) {

@@ -3,6 +3,7 @@
 import ../cursor { Spot }
 import ../hands
 import ../layout { Band, Peg, Plank, lane_gap, lane_x, side_margin, tier_gap }
+import ../rearrange { Direction }
 import ../wording { peg_name, seesaw_name }
 import ../workshop
 
@@ -43,6 +44,20 @@ view SeesawHandle(plank: Plank) {
     cursor.move_to(@spot)
   }
 
+  fn press(key: KeyEvent) {
+    if not key.shift { return }
+    direction: Direction = match key.key {
+      "ArrowUp" => :up
+      "ArrowDown" => :down
+      else => return
+    }
+
+    key.prevent_default()
+    key.stop_propagation()
+    row = workshop.nudge_seesaw(plank.seesaw, direction)
+    cursor.move_to(Spot { row, lane: plank.seesaw.left })
+  }
+
   seesaw = plank.seesaw
   (left, right) = (lane_x(seesaw.left), lane_x(seesaw.right))
 
@@ -54,6 +69,7 @@ view SeesawHandle(plank: Plank) {
     span={right - left + 44.0}
     aria-label="Take down {seesaw_name(seesaw)}"
     on.click={if hands.is_tap(event) { tap() }}
+    on.keydown={press(event)}
     on.pointerdown={hands.begin_drag(:sliding(seesaw, seesaw.row), event)}
     on.pointermove={}
   />
