@@ -132,3 +132,11 @@ test "Shuffle rolls every marble, with a jam only on a sticky day, and gives no 
   expect tab.count(css(".seesaw.stuck")) == jams
   expect tab.is_visible("Go hunts for an order that defeats your board.")
 }
+
+test "the keys alone can roll a pattern that comes out sorted" {
+  tab = open_tab("/")
+  tab.press("g")
+  tab.focus("Next failure")
+  for key in ["tab", "down", "right", "enter"] { tab.press(key) }
+  expect tab.is_focused("H L H: sorted") and marbles_drawn(tab) == "H L H"
+}
