@@ -1,4 +1,4 @@
-import test_tabs { css, open_tab, wait }
+import test_tabs { BrowserTab, css, open_tab, wait }
 import ./audit { audit_page }
 import ./levels { all_levels }
 import ./player { hang, open_with }
@@ -95,4 +95,35 @@ test "random clicks and keys never break the page, or have it say something untr
     tab.run_random_steps(1)
     _ = audit_page(tab)
   }
+}
+
+test "Tab and the arrows reach every control that a mouse can press" {
+  set_time_limit(3m)
+  tab = open_with(each("three", "jam-six"), "12 / 23 / 12")
+  tab.click("Go")
+  tab.click("Pause")
+  var reached = List<Text>()
+  tab.focus("Levels")
+  for _ in 0..25 {
+    note_focus(tab, edit reached)
+    tab.press("tab")
+  }
+
+  var explored = 0
+  while explored < reached.size {
+    for key in ["left", "right", "up", "down"] {
+      tab.press_in(reached[explored], key)
+      note_focus(tab, edit reached)
+    }
+
+    explored += 1
+  }
+
+  expect reached.size == tab.count(css("button:enabled, input:enabled"))
+}
+
+fn note_focus(tab: BrowserTab, edit reached: List<Text>) {
+  if tab.count(css(":focus")) == 0 { return }
+  name = tab.name_of(css(":focus"))
+  if not reached.has(name) { reached.push(name) }
 }
