@@ -100,6 +100,6 @@ The page uses the starter's look, icons, dialog, tooltips, shortcuts and extra/u
 - extra/sortable reorders lists, and a seesaw is dropped on a row that may refuse it.
 - extra/zoomable and extra/gestures pan by dragging, which here draws a seesaw.
 - extra/data_table is for rows of records, and the pattern tiles are one picture.
-- list_keys moves along one axis, and the board has two.
+- list_keys moves along one axis, and the board and the tiles have two.
 - toasts would show a refusal in a corner, over Go on a phone, so it's shown by the board.
 - tabs would hide one of the two groups of levels, which fit in one dialog.

@@ -23,7 +23,8 @@ pub view Help(on.close) {
     <p>
       "Go tries every pattern of light (L) and heavy (H) marbles. That's enough! If a 5 could land "
       "left of a 4, call everything from 5 up heavy, and that pattern goes wrong too. On sticky "
-      "days, each pattern must also come out right with each seesaw stuck in turn."
+      "days, each pattern must also come out right with each seesaw stuck in turn. Pick a "
+      "pattern's tile to roll it, or Tab to the tiles and use the arrows and Enter."
     </p>
     <h3>"Scoring"</h3>
     <p>

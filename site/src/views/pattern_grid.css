@@ -1,7 +1,7 @@
 p { font-size: 0.85rem; }
 
-.tiles { display: grid; grid-template-columns: repeat(16, 1fr); gap: 2px; }
-.tiles.pictured { grid-template-columns: repeat(4, 1fr); gap: 4px; }
+.tiles { display: grid; grid-template-columns: repeat(var(--columns), 1fr); gap: 2px; }
+.tiles.pictured { gap: 4px; }
 
 .tile {
   all: unset;
@@ -19,6 +19,7 @@ p { font-size: 0.85rem; }
 .tile.unsorted { border-radius: 2px; background: #e5584b; }
 .tile.jammed { border-radius: 2px; background: #c956b6; }
 .tile:hover, .tile[aria-pressed="true"] { outline: 2px solid var(--foreground); }
+.tile:focus-visible { z-index: 1; outline: 3px double var(--foreground); outline-offset: 1px; }
 .pictured .tile { height: 24px; }
 
 i { width: 7px; height: 7px; margin: 1px; border-radius: 50%; background: white; }

@@ -15,6 +15,24 @@ table outcome(finding: Finding) -> Str {
 }
 
 pub view PatternGrid(report: Report) {
+  // The tiles are one stop for the Tab key, and the arrow keys move among them.
+  var current = 0
+
+  live columns = if report.board.lanes <= most_lanes_pictured { 4 } else { 16 }
+
+  fn press(key: KeyEvent) {
+    target = match key.key {
+      "ArrowLeft" => @current - 1
+      "ArrowRight" => @current + 1
+      "ArrowUp" => @current - @columns
+      "ArrowDown" => @current + @columns
+      else => return
+    }
+
+    key.prevent_default()
+    if 0 <= target < report.findings.size { Window.focus("tile-{target}") }
+  }
+
   lanes = report.board.lanes
 
   <section class="sheet" aria-label="Patterns">
@@ -25,20 +43,21 @@ pub view PatternGrid(report: Report) {
       }
     </header>
     <p class="tally">{tally(report)}</p>
-    <div class="tiles" class.pictured={lanes <= most_lanes_pictured}>
+    <div class="tiles" class.pictured={lanes <= most_lanes_pictured} style.--columns={@columns} on.keydown={press(event)}>
       for code, finding in report.findings key code {
         weights = pattern(lanes, code)
         label = "{marble_list(weights)}: {outcome(finding)}"
-        // The keyboard has Next failure, in place of up to 256 stops for the Tab key.
         <button
+          id="tile-{code}"
           class="tile"
           class.unsorted={finding is :unsorted}
           class.jammed={finding is :unsorted_by_jam(_)}
-          tabindex="-1"
+          tabindex={if code == @current { 0 } else { -1 }}
           aria-label={label}
           data-tip={label}
           aria-pressed={replay.descent.trial.marbles == weights}
           style.animation-delay="{700 * code / report.findings.size}ms"
+          on.focus={@current = code}
           on.click={referee.roll_pattern(code)}
         >
           if lanes <= most_lanes_pictured {
