@@ -1,4 +1,4 @@
-import test_tabs { css, open_tab, wait }
+import test_tabs { BrowserTab, css, open_tab, wait }
 import ./player { hang, marbles_drawn, outcome, peg, seesaw }
 
 with test_tabs
@@ -116,4 +116,26 @@ test "a seesaw that's brought back after another roll was chosen is no longer st
     each(("Go", ["1 2, sorted"]), ("Roll again", ["row 1, lanes 1 and 2", "2 1, not sorted"]))
   for button in ["Go", "Clear", roll, "Undo"] { tab.click(button) }
   expect outcome(tab) == expected
+}
+
+// Starts a slow roll with a key, and waits until it has taken the top of the page out of sight.
+fn roll_down_a_long_board() -> BrowserTab {
+  tab = player.open_with("eight", "12 /".repeat(18))
+  tab.resize(1280, 500)
+  tab.set_reduced_motion(true)
+  tab.set_frame_rate(10)
+  tab.press("g")
+  wait(7s)
+  expect page_top(tab) < 0.0
+  tab
+}
+
+fn page_top(tab: BrowserTab) -> F64 { tab.bounding_box(css(".game")).y }
+
+test "the page stays where the Home key takes it, though the marbles roll on" {
+  set_time_limit(2m)
+  tab = roll_down_a_long_board()
+  tab.press("home")
+  wait(4s)
+  expect page_top(tab) == 0.0 and tab.is_visible("Pause")
 }
