@@ -139,3 +139,35 @@ test "the page stays where the Home key takes it, though the marbles roll on" {
   wait(4s)
   expect page_top(tab) == 0.0 and tab.is_visible("Pause")
 }
+
+type Distraction = wheel | page_up | arrow | tab_key | board_keys | first_peg
+
+test "once the player scrolls or starts on the board, the page keeps still until the next roll" {
+  set_time_limit(4m)
+  tab = roll_down_a_long_board()
+  match Distraction.all[each(0..Distraction.all.size)] {
+    :wheel => tab.scroll_by(peg(4, 5), 0.0, -50.0)
+    :page_up => tab.press("pageup")
+    :arrow => tab.press("up")
+    :tab_key => tab.press("tab")
+    :board_keys => tab.press_in(peg(4, 5), "up")
+    :first_peg => tab.click(peg(4, 5))
+  }
+
+  wait(500ms)
+  left_at = page_top(tab)
+  wait(3s)
+  expect page_top(tab) == left_at and tab.is_visible("Pause")
+  tab.click("Shuffle")
+  wait(6s)
+  expect page_top(tab) < left_at
+}
+
+test "the page goes on following the marbles when their pace is changed" {
+  set_time_limit(2m)
+  tab = roll_down_a_long_board()
+  tab.click("Slow motion")
+  left_at = page_top(tab)
+  wait(2s)
+  expect page_top(tab) < left_at
+}
