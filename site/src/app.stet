@@ -13,9 +13,19 @@ import ./views/verdict { Verdict }
 view Page() {
   var listener = shortcuts.Listener()
 
+  // The page has to keep still between the two taps that hang a seesaw. A press among the results
+  // is about the roll, so that doesn't count.
+  task notice_presses {
+    run while replay.is_followed
+
+    await Window.wait_for_press_outside(".results")
+    replay.stop_following()
+  }
+
   <div
     class="game"
     on.keydown={
+      replay.notice_key(event)
       if @listener.press(event, commands.with_keys) is some(command) { commands.run(command) }
     }
   >

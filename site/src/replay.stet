@@ -10,6 +10,12 @@ pub table Pace | rows_per_second: F64 {
   brisk        | 1.6
 }
 
+// These scroll the page, or move the focus and take the page with it.
+const scrolling_keys: List<Text> = [
+  "ArrowUp", "ArrowDown", "ArrowLeft", "ArrowRight", "PageUp", "PageDown", "Home", "End", " ",
+  "Tab",
+]
+
 // The marbles that wait in the hopper before anything has been rolled.
 const opening_order = [6, 3, 8, 2, 5, 7, 1, 4]
 
@@ -19,7 +25,7 @@ pub var time = 0.0
 pub var pace = Pace.slow
 pub var is_playing = false
 
-// The page scrolls after the marbles, until the player scrolls it somewhere else.
+// The page scrolls after the marbles, until the player scrolls it or turns to something else.
 pub var is_followed = true
 
 // Otherwise a new seesaw could be given the stuck one's id, and with it the jam.
@@ -90,6 +96,12 @@ task advance {
 
   @is_playing = false
 }
+
+pub fn notice_key(key: KeyEvent) {
+  if scrolling_keys.has(key.key) { @is_followed = false }
+}
+
+pub fn stop_following() { @is_followed = false }
 
 task notice_scrolling {
   run while @is_followed
