@@ -1,4 +1,4 @@
-import test_tabs { css, open_tab }
+import test_tabs { BrowserTab, css, open_tab }
 import ./audit
 import ./player { peg, seesaw, shows_board }
 
@@ -63,5 +63,31 @@ test "the keys take any seesaw to each row that has room for it, and the jam sta
 
     expect tab.is_visible("There's no room for this seesaw any further that way.")
     _ = audit.audit_page(tab)
+  }
+}
+
+fn open_long_board(width: Int, height: Int) -> BrowserTab {
+  tab = player.open_with("jam-eight", "12 /".repeat(19))
+  tab.resize(width, height)
+  tab.set_reduced_motion(true)
+  tab
+}
+
+// It's inside the window, and the bar that Go is in doesn't cover it.
+fn focus_is_in_sight(tab: BrowserTab, window_height: Int) -> Bool {
+  focused = tab.bounding_box(css(":focus"))
+  is_covered =
+    tab.count(css(".launch :focus")) == 0 and focused.overlaps(tab.bounding_box(css(".launch")))
+  middle = focused.y + focused.height / 2.0
+  0.0 < middle < F64(window_height) and not is_covered
+}
+
+test "in a narrow window, the arrows don't take the focus behind Go" {
+  set_time_limit(2m)
+  tab = open_long_board(640, 700)
+  tab.focus(peg(1, 3))
+  for _ in 0..19 {
+    tab.press("down")
+    expect focus_is_in_sight(tab, 700)
   }
 }
