@@ -91,3 +91,24 @@ test "in a narrow window, the arrows don't take the focus behind Go" {
     expect focus_is_in_sight(tab, 700)
   }
 }
+
+test "in each layout, whatever the keys go to is in sight" {
+  set_time_limit(4m)
+  (width, height) = each((1280, 560), (900, 560), (640, 700), (360, 700))
+  tab = open_long_board(width, height)
+  tab.click("Go")
+  tab.click("Pause")
+
+  // Through the controls to the last row of tiles and back, and then down the board and back.
+  tab.focus(peg(1, 3))
+  for (key, times) in [
+    ("tab", 7), ("down", 15), ("up", 15), ("shift+tab", 7), ("down", 19), ("up", 19),
+  ] {
+    for _ in 0..times {
+      tab.press(key)
+      expect focus_is_in_sight(tab, height)
+    }
+  }
+
+  expect tab.is_focused(peg(1, 3))
+}
