@@ -50,6 +50,9 @@ main {
 .results { grid-area: results; }
 .brief, .results { position: sticky; top: 1rem; display: grid; gap: 0.75rem; }
 
+/* The results stay put as the page scrolls, so in a short window they have to scroll by themselves. */
+.results { max-height: calc(100vh - 2rem); overflow-y: auto; }
+
 .sheet {
   display: grid;
   gap: 0.7rem;
@@ -68,9 +71,11 @@ main {
 }
 
 @media (width < 48rem) {
+  /* These keep the end of the page, and whatever is scrolled to, clear of the bar that Go is in. */
   .game { padding-bottom: 14rem; }
+  html { scroll-padding-bottom: 14rem; }
   main { grid-template: "brief" "bench" "results" / minmax(0, 1fr); gap: 0.75rem; }
-  .results { position: static; }
+  .results { position: static; max-height: none; overflow-y: visible; }
 }
 
 @media (prefers-reduced-motion: no-preference) {

@@ -24,5 +24,5 @@ svg { display: block; width: 100%; }
 #follower { position: absolute; width: 100%; scroll-margin-block: 4rem; pointer-events: none; }
 
 @media (width < 48rem) {
-  #follower { scroll-margin-bottom: 15rem; }
+  #follower { scroll-margin-bottom: 1rem; }
 }
