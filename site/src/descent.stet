@@ -46,6 +46,7 @@ pub type Descent { pub readonly board: Board, pub readonly trial: Trial, stages:
 pub fn Descent.new(board: Board, trial: Trial) -> Descent {
   require trial.marbles.size == board.lanes
   claim result.board == board and result.trial == trial
+  claim never panics
 
   var stages = List<List<Int>>()
   for row in 0..board.length() {

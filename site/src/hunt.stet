@@ -70,6 +70,9 @@ pub type Report {
 pub fn Report.new(board: Board, has_jams: Bool) -> Report {
   claim result.board == board and result.has_jams == has_jams
 
+  // The only recursion is in `pattern`, which goes one call deeper for each lane.
+  claim never panics except ["deep recursion"]
+
   var findings = List<Finding>()
   for code in 0..pattern_count(board.lanes) {
     findings.push(examine(board, has_jams, pattern(board.lanes, code)))
@@ -93,6 +96,8 @@ pub fn Report.defeat(self) -> Trial? {
   claim if result is some(trial) and trial.jam is some(jam) {
     @has_jams and @board.seesaws.has(jam)
   }
+
+  claim never panics except ["deep recursion"]
 
   // A failure that needs no jam is easier to learn from, so it comes first.
   code = @findings.find(:unsorted) else try @findings.find_where(finding => finding != :sorted)

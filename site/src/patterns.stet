@@ -16,7 +16,7 @@ pub fn are_light_and_heavy(marbles: [Int]) -> Bool {
 }
 
 pub fn pattern_count(lanes: LaneCount) -> Int {
-  claim result <= 256
+  claim 4 <= result <= 256
 
   1 << lanes
 }

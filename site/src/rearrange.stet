@@ -72,6 +72,8 @@ pub fn with_row_opened(board: Board, opened: Row) -> Board? {
       }
   }
 
+  claim never panics
+
   var seesaws = List<Seesaw>()
   for seesaw in board.seesaws {
     row = if seesaw.row < opened { seesaw.row } else { try Row.of(seesaw.row + 1) }

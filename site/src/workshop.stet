@@ -7,7 +7,9 @@ import ./hunt { Report }
 import ./layout { Layout }
 import ./levels { Level, all_levels }
 import ./progress
-import ./rearrange { Direction, next_free_row, rebuilt_like, tidied, with_row_opened, with_seesaw_moved }
+import ./rearrange {
+  Direction, next_free_row, rebuilt_like, tidied, with_row_opened, with_seesaw_moved,
+}
 import ./replay
 import ./score { cost_of }
 

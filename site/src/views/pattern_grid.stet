@@ -43,7 +43,12 @@ pub view PatternGrid(report: Report) {
       }
     </header>
     <p class="tally">{tally(report)}</p>
-    <div class="tiles" class.pictured={lanes <= most_lanes_pictured} style.--columns={@columns} on.keydown={press(event)}>
+    <div
+      class="tiles"
+      class.pictured={lanes <= most_lanes_pictured}
+      style.--columns={@columns}
+      on.keydown={press(event)}
+    >
       for code, finding in report.findings key code {
         weights = pattern(lanes, code)
         label = "{marble_list(weights)}: {outcome(finding)}"
