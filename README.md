@@ -18,6 +18,23 @@ It's written in Stet, whose pages are experimental, and it has been tried only i
     stet prove --thorough
     stet test --thorough --scripts     # needs Node 22.15 or later, and Chromium
 
+## Open questions for the owner
+
+The spec doesn't settle these. Each says what the game does today, and what it could do.
+
+1. **Should a finger be able to move a seesaw?** Swiping up or down scrolls the page, so on a touch
+   screen a seesaw has to be taken down and hung anew, which frees it if it was stuck. That roll can
+   then come out sorted, though Go still defeats the board. A long press could pick a seesaw up.
+2. **Should Undo outlast leaving a level?** It doesn't, nor a reload, so a board that's been cleared or
+   replaced by Restore is then gone, unless it was the best. Each level could keep its own steps.
+3. **Is "best" the most stars, or the most points?** It's stars first, so a board of 960 points with two
+   stars replaces one of 970 with one, and the figure beside "Best" goes down. Both could be kept.
+4. **Is one notice enough when saving fails?** The player is told once. If another tab saves meanwhile,
+   this one saves no more of its boards until it's reloaded, even once there's room. A warning could
+   stay up for as long as that lasts.
+5. **Must boards outlast a crash?** A browser that's killed can lose the last minute of saves. Stet's
+   `:unsent` storage wouldn't, but what players have already saved would have to be moved there.
+
 ## The rules, and what's proved
 
 These are proved for every board that can be built. The files are in site/src.
@@ -32,13 +49,17 @@ These are proved for every board that can be built. The files are in site/src.
 | The verdict that the game holds is about the open level's board as it stands, with jams just if that level has them. Changing the board drops it, and a level opens without one. So a pass means that this board sorts any marbles, and a defeat really defeats this board. | attempt.stet |
 | A replay starts with the marbles that it's given. In each row, every working seesaw sends its heavier marble right and the other marbles go straight on, down to the landing that the rules give. | descent.stet |
 | A marble's route has no gaps, crosses over just where a working seesaw has its heavier marble on the left, and agrees with the replay at every row. No two routes enter a row, or land, in the same lane. A marble is astray just if it lands where another weight belongs. | descent.stet |
-| No two seesaws on a board have the same id, and the next id is above them all. It starts over only when a saved board is loaded. When a roll is carried to a changed board, the seesaw with the stuck one's id is stuck, and no other is. | board.stet, attempt.stet, hunt.stet |
+| No two seesaws on a board have the same id, and the next id is above them all. No change to the board winds it back. When a roll is carried to a changed board, the seesaw with the stuck one's id is stuck, and no other is. | board.stet, attempt.stet, hunt.stet |
 | Hanging a seesaw adds just that one, and taking one down removes just that one. | board.stet |
 | A move is refused just if another seesaw has one of its lanes in that row. Otherwise only its row changes, and the same seesaw is stuck as before. | rearrange.stet |
 | Restore gives a board that looks like the one that it's handed. A seesaw stays up just if that has one in its place, and a jam never passes to another seesaw. | rearrange.stet |
 | Inserting a row moves the seesaws from there on down by one, and is refused just if the board has 20 rows. Tidy only slides seesaws up, until none can rise any more. Neither changes how any marbles come out, with or without a jam. | rearrange.stet |
 | A board earns a score just if it passes, with jams if its level has them. The score counts that board's seesaws and rows against those of its own level's par board, for the points and stars that are given on this page. | score.stet, attempt.stet |
 | One score beats another just if it has more stars, or as many stars and more points. Saving a seesaw or a row, at no cost in the other, always gains points and beats the old score. | score.stet |
+
+The hunt, a replay's stages and routes, a move, Tidy, Restore and an inserted row are also proved not
+to stop with an error, given the conditions below. For the hunt, that assumes room on the stack for
+one call for each lane. The other rules are about calls that return.
 
 The proofs stop at those files. None is about a handler, the browser's storage or what a view draws.
 
@@ -62,13 +83,16 @@ would stop that step with an error.
   same seesaws, and so the same jam. jams.tests plays random sessions against a model, on three,
   four, six and eight lanes.
 - That a new seesaw is given the next id, and that a stuck seesaw's id is below that even once it's
-  been taken down. The proof that Restore passes on no jam relies on this. Opening a level, or
-  taking up another tab's change, ends the roll, so no jam outlives its ids.
+  been taken down. The proof that Restore passes on no jam relies on this. Ids start over only on
+  opening a level or taking up another tab's change, and both end the roll.
 - Saving, reloading, two tabs, and that each level keeps its best board. visits.tests plays random
-  sessions in two tabs against a model.
+  sessions in two tabs against a model, and progress.tests makes every kind of change in a tab that
+  has missed another's save.
 - Reading and writing a board's notation, which is how the par boards and the saved boards are kept,
   and that every level can be passed at par.
-- That each marble is drawn along its route. Also the layout and the keys.
+- That each marble is drawn along its route, the layout, and when the page follows the marbles.
+- That the keys reach every control, move a seesaw to each row that has room, and keep the focus in
+  sight. cursor.tests tries four sizes of window.
 - The choice of notes. Nobody has listened to them.
 
 Nothing here shows that par is the best possible. The par boards are well-known sorting networks,
@@ -90,7 +114,10 @@ or, on levels with jams or short planks, the best that a computer search found.
 - Every level is open from the start, and a peek at its par board costs nothing.
 - The browser keeps each level's current board and its best. Scores aren't saved: the best boards are
   hunted again on each visit. If two tabs have the same level open, each takes up the other's changes
-  and forgets its own Undo steps.
+  and forgets its own Undo steps. A change that's made before that news arrives is dropped, and the
+  page says so.
+- The page scrolls after the marbles until the player scrolls it, moves the focus with the keys, or
+  presses outside the results. It follows again at the next roll, or on Play.
 - Sound is off until it's turned on.
 
 ## Stet's parts
