@@ -1,14 +1,18 @@
 // What a player does and sees, for the page tests. Rows and lanes count from 1.
 import json
-import test_tabs { BrowserTab, css, open_tab }
+import test_tabs { BrowserTab, css, open_blank_tab }
 
 // Opens a level with this board on the bench, as if it had been left there on an earlier visit.
 pub fn open_with(level_id: Str, board: Str) -> BrowserTab {
-  tab = open_tab("/")
+  tab = open_blank_tab()
+  visit_with(tab, level_id, board)
+  tab
+}
+
+pub fn visit_with(tab: BrowserTab, level_id: Str, board: Str) {
   tab.store(:local, "seesaws.level", json.quote(level_id))
   tab.store(:local, "seesaws.drafts", shelf_with(level_id, board))
-  tab.reload()
-  tab
+  tab.visit("/")
 }
 
 pub fn shelf_with(level_id: Str, board: Str) -> Text {
