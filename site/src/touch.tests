@@ -1,4 +1,5 @@
 // A finger on a phone's screen.
+import random
 import test_tabs { BrowserTab, css, open_blank_tab, wait }
 import ./audit { places_in, places_shown }
 import ./player { outcome, seesaw }
@@ -68,6 +69,140 @@ test "a seesaw that's held at the bottom of the screen scrolls the page to the l
   expect places_shown(tab) == places_in("/ 12".repeat(14))
 }
 
+test "wherever a finger takes a seesaw, all that follows is the same as with a mouse" {
+  set_time_limit(4m)
+  (level_id, board, seed): (Str, Str, u64) =
+    each(("jam-three", "13 / / 23 / 12", 1), ("jam-six", "15 24 / 13 25 46 / / 12 34 56", 2))
+
+  (phone, desktop) = (open_on_phone(level_id, board), player.open_with(level_id, board))
+  phone.resize(390, 2200)
+  desktop.resize(1280, 2200)
+  for tab in [phone, desktop] {
+    tab.click("Go")
+    tab.click(css(":nth-child(1 of .tile.jammed)"))
+    tab.type("Rows rolled", tab.attribute("Rows rolled", "max") else panic("no slider"))
+  }
+
+  var rng = random.new(seed), moves = 0, refusals = 0
+  for _ in 0..16 {
+    places = places_shown(desktop)
+    (from, left, right) = places[rng.below(places.size)]
+    row = rng.below(audit.length(places) + 1) + 1
+    hold(phone, seesaw(from, left, right))
+    slide_to_row(phone, row)
+    desktop.point_at(seesaw(from, left, right), 20.0, 12.0)
+    desktop.pointer_down()
+    desktop.point_at(css(".field"), 100.0, row_middle(desktop, row) - board_top(desktop))
+    expect all_that_shows(phone) == all_that_shows(desktop)
+    refusals += desktop.count(css(".outline.blocked"))
+
+    phone.finger_up()
+    desktop.pointer_up()
+    expect all_that_shows(phone) == all_that_shows(desktop)
+    if places_shown(phone) != places { moves += 1 }
+    _ = audit.audit_page(phone)
+  }
+
+  expect moves > 0 and refusals > 0
+  for _ in 0..moves {
+    for tab in [phone, desktop] { tab.click("Undo") }
+    expect all_that_shows(phone) == all_that_shows(desktop)
+  }
+
+  expect is_untouched(phone, board)
+}
+
+test "in each layout a finger reaches both ends of the longest board, and only the edges scroll" {
+  set_time_limit(4m)
+  (width, height) = each((390, 800), (320, 568), (800, 390), (1280, 800))
+  rest = "/ 34 ".repeat(19)
+  tab = open_on_phone("jam-eight", "12 {rest}")
+  tab.resize(width, height)
+  bottom = bottom_of_sight(tab, window_height: F64(height))
+  hold(tab, seesaw(1, 1, 2))
+  for (y, row) in [(bottom - 5.0, 20), (5.0, 1)] {
+    before = board_top(tab)
+    for share in [0.3, 0.7, 0.5] {
+      slide_to(tab, bottom * share)
+      wait(500ms)
+      expect board_top(tab) == before
+    }
+
+    slide_to(tab, y)
+    wait(8s)
+    expect 0.0 < row_middle(tab, row) < bottom
+    tab.finger_up()
+    expect tab.is_visible(seesaw(row, 1, 2))
+    hold(tab, seesaw(row, 1, 2))
+  }
+}
+
+test "a seesaw that's picked up at the edge of the screen stays put until the finger heads there" {
+  set_time_limit(2m)
+  board = "12 /".repeat(14)
+  tab = open_on_phone("jam-two", board)
+  (y, inward) = each((20.0, 12.0), (bottom_of_sight(tab) - 20.0, -12.0))
+  tab.scroll_by(css(".field"), 0.0, row_middle(tab, 7) - y)
+  wait(1s)
+  before = board_top(tab)
+
+  // Naming the seesaw would have the test scroll it clear of the edge.
+  tab.finger_down(css("body"), 195.0, y + 8.0 - tab.bounding_box(css("body")).y)
+  wait(2s)
+  expect tab.count(css(".held")) == 1 and board_top(tab) == before
+  slide_to(tab, y + 8.0 + inward)
+  wait(1s)
+  tab.finger_up()
+  expect board_top(tab) == before and is_untouched(tab, board)
+}
+
+test "once a touch is interrupted, held or not, it neither moves a seesaw nor scrolls by itself" {
+  set_time_limit(4m)
+  board = "12 / {"/ 34 ".repeat(12)}"
+  tab = open_on_phone("jam-four", board)
+  tab.finger_down(seesaw(1, 1, 2), 20.0, 20.0)
+  stage = each(0..3)
+  if stage > 0 { wait(1s) }
+  if stage > 1 { slide_to(tab, bottom_of_sight(tab) - 5.0) }
+  interruption = each(0..4)
+  match interruption {
+    0 => tab.cancel_touch()
+    1 => tab.press("escape")
+    2 => tab.finger_down(player.peg(1, 4), 20.0, 10.0, finger: 2)
+    else => tab.store(:local, "seesaws.drafts", player.shelf_with("jam-four", "{board} / 12"))
+  }
+
+  (places, before) = (places_shown(tab), board_top(tab))
+  wait(1s)
+  expect tab.count(css(".held, .outline")) == 0 and board_top(tab) == before
+  if interruption != 0 { tab.finger_up() }
+  expect places_shown(tab) == places and tab.is_disabled("Undo")
+}
+
+test "a swipe from a seesaw never picks it up, whichever way it sets off and however long it lasts" {
+  tab = open_on_phone("three", "12 / 23")
+  (x, y) = each((20.0, -40.0), (80.0, 20.0), (32.0, 20.0))
+  tab.finger_down(seesaw(1, 1, 2), 20.0, 20.0)
+  tab.finger_move(seesaw(1, 1, 2), x, y)
+  wait(1s)
+  expect tab.count(css(".held")) == 0
+  slide_to_row(tab, 3)
+  tab.finger_up()
+  expect is_untouched(tab, "12 / 23")
+}
+
+// The board, the outline, the hint, the verdict, the roll and the tools that can be used.
+fn all_that_shows(tab: BrowserTab) -> (List<audit.Place>, List<Text>) {
+  var lines = tab.texts(css(".hint, .verdict, .account, .tools :enabled"))
+  for outline in [".outline.blocked", ".outline:not(.blocked)"] {
+    if tab.count(css(outline)) > 0 {
+      lines.push("{outline} {tab.attribute(css(outline), "d") else ""}")
+    }
+  }
+
+  (places_shown(tab), lines)
+}
+
 fn open_on_phone(level_id: Str, board: Str) -> BrowserTab {
   tab = open_blank_tab(browser: "phone")
   tab.add_touch_screen()
@@ -79,7 +214,7 @@ fn open_on_phone(level_id: Str, board: Str) -> BrowserTab {
 }
 
 fn hold(tab: BrowserTab, target: Str) {
-  tab.finger_down(target, 20.0, 20.0)
+  tab.finger_down(target, 20.0, 10.0)
   wait(1s)
 }
 
@@ -95,7 +230,11 @@ fn row_middle(tab: BrowserTab, row: Int) -> F64 {
   number.y + number.height / 2.0
 }
 
-fn bottom_of_sight(tab: BrowserTab) -> F64 { tab.bounding_box(css(".launch")).y }
+// In a narrow window, the bar that Go is in lies over the bottom of the page.
+fn bottom_of_sight(tab: BrowserTab, window_height: F64 = 800.0) -> F64 {
+  bar = tab.bounding_box(css(".launch"))
+  if bar.x == 0.0 { bar.y } else { window_height }
+}
 
 fn is_untouched(tab: BrowserTab, board: Str) -> Bool {
   places_shown(tab) == places_in(board)
