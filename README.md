@@ -5,8 +5,9 @@ lanes with seesaws, each of which sends the heavier of its two marbles to the ri
 that sorts every order. In the last eight of the seventeen levels, any one seesaw may stick.
 
 - **Build.** Drag between two pegs in a row, or tap both. Tap a seesaw to take it down, or drag it to
-  another row with a mouse. Tap a row's number to insert a row. The arrow keys and Enter work too,
-  and Shift with the up or down arrow moves a seesaw to the next row that has room for it.
+  another row. A finger holds it first, until it lights up. Tap a row's number to insert a row. The
+  arrow keys and Enter work too, and Shift with the up or down arrow moves a seesaw to the next row
+  that has room for it.
 - **Press Go.** The game hunts for an order that defeats your board, and rolls it in slow motion.
   Those marbles stay on the board while you mend it, so you see what each change does to them.
   A stuck seesaw stays stuck wherever you move it.
@@ -22,17 +23,14 @@ It's written in Stet, whose pages are experimental, and it has been tried only i
 
 The spec doesn't settle these. Each says what the game does today, and what it could do.
 
-1. **Should a finger be able to move a seesaw?** Swiping up or down scrolls the page, so on a touch
-   screen a seesaw has to be taken down and hung anew, which frees it if it was stuck. That roll can
-   then come out sorted, though Go still defeats the board. A long press could pick a seesaw up.
-2. **Should Undo outlast leaving a level?** It doesn't, nor a reload, so a board that's been cleared or
+1. **Should Undo outlast leaving a level?** It doesn't, nor a reload, so a board that's been cleared or
    replaced by Restore is then gone, unless it was the best. Each level could keep its own steps.
-3. **Is "best" the most stars, or the most points?** It's stars first, so a board of 960 points with two
+2. **Is "best" the most stars, or the most points?** It's stars first, so a board of 960 points with two
    stars replaces one of 970 with one, and the figure beside "Best" goes down. Both could be kept.
-4. **Is one notice enough when saving fails?** The player is told once. If another tab saves meanwhile,
+3. **Is one notice enough when saving fails?** The player is told once. If another tab saves meanwhile,
    this one saves no more of its boards until it's reloaded, even once there's room. A warning could
    stay up for as long as that lasts.
-5. **Must boards outlast a crash?** A browser that's killed can lose the last minute of saves. Stet's
+4. **Must boards outlast a crash?** A browser that's killed can lose the last minute of saves. Stet's
    `:unsent` storage wouldn't, but what players have already saved would have to be moved there.
 
 ## The rules, and what's proved
@@ -82,6 +80,9 @@ would stop that step with an error.
 - That each button and drag makes the change that it should, and that Undo and Redo bring back the
   same seesaws, and so the same jam. jams.tests plays random sessions against a model, on three,
   four, six and eight lanes.
+- That a finger's move leaves the same board, jam and landing as a mouse's. Both end in the same
+  proved move, and touch.tests compares them over random drags. It also tries swipes, interruptions
+  and scrolling at the edges, with Chromium's simulated touches. Nobody has tried a real phone.
 - That a new seesaw is given the next id, and that a stuck seesaw's id is below that even once it's
   been taken down. The proof that Restore passes on no jam relies on this. Ids start over only on
   opening a level or taking up another tab's change, and both end the roll.
@@ -116,6 +117,9 @@ or, on levels with jams or short planks, the best that a computer search found.
   hunted again on each visit. If two tabs have the same level open, each takes up the other's changes
   and forgets its own Undo steps. A change that's made before that news arrives is dropped, and the
   page says so.
+- A finger picks a seesaw up after resting on it for 0.35 seconds. If it strays before then, it's a
+  swipe, and moves nothing. A held seesaw scrolls the page within 48 pixels of the top or the bottom
+  of what can be seen, once the finger has moved that way, and until that end of the board shows.
 - The page scrolls after the marbles until the player scrolls it, moves the focus with the keys, or
   presses outside the results. It follows again at the next roll, or on Play.
 - Sound is off until it's turned on.
@@ -125,7 +129,8 @@ or, on levels with jams or short planks, the best that a computer search found.
 The page uses the starter's look, icons, dialog, tooltips, shortcuts and extra/undo. It leaves these:
 
 - extra/sortable reorders lists, and a seesaw is dropped on a row that may refuse it.
-- extra/zoomable and extra/gestures pan by dragging, which here draws a seesaw.
+- extra/zoomable and extra/gestures pan by dragging, which here draws a seesaw, and gestures has no
+  long press.
 - extra/data_table is for rows of records, and the pattern tiles are one picture.
 - list_keys moves along one axis, and the board and the tiles have two.
 - toasts would show a refusal in a corner, over Go on a phone, so it's shown by the board.

@@ -1,22 +1,35 @@
 // What the player is in the middle of doing to the board.
 import ./board { Lane, Row, Seesaw }
+import ./edges { Track }
 import ./layout { Peg }
 import ./workshop
 
 // A press that strays by no more than this many pixels is still a tap.
 const tap_slack = 8.0
 
-pub type Drag = drawing(from: Peg, to: Lane) | sliding(seesaw: Seesaw, to: Row)
+// A finger picks a seesaw up by resting on it for this long. Until then it may be starting a swipe.
+const hold_time = 350ms
+
+pub type Drag = drawing(from: Peg, to: Lane) | resting(Seesaw) | sliding(seesaw: Seesaw, to: Row)
 
 // The first end of a seesaw that's being hung by two taps.
 pub var anchor: Peg? = none
 var drag: Drag? = none
 var pointer_id = 0
+var is_finger = false
 var pressed_at = (0.0, 0.0)
+var track = Track(0.0)
+var has_strayed = false
 
-// Whether the latest press can still end as a tap. It can't once it has strayed, or been called
-// off.
+// Whether the latest press can still end as a tap. It can't once it has strayed, picked a seesaw
+// up, or been called off.
 var may_be_tap = true
+
+// The seesaw that a finger has picked up.
+pub live held: Seesaw? = match @drag {
+  some(:sliding(seesaw, _)) if @is_finger => seesaw
+  else => none
+}
 
 // The seesaw that would be hung if the drag ended now.
 pub live ghost: Seesaw? = match @drag {
@@ -37,37 +50,71 @@ pub fn tap_peg(peg: Peg) {
 // A browser sends a click at the end of a drag too. A click from the keyboard has a count of 0.
 pub fn is_tap(click: PointerEvent) -> Bool { click.click_count == 0 or @may_be_tap }
 
-pub fn begin_drag(drag: Drag, press: PointerEvent) {
+pub fn press_peg(peg: Peg, press: PointerEvent) { begin_drag(:drawing(peg, peg.lane), press) }
+
+pub fn press_seesaw(seesaw: Seesaw, press: PointerEvent) {
+  begin_drag(if press.touch { :resting(seesaw) } else { :sliding(seesaw, seesaw.row) }, press)
+}
+
+fn begin_drag(drag: Drag, press: PointerEvent) {
   if press.button != 0 { return }
   @drag = drag
   @pointer_id = press.id
+  @is_finger = press.touch
   @pressed_at = (press.client_x, press.client_y)
+  @track = Track(press.client_y)
+  @has_strayed = false
   @may_be_tap = true
+}
+
+task pick_up {
+  run while @drag is some(:resting(_))
+  restart on @pointer_id
+
+  await sleep(hold_time)
+  some(:resting(seesaw)) = @drag else return
+  @may_be_tap = false
+  @drag = :sliding(seesaw, seesaw.row)
+}
+
+// A scroll brings a pointermove, so the outline keeps up with the row that's under the finger.
+task scroll_at_edges {
+  run while @held is not none and @has_strayed
+
+  var last_frame = await Window.next_frame()
+  loop {
+    now = await Window.next_frame()
+    edges.scroll_toward(@track, min(now - last_frame, 100.0) / 1000.0)
+    last_frame = now
+  }
 }
 
 // The event has to come from an element that the drawing fills exactly.
 pub fn follow_drag(event: PointerEvent) {
   if @drag is none or event.id != @pointer_id { return }
   if (event.client_x - @pressed_at.0).hypot(event.client_y - @pressed_at.1) > tap_slack {
+    @has_strayed = true
     @may_be_tap = false
   }
 
-  if @may_be_tap { return }
+  if not @has_strayed { return }
+  @track.move_to(event.client_y)
   layout = workshop.layout
   scale = layout.width() / event.width
   @drag = match @drag {
     some(:drawing(from, _)) => :drawing(from, layout.lane_nearest(event.x * scale))
     some(:sliding(seesaw, _)) => :sliding(seesaw, layout.row_nearest(event.y * scale))
-    none => none
+    some(:resting(_)) | none => none
   }
 }
 
 pub fn end_drag(release: PointerEvent) {
   if release.id != @pointer_id { return }
   finished = @drag.take() else return
-  if @may_be_tap { return }
+  if not @has_strayed { return }
   match finished {
     :drawing(from, lane) => finish_seesaw(from, lane)
+    :resting(_) => {}
     :sliding(seesaw, row) => workshop.move_seesaw(seesaw, row)
   }
 }

@@ -8,6 +8,7 @@
 .plank { fill: var(--maple); stroke: #3a2410; stroke-width: 1; }
 .pan { fill: var(--brass); stroke: #3a2410; stroke-width: 1; stroke-linejoin: round; }
 .pivot { fill: #3a2410; }
+.glow { fill: rgb(255 225 150 / 0.3); stroke: var(--maple); stroke-width: 2; }
 
 .outline { stroke: var(--maple); stroke-width: 12; stroke-linecap: round; opacity: 0.6; }
 .outline.blocked { stroke: #ff6f61; opacity: 0.8; }

@@ -31,7 +31,7 @@ view PegHandle(peg: Peg, y: F64) {
     aria-label={peg_name(peg)}
     aria-pressed={hands.anchor == peg}
     on.click={if hands.is_tap(event) { tap() }}
-    on.pointerdown={hands.begin_drag(:drawing(peg, peg.lane), event)}
+    on.pointerdown={hands.press_peg(peg, event)}
     on.pointermove={}
   />
 }
@@ -70,7 +70,9 @@ view SeesawHandle(plank: Plank) {
     aria-label="Take down {seesaw_name(seesaw)}"
     on.click={if hands.is_tap(event) { tap() }}
     on.keydown={press(event)}
-    on.pointerdown={hands.begin_drag(:sliding(seesaw, seesaw.row), event)}
+    // Some browsers open their menu when a finger rests.
+    on.contextmenu={if event.touch { event.prevent_default() }}
+    on.pointerdown={hands.press_seesaw(seesaw, event)}
     on.pointermove={}
   />
 }

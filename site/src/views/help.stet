@@ -15,9 +15,9 @@ pub view Help(on.close) {
     <h3>"Building"</h3>
     <p>
       "Drag from one peg to another in its row, or tap them both. Tap a seesaw to take it down, or "
-      "drag it to another row with a mouse. Tap a row's number to make room above it. With a "
-      "keyboard, Tab to the board and use the arrows and Enter. Shift with the up or down arrow "
-      "moves a seesaw."
+      "drag it to another row. With a finger, hold it until it lights up, and then slide it. Tap "
+      "a row's number to make room above it. With a keyboard, Tab to the board and use the arrows "
+      "and Enter. Shift with the up or down arrow moves a seesaw."
     </p>
     <h3>"The hunt"</h3>
     <p>

@@ -21,6 +21,8 @@ pub view Playfield() {
       on.pointermove={hands.follow_drag(event)}
       on.pointerup={hands.end_drag(event)}
       on.pointercancel={hands.cancel_drag()}
+      // Otherwise the browser would take the finger that's holding a seesaw, and scroll with it.
+      on.touchmove={if hands.held is not none { event.prevent_default() }}
     >
       <svg viewBox="0 0 {layout.width()} {layout.height()}" role="img" aria-label="The board">
         <Backboard layout={layout}/>
