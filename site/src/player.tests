@@ -52,3 +52,8 @@ pub fn marbles_drawn(tab: BrowserTab) -> Text {
 
 // The "Stuck" line, if there is one, and the "Out" line.
 pub fn outcome(tab: BrowserTab) -> List<Text> { tab.texts(css(".account dd"))[1..] }
+
+pub fn open_level(tab: BrowserTab, title: Str) {
+  tab.click("Levels")
+  tab.click(css(".name", showing: title))
+}

@@ -31,8 +31,7 @@ test "a verdict lasts until its board or its level changes, and each level keeps
       who = rng.below(2)
       if step == :open_level {
         chosen = rng.below(shelf.size)
-        visitors[who].tab.click("Levels")
-        visitors[who].tab.click(css(".name", showing: shelf[chosen].level.title))
+        player.open_level(visitors[who].tab, shelf[chosen].level.title)
         if chosen != visitors[who].level_at {
           visitors[who] = Visitor { tab: visitors[who].tab, level_at: chosen }
           last_opened = chosen
