@@ -57,3 +57,7 @@ pub fn open_level(tab: BrowserTab, title: Str) {
   tab.click("Levels")
   tab.click(css(".name", showing: title))
 }
+
+pub fn warns(tab: BrowserTab) -> Bool {
+  tab.count(css("[role=alert]"), showing: "couldn't be saved") > 0
+}
