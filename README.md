@@ -27,10 +27,7 @@ The spec doesn't settle these. Each says what the game does today, and what it c
    replaced by Restore is then gone, unless it was the best. Each level could keep its own steps.
 2. **Is "best" the most stars, or the most points?** It's stars first, so a board of 960 points with two
    stars replaces one of 970 with one, and the figure beside "Best" goes down. Both could be kept.
-3. **Is one notice enough when saving fails?** The player is told once. If another tab saves meanwhile,
-   this one saves no more of its boards until it's reloaded, even once there's room. A warning could
-   stay up for as long as that lasts.
-4. **Must boards outlast a crash?** A browser that's killed can lose the last minute of saves. Stet's
+3. **Must boards outlast a crash?** A browser that's killed can lose the last minute of saves. Stet's
    `:unsent` storage wouldn't, but what players have already saved would have to be moved there.
 
 ## The rules, and what's proved
@@ -89,6 +86,9 @@ would stop that step with an error.
 - Saving, reloading, two tabs, and that each level keeps its best board. visits.tests plays random
   sessions in two tabs against a model, and progress.tests makes every kind of change in a tab that
   has missed another's save.
+- That the warning shows just while something is unsaved, and that a reload loses nothing when it
+  doesn't. shortage.tests plays two tabs against a model while storage fills and empties, and
+  saving.tests checks that the warning covers nothing, in four sizes of window.
 - Reading and writing a board's notation, which is how the par boards and the saved boards are kept,
   and that every level can be passed at par.
 - That each marble is drawn along its route, the layout, and when the page follows the marbles.
@@ -117,6 +117,12 @@ or, on levels with jams or short planks, the best that a computer search found.
   hunted again on each visit. If two tabs have the same level open, each takes up the other's changes
   and forgets its own Undo steps. A change that's made before that news arrives is dropped, and the
   page says so.
+- Whatever can't be saved waits in its tab, and is saved at the next change to any board, or the next
+  pass. Meanwhile there's a warning under the verdict. On a phone that's under the board, and "Not
+  saved" shows beside Go. It shows too if all that's unsaved is which level is open.
+- An unsaved board gives way to a different one that another tab has saved on its level. The page
+  says so at once if that level is open, and otherwise at the next change, pass or change of level.
+  Of two best boards the better stays, and on a tie the one that's saved.
 - A finger picks a seesaw up after resting on it for 0.35 seconds. If it strays before then, it's a
   swipe, and moves nothing. A held seesaw scrolls the page within 48 pixels of the top or the bottom
   of what can be seen, once the finger has moved that way, and until that end of the board shows.
@@ -133,5 +139,6 @@ The page uses the starter's look, icons, dialog, tooltips, shortcuts and extra/u
   long press.
 - extra/data_table is for rows of records, and the pattern tiles are one picture.
 - list_keys moves along one axis, and the board and the tiles have two.
-- toasts would show a refusal in a corner, over Go on a phone, so it's shown by the board.
+- toasts would show a refusal in a corner, over Go on a phone, so it's shown by the board. The
+  warning about saving isn't a toast or a slot's own notice either, since it mustn't cover anything.
 - tabs would hide one of the two groups of levels, which fit in one dialog.

@@ -1,6 +1,7 @@
 import widgets/shortcuts
 import widgets/tooltips
 import ./commands
+import ./progress
 import ./referee
 import ./replay
 import ./views/bench { Bench }
@@ -8,6 +9,7 @@ import ./views/brief { Brief }
 import ./views/masthead { Masthead }
 import ./views/pattern_grid { PatternGrid }
 import ./views/transport { Transport }
+import ./views/unsaved { UnsavedWarning }
 import ./views/verdict { Verdict }
 
 view Page() {
@@ -35,6 +37,7 @@ view Page() {
       <Bench/>
       <div class="results">
         <Verdict/>
+        if not progress.is_all_saved { <UnsavedWarning/> }
         if replay.has_begun { <Transport/> }
         if referee.report is some(report) { <PatternGrid report={report}/> }
       </div>

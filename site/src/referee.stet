@@ -18,7 +18,8 @@ pub fn go() {
   }
 
   if @earned_score is some(earned) {
-    progress.save_if_best(workshop.level, Record { board: found.board, score: earned })
+    progress.keep_if_best(workshop.level, Record { board: found.board, score: earned })
+    workshop.save()
   }
 }
 

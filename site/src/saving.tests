@@ -82,6 +82,16 @@ test "of an unsaved best board and another tab's, the better stays" {
   }
 }
 
+test "the page counts the boards that it has given up, when there are several" {
+  tab = open_with_unsaved_board()
+  tab.click("Forward a level")
+  hang(tab, 1, 1, 2)
+  tab.set_storage_full(false)
+  tab.store(:local, "seesaws.drafts", `{"boards":{"three":"13","four":"14"}}`)
+  expect tab.texts(css(".hint")) == ["Another tab has just changed 2 of your boards."]
+  expect places_shown(tab) == places_in("14")
+}
+
 test "the warning goes when Undo leaves nothing unsaved" {
   tab = open_with_unsaved_board()
   tab.click("Undo")

@@ -40,6 +40,16 @@ pub fn level_tags(level: Level) -> List<Text> {
   }
 }
 
+pub fn clash_notice(lost: [Level], open: Level) -> Text {
+  boards = match lost {
+    [level] if level == open => "this board"
+    [level] => "the board on {level.title}"
+    else => "{lost.size} of your boards"
+  }
+
+  "Another tab has just changed {boards}."
+}
+
 pub fn against_par(earned: Score) -> Text {
   var gaps = List<Text>()
   for (extra, one, many) in [

@@ -12,13 +12,14 @@ import ./rearrange {
 }
 import ./replay
 import ./score { cost_of }
+import ./wording { clash_notice }
 
 const no_room = "A lane can't touch two seesaws in the same row."
 
 pub var attempt = resumed(all_levels[progress.last_level_index()])
 pub var history = undo.History<Board>.new()
 
-// Why the latest change was refused, if it was.
+// Why the latest change was refused, or gave way to another tab's, if it did.
 pub var refusal: Text? = none
 
 pub live level = @attempt.level
@@ -47,6 +48,7 @@ fn load_draft(chosen: Level) {
   @attempt = resumed(chosen)
   @history.clear()
   forget_old_board()
+  report_clashes()
 }
 
 pub fn hang(seesaw: Seesaw) {
@@ -118,15 +120,22 @@ pub fn judge() -> Report { @attempt.judge() }
 pub fn dismiss_refusal() { @refusal = none }
 
 fn put_on_bench(changed: Board) {
-  // Saving comes first. If it finds news from another tab, it runs catch_up, which has to see the
-  // board as it was before this change.
-  if progress.replace_draft(copy @level, copy @board, changed) {
-    @attempt.change_board(changed)
-    forget_old_board()
-  } else {
-    load_draft(@level)
-    @refusal = "Another tab has just changed this board."
-  }
+  progress.change_draft(@level, @board, changed)
+  @attempt.change_board(changed)
+  forget_old_board()
+  save()
+}
+
+// Saving may find that another tab has got there first.
+pub fn save() {
+  progress.save()
+  catch_up()
+  report_clashes()
+}
+
+fn report_clashes() {
+  lost = progress.drop_overtaken()
+  if not lost.is_empty() { @refusal = clash_notice(lost, @level) }
 }
 
 fn forget_old_board() {

@@ -1,18 +1,21 @@
 // The Go button, and what the hunt found.
 import icons { Icon }
 import ../hunt { Report }
+import ../progress
 import ../referee
 import ../score { Score }
 import ../wording { against_par, marble_list, seesaw_name }
 import ../workshop
 import ./bench { CommandButton }
 import ./goals { Stars }
+import ./unsaved { UnsavedBadge }
 
 pub view Verdict() {
   <section class="launch sheet" aria-label="Verdict">
     <div class="buttons">
       <CommandButton command={:go} icon={icons.search} class="primary go"/>
       <CommandButton command={:shuffle} icon={icons.shuffle}/>
+      if not progress.is_all_saved { <UnsavedBadge/> }
     </div>
     <div class="verdict" role="status">
       match referee.report {

@@ -1,0 +1,5 @@
+.badge { align-self: center; }
+
+@media (width >= 48rem) {
+  .badge { display: none; }
+}
