@@ -22,6 +22,60 @@ test "a number or a null in place of a board costs no other level its board or i
   expect places_shown(tab) == places_in("13 / 12")
 }
 
+test "whatever stands in for one level's board, that level alone has none, before and after a save" {
+  set_time_limit(5m)
+  damage: Text = each(
+    "7",
+    "-0.5",
+    "1e999",
+    "null",
+    "true",
+    "[]",
+    `["12"]`,
+    `{"four":"12"}`,
+    `{"a":1,"a":2}`,
+    `"junk"`,
+    `"\ud800"`,
+    `"\u0000"`,
+    "[".repeat(2000) + "]".repeat(2000),
+  )
+
+  var entries: List<Text> = [`"three":"13 / 12 / 23"`, `"jam-two":"12 / 12"`, `"new-level":"12"`]
+  entries.insert(each(0, 2), `"four":` + damage)
+  shelf = `{"boards":{` + entries.join(",") + "}}"
+  tab = open_with_shelves(shelf, shelf)
+  expect tab.texts(css(".total")) == ["6 / 51 stars"]
+
+  // This saves both shelves.
+  open_level(tab, "Spring Cleaning")
+  tab.click("Tidy")
+  tab.click("Go")
+  tab.reload()
+  expect tab.texts(css(".total")) == ["7 / 51 stars"]
+  for (title, board) in [
+    ("One Short", "13 / 12 / 23"), ("Four Abreast", ""), ("A Spot of Jam", "12 / 12"),
+  ] {
+    open_level(tab, title)
+    expect places_shown(tab) == places_in(board)
+  }
+
+  for key in ["seesaws.drafts", "seesaws.best"] {
+    expect tab.stored(:local, key)?.contains(`"new-level":"12"`) == true
+  }
+}
+
+test "text that's no shelf at all is copied aside before it's saved over" {
+  damaged = `{"boards":{"three":"13 / 1`
+  tab = open_with_shelves(damaged, "7")
+  hang(tab, 3, 1, 2)
+  tab.click("Go")
+  expect tab.stored(:local, "seesaws.drafts.unread") == damaged
+  expect tab.stored(:local, "seesaws.best.unread") == "7"
+  tab.reload()
+  expect tab.texts(css(".total")) == ["3 / 51 stars"]
+  expect places_shown(tab) == places_in("12 / 23 / 12")
+}
+
 fn open_with_shelves(drafts: Str, best: Str) -> BrowserTab {
   tab = open_blank_tab()
   tab.store(:local, "seesaws.drafts", drafts)
