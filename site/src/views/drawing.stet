@@ -41,9 +41,16 @@ pub view SeesawShape(plank: Plank) {
   (left, right) = (lane_x(plank.seesaw.left), lane_x(plank.seesaw.right))
   arm = (right - left) / 2.0
 
-  <g class="seesaw" class.stuck={@is_stuck} class.held={@is_held} transform="translate({left + arm} {plank.y})">
+  <g
+    class="seesaw"
+    class.stuck={@is_stuck}
+    class.held={@is_held}
+    transform="translate({left + arm} {plank.y})"
+  >
     // It's wide enough to show round the finger.
-    if @is_held { <rect class="glow" x={-arm - 26.0} y="-24" width={2.0 * arm + 52.0} height="48" rx="24"/> }
+    if @is_held {
+      <rect class="glow" x={-arm - 26.0} y="-24" width={2.0 * arm + 52.0} height="48" rx="24"/>
+    }
     <path class="stand" d="M0 -1 L10 16 H-10 Z"/>
     <g transform="rotate({((@dip / arm).atan() * 180.0 / pi).to_fixed(2)})">
       <rect class="plank" x={-arm} y="-4" width={2.0 * arm} height="8" rx="4"/>
