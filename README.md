@@ -89,6 +89,8 @@ would stop that step with an error.
 - That the warning shows just while something is unsaved, and that a reload loses nothing when it
   doesn't. shortage.tests plays two tabs against a model while storage fills and empties, and
   saving.tests checks that the warning covers nothing, in four sizes of window.
+- That damage to one level's saved board costs no other level anything. damage.tests puts each kind
+  of JSON value in its place.
 - Reading and writing a board's notation, which is how the par boards and the saved boards are kept,
   and that every level can be passed at par.
 - That each marble is drawn along its route, the layout, and when the page follows the marbles.
@@ -123,6 +125,8 @@ or, on levels with jams or short planks, the best that a computer search found.
 - An unsaved board gives way to a different one that another tab has saved on its level. The page
   says so at once if that level is open, and otherwise at the next change, pass or change of level.
   Of two best boards the better stays, and on a tie the one that's saved.
+- A saved board that's damaged counts as no board. If the damage breaks the JSON round it, the levels
+  can't be told apart, and that text is copied to a key ending in ".unread" at the next save.
 - A finger picks a seesaw up after resting on it for 0.35 seconds. If it strays before then, it's a
   swipe, and moves nothing. A held seesaw scrolls the page within 48 pixels of the top or the bottom
   of what can be seen, once the finger has moved that way, and until that end of the board shows.

@@ -35,6 +35,7 @@ test "whatever stands in for one level's board, that level alone has none, befor
     `{"four":"12"}`,
     `{"a":1,"a":2}`,
     `"junk"`,
+    `7,"four":null`,
     `"\ud800"`,
     `"\u0000"`,
     "[".repeat(2000) + "]".repeat(2000),

@@ -12,7 +12,8 @@ const drafts_key = "seesaws.drafts"
 const best_key = "seesaws.best"
 
 // Boards are kept in their notation, by the level's id.
-data Shelf is Json { boards: Map<Text, Text> = Map() }
+data Shelf { boards: Map<Text, Text> = Map() }
+Shelf is Json { is_saved = true }
 
 pub data Record { board: Board, score: Score }
 
@@ -23,8 +24,8 @@ live open_level = storage.slot("seesaws.level", "", shows_notice: false)
 
 // These two are written by `store`, and not through the slot, so they always hold what's really
 // saved. A slot that has failed to save keeps its own value, and stops taking another tab's.
-live drafts = storage.slot(drafts_key, Shelf {})
-live best_boards = storage.slot(best_key, Shelf {})
+live drafts = storage.slot(drafts_key, Shelf {}, from_text: read_shelf)
+live best_boards = storage.slot(best_key, Shelf {}, from_text: read_shelf)
 
 live other_tabs = storage.watch("seesaws.", on.outside_change: take_news())
 
@@ -121,7 +122,7 @@ fn save_records() {
 
 // Text that's no shelf at all is copied aside first, as a slot would copy it.
 fn store(key: Str, shelf: Shelf) {
-  if Storage.get(:local, key) is some(text) and json.try_decode<Shelf>(text) is none {
+  if Storage.get(:local, key) is some(text) and read_shelf(text) is none {
     _ = Storage.set(:local, "{key}.unread", text)
   }
 
@@ -148,6 +149,21 @@ fn take_news() {
   read_drafts()
   read_records()
   workshop.catch_up()
+}
+
+fn read_shelf(text: Str) -> Shelf? { json.try_decode<Shelf>(text) else salvage(text) }
+
+// Keeps each entry that's still text. Returns none if the entries can't be told apart.
+fn salvage(text: Str) -> Shelf? {
+  options = json.Options { allow_duplicates: true, keep_deeper_raw: true }
+  damaged = json.parse_with(text, options) catch _ { return none }
+  entries = damaged.at("boards").entries() catch _ { return none }
+  var shelf = Shelf {}
+  for entry in entries {
+    if entry.value.as_text() is some(board) { shelf.boards[entry.name] = board }
+  }
+
+  shelf
 }
 
 fn draft_in(shelf: Shelf, level: Level) -> Board {
