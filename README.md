@@ -19,17 +19,6 @@ It's written in Stet, whose pages are experimental, and it has been tried only i
     stet prove --thorough
     stet test --thorough --scripts     # needs Node 22.15 or later, and Chromium
 
-## Open questions for the owner
-
-The spec doesn't settle these. Each says what the game does today, and what it could do.
-
-1. **Should Undo outlast leaving a level?** It doesn't, nor a reload, so a board that's been cleared or
-   replaced by Restore is then gone, unless it was the best. Each level could keep its own steps.
-2. **Is "best" the most stars, or the most points?** It's stars first, so a board of 960 points with two
-   stars replaces one of 970 with one, and the figure beside "Best" goes down. Both could be kept.
-3. **Must boards outlast a crash?** A browser that's killed can lose the last minute of saves. Stet's
-   `:unsent` storage wouldn't, but what players have already saved would have to be moved there.
-
 ## The rules, and what's proved
 
 These are proved for every board that can be built. The files are in site/src.
@@ -107,18 +96,22 @@ or, on levels with jams or short planks, the best that a computer search found.
 - A jam belongs to its seesaw, wherever that's moved, and never passes to another. If the seesaw is
   taken down, nothing is stuck. If Undo or Redo brings it back before another roll is chosen, it's
   stuck again.
-- Restore leaves a seesaw up, stuck or not, if the best board has one in just that place. It takes
+- Restore leaves a seesaw up, with its jam, if the best board has one in just that place. It takes
   down the others, and hangs new ones in the places that are left.
+- Undo ends on leaving a level or reloading. A board that's been cleared or replaced by Restore is
+  then gone, unless it was the best.
 - A seesaw touches only the lanes at its ends. Seesaws that overlap in a row are drawn one below
   another, inside that row's stripe.
 - A board ends at its lowest seesaw, so empty rows above that count. It may have up to 20 rows.
 - Par scores 1,000. Each seesaw over or under par is worth 10 points, and each row 20. A level's best
-  board is the one with the most stars, and then the most points.
+  board is the one with the most stars, and then the most points. So the figure beside "Best" can go
+  down when a star is won.
 - Every level is open from the start, and a peek at its par board costs nothing.
 - The browser keeps each level's current board and its best. Scores aren't saved: the best boards are
   hunted again on each visit. If two tabs have the same level open, each takes up the other's changes
   and forgets its own Undo steps. A change that's made before that news arrives is dropped, and the
   page says so.
+- A browser that's killed may lose its last minute of saves.
 - Whatever can't be saved waits in its tab, and is saved at the next change to any board, or the next
   pass. Meanwhile there's a warning under the verdict. On a phone that's under the board, and "Not
   saved" shows beside Go. It shows too if all that's unsaved is which level is open.
