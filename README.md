@@ -12,12 +12,32 @@ that sorts every order. In the last eight of the seventeen levels, any one seesa
   Those marbles stay on the board while you mend it, so you see what each change does to them.
   A stuck seesaw stays stuck wherever you move it.
 - **Whittle.** There's a star for passing, one for making par in seesaws, and one for par in rows.
+- **Inspect.** This switch, or the key I, shows what each row and each seesaw is worth, without Go.
 
 It's written in Stet, whose pages are experimental, and it has been tried only in Chromium.
 
     stet run --watch                   # serves the page, and prints its address
     stet prove --thorough
     stet test --thorough --scripts     # needs Node 22.15 or later, and Chromium
+
+## Inspect
+
+It's off at each visit, and stays as set from level to level. Switching it changes no board, verdict,
+roll or Undo step, and stars still need Go. What it shows is always about the board as it stands,
+whatever is stuck in the current roll.
+
+- **Counts.** At the top, and after each row down to the lowest seesaw, it counts the different
+  patterns of light and heavy marbles that can come out. A level with jams has a second count, of
+  those that can with nothing stuck or with any one seesaw stuck. The bottom count, or the second
+  one there, meets its goal of the lanes plus one just when Go would pass the board.
+- **Previews.** Once a peg is chosen, each peg that it can be joined to shows the bottom counts that
+  the board would have with that seesaw.
+- **Marks.** A seesaw gets the first of these that fits, and a summary counts each kind. Taking down
+  one that's idle or spare never makes a passing board fail.
+  - *Idle:* it never swaps its marbles, even, on a level with jams, when another sticks.
+  - *Spare:* the board passes, and would without this one.
+  - *Weak,* on a level with jams: so many patterns come out sorted with nothing stuck, and unsorted
+    with this one stuck. Picking the mark rolls them in turn, in the tiles' order, with it stuck.
 
 ## The rules, and what's proved
 
