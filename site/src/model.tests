@@ -1,10 +1,10 @@
-// A slow, plain model of the game for the other tests. It knows nothing of patterns, and shares no
-// code with the rules that it checks.
+// A slow, plain model of the game for the other tests. It judges a board by every order, and not by
+// patterns, and shares no code with the rules that it checks.
 import ./board { Board, Lane, LaneCount, Row, Seesaw }
 
-pub fn landing(board: Board, jam: Seesaw?, order: [Int]) -> List<Int> {
+pub fn landing(board: Board, jam: Seesaw?, order: [Int], rows: Int = 20) -> List<Int> {
   var marbles: List<Int> = order
-  for row in 0..20 {
+  for row in 0..rows {
     above = copy marbles
     for seesaw in board.seesaws {
       if seesaw.row != row or jam == seesaw { continue }
@@ -31,6 +31,23 @@ pub fn sorts_every_order(board: Board, has_jams: Bool) -> Bool {
     landing(board, none, order) == order.sorted()
       and (not has_jams or board.seesaws.all(jam => landing(board, jam, order) == order.sorted()))
   })
+}
+
+// They're in the tiles' order.
+pub fn all_patterns(size: Int) -> List<List<Int>> {
+  if size == 0 { return [[]] }
+  all_patterns(size - 1).flat_map(start => [start + [0], start + [1]])
+}
+
+// How many different patterns come out of the top rows, with nothing stuck or with any of these.
+pub fn patterns_out(board: Board, rows: Int, jams: [Seesaw]) -> Int {
+  var seen = Set<List<Int>>()
+  for weights in all_patterns(board.lanes) {
+    seen.add(landing(board, none, weights, rows: rows))
+    for jam in jams { seen.add(landing(board, jam, weights, rows: rows)) }
+  }
+
+  seen.size
 }
 
 // Builds a board from generated numbers, leaving out the seesaws that don't fit.

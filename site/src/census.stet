@@ -1,0 +1,94 @@
+// How many different patterns can come out of each row of a board.
+import ./board { Board, LaneCount, Seesaw }
+import ./codes { weigh }
+import ./marbles { rolled }
+import ./patterns { binary, pattern_count }
+
+// Some pattern comes out of these seesaws like this, with none stuck, or else with one if it may
+// be.
+pub spec fn can_come_out(lanes: LaneCount, seesaws: [Seesaw], has_jams: Bool, out: [Int]) -> Bool {
+  any code in 0..pattern_count(lanes) {
+    rolled(seesaws, none, binary(lanes, code)) == out
+      or (has_jams and any jam in seesaws { rolled(seesaws, jam, binary(lanes, code)) == out })
+  }
+}
+
+pub spec fn count_out(lanes: LaneCount, seesaws: [Seesaw], has_jams: Bool) -> Int {
+  range_list(0, pattern_count(lanes))
+    .count(code => can_come_out(lanes, seesaws, has_jams, binary(lanes, code)))
+}
+
+// When a pattern can come out.
+pub type Chance = any_day | only_by_jam | impossible
+
+pub fn Chance.is_possible(self, has_jams: Bool) -> Bool {
+  self == :any_day or (has_jams and self == :only_by_jam)
+}
+
+// The chance of each pattern, by its code, of coming out of these seesaws.
+pub fn chances_after(lanes: LaneCount, seesaws: [Seesaw]) -> List<Chance> {
+  var chances = List.filled(pattern_count(lanes), Chance.any_day)
+  for seesaw in seesaws { chances = chances_below(lanes, seesaw, chances) }
+  chances
+}
+
+fn chances_below(lanes: LaneCount, seesaw: Seesaw, above: [Chance]) -> List<Chance> {
+  var below = List.filled(above.size, Chance.impossible)
+  for code, chance in above {
+    if chance == :impossible { continue }
+    landed = weigh(lanes, seesaw, code)
+    if below[landed] != :any_day { below[landed] = chance }
+
+    // If nothing has had to stick yet, this seesaw may, and let the pattern through as it is.
+    if chance == :any_day and below[code] == :impossible { below[code] = :only_by_jam }
+  }
+
+  below
+}
+
+// The first is with nothing stuck. The second, on a level with jams, is with at most one stuck.
+pub data Counts { clean: Int, sticky: Int? = none }
+
+pub spec fn are_true(counts: Counts, lanes: LaneCount, seesaws: [Seesaw], has_jams: Bool) -> Bool {
+  counts.clean == count_out(lanes, seesaws, false)
+    and (counts.sticky is not none) == has_jams
+    and if counts.sticky is some(sticky) { sticky == count_out(lanes, seesaws, true) }
+}
+
+// That many patterns are sorted.
+pub fn goal(lanes: LaneCount) -> Int { lanes + 1 }
+
+pub fn Counts.meet_goal(self, lanes: LaneCount) -> Bool { (@sticky else @clean) == goal(lanes) }
+
+fn counts_after(lanes: LaneCount, seesaws: [Seesaw], has_jams: Bool) -> Counts {
+  chances = chances_after(lanes, seesaws)
+  Counts {
+    clean: chances.count(chance => chance.is_possible(false)),
+    sticky: if has_jams { chances.count(chance => chance.is_possible(true)) } else { none },
+  }
+}
+
+pub fn bottom_counts(board: Board, has_jams: Bool) -> Counts {
+  claim are_true(result, board.lanes, board.seesaws, has_jams)
+
+  counts_after(board.lanes, board.seesaws, has_jams)
+}
+
+// The counts at the top of the board, and after each row down to the lowest seesaw.
+pub fn counts_by_row(board: Board, has_jams: Bool) -> List<Counts> {
+  claim result.size == board.length() + 1
+  claim every rows, counts in result {
+    are_true(counts, board.lanes, board.seesaws.filter(seesaw => seesaw.row < rows), has_jams)
+  }
+
+  claim result.last() == bottom_counts(board, has_jams)
+
+  var counted = List<Counts>()
+  for rows in 0..board.length() {
+    above = board.seesaws.filter(seesaw => seesaw.row < rows)
+    counted.push(counts_after(board.lanes, above, has_jams))
+  }
+
+  counted.push(bottom_counts(board, has_jams))
+  counted
+}
