@@ -1,6 +1,6 @@
 // Rolling a pattern by its code alone, which is quick enough for Inspect to do at every change.
 import ./board { LaneCount, Seesaw }
-import ./marbles { weighed }
+import ./marbles { in_order, rolled, weighed }
 import ./patterns { binary, pattern_count }
 
 pub type Code = Int where 0 <= it < 256
@@ -14,6 +14,22 @@ pub fn weigh(lanes: LaneCount, seesaw: Seesaw, code: Code) -> Code {
   (left, right) = (bit_of(lanes, seesaw.left), bit_of(lanes, seesaw.right))
   if (u8(code) & (left | right)) == left { u8(code) ^ (left | right) } else { code }
 }
+
+pub fn roll_code(lanes: LaneCount, seesaws: [Seesaw], jam: Seesaw?, code: Code) -> Code {
+  proved require code < pattern_count(lanes) and every seesaw in seesaws { seesaw.right < lanes }
+  claim result < pattern_count(lanes)
+  claim binary(lanes, result) == rolled(seesaws, jam, binary(lanes, code))
+
+  var current = code
+  for seesaw in seesaws {
+    if jam != seesaw { current = weigh(lanes, seesaw, current) }
+  }
+
+  current
+}
+
+// A sorted pattern's heavy marbles fill the low bits, so adding one carries through them all.
+pub fn is_sorted_code(code: Code) -> Bool { (code & (code + 1)) == 0 }
 
 // The first lane has the highest bit.
 fn bit_of(lanes: LaneCount, lane: Int) -> u8 { u8(1) << (lanes - 1 - lane) }

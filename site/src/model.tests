@@ -50,6 +50,15 @@ pub fn patterns_out(board: Board, rows: Int, jams: [Seesaw]) -> Int {
   seen.size
 }
 
+// Whether the seesaw ever swaps its marbles, in any order, with nothing stuck or with any of these.
+pub fn ever_swaps(board: Board, seesaw: Seesaw, jams: [Seesaw]) -> Bool {
+  others = jams.filter(jam => jam != seesaw).map(jam => some(jam))
+  all_orders(board.lanes).any(order => (others + [none]).any(jam => {
+    arriving = landing(board, jam, order, rows: seesaw.row)
+    arriving[seesaw.left] > arriving[seesaw.right]
+  }))
+}
+
 // Builds a board from generated numbers, leaving out the seesaws that don't fit.
 pub fn any_board(lanes: LaneCount, picks: [(Row, Lane, Lane)]) -> Board {
   var board = Board(lanes)

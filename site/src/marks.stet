@@ -1,0 +1,105 @@
+// What each seesaw on a board is worth.
+import ./board { Board, Seesaw }
+import ./census { bottom_counts, chances_after }
+import ./codes { is_sorted_code, roll_code, weigh }
+import ./hunt { always_sorts, sorts }
+import ./marbles { rolled }
+import ./patterns { binary, pattern_count }
+
+// A weak seesaw comes with the codes of the patterns that are spoiled when it sticks.
+pub type Mark = idle | spare | weak(spoiled: List<Int>)
+
+pub spec fn passes(board: Board, has_jams: Bool) -> Bool {
+  every code in 0..pattern_count(board.lanes) {
+    always_sorts(board, has_jams, binary(board.lanes, code))
+  }
+}
+
+// These marbles reach the seesaw at this place in the list with the heavier on its right already.
+pub spec fn arrive_in_order(seesaws: [Seesaw], at: Int, jam: Seesaw?, marbles: [Int]) -> Bool {
+  arriving = rolled(seesaws[..at], jam, marbles)
+  arriving[seesaws[at].left] <= arriving[seesaws[at].right]
+}
+
+pub spec fn never_swaps(board: Board, has_jams: Bool, at: Int) -> Bool {
+  every code in 0..pattern_count(board.lanes) {
+    weights = binary(board.lanes, code)
+    arrive_in_order(board.seesaws, at, none, weights)
+      and (not has_jams
+        or every jam in board.seesaws[..at] { arrive_in_order(board.seesaws, at, jam, weights) })
+  }
+}
+
+pub spec fn spoiled_by(board: Board, jam: Seesaw) -> [Int] {
+  range_list(0, pattern_count(board.lanes)).filter(code => {
+    weights = binary(board.lanes, code)
+    sorts(board, none, weights) and not sorts(board, jam, weights)
+  })
+}
+
+// It's the first mark that fits the seesaw at this place in the list, or none if none does.
+pub spec fn is_deserved(mark: Mark?, board: Board, has_jams: Bool, at: Int) -> Bool {
+  seesaw = board.seesaws[at]
+  if never_swaps(board, has_jams, at) { return mark is some(:idle) }
+  if passes(board, has_jams) and passes(without(board, seesaw), has_jams) {
+    return mark is some(:spare)
+  }
+
+  if not has_jams or spoiled_by(board, seesaw).is_empty() { return mark is none }
+  mark is some(:weak(spoiled)) and spoiled == spoiled_by(board, seesaw)
+}
+
+// Each seesaw's mark, in the order of the board's list.
+pub fn marks_of(board: Board, has_jams: Bool) -> List<Mark?> {
+  claim result.size == board.seesaws.size
+  claim every at, mark in result { is_deserved(mark, board, has_jams, at) }
+
+  is_passing = would_pass(board, has_jams)
+  List.filled_by(board.seesaws.size, at => mark_of(board, has_jams, is_passing, at))
+}
+
+fn mark_of(board: Board, has_jams: Bool, is_passing: Bool, at: Int) -> Mark? {
+  seesaw = board.seesaws[at]
+  if is_idle(board, has_jams, at) { return :idle }
+  if is_passing {
+    return if would_pass(without(board, seesaw), has_jams) { :spare } else { none }
+  }
+
+  if not has_jams { return none }
+  spoiled = codes_spoiled_by(board, seesaw)
+  if spoiled.is_empty() { none } else { :weak(spoiled) }
+}
+
+fn would_pass(board: Board, has_jams: Bool) -> Bool {
+  bottom_counts(board, has_jams).meet_goal(board.lanes)
+}
+
+pub fn without(take board: Board, seesaw: Seesaw) -> Board {
+  board.take_down(seesaw)
+  board
+}
+
+fn is_idle(board: Board, has_jams: Bool, at: Int) -> Bool {
+  for code, chance in chances_after(board.lanes, board.seesaws[..at]) {
+    if chance.is_possible(has_jams) and weigh(board.lanes, board.seesaws[at], code) != code {
+      return false
+    }
+  }
+
+  true
+}
+
+fn codes_spoiled_by(board: Board, jam: Seesaw) -> List<Int> {
+  var spoiled = List<Int>()
+  for code in 0..pattern_count(board.lanes) {
+    if not comes_out_sorted(board, jam, code) and comes_out_sorted(board, none, code) {
+      spoiled.push(code)
+    }
+  }
+
+  spoiled
+}
+
+fn comes_out_sorted(board: Board, jam: Seesaw?, code: Int) -> Bool {
+  is_sorted_code(roll_code(board.lanes, board.seesaws, jam, code))
+}
