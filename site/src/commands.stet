@@ -1,6 +1,7 @@
 // The things that have both a button and a key.
 import widgets/shortcuts
 import ./hands
+import ./inspector
 import ./referee
 import ./workshop
 
@@ -11,6 +12,7 @@ pub table Command | label: Str | keys: Str     | tip: Str {
   redo            | "Redo"     | "mod+shift+z" | "Make that change again"
   tidy            | "Tidy"     | "t"           | "Slide every seesaw up as far as it can go"
   clear           | "Clear"    | ""            | "Take down every seesaw"
+  inspect         | "Inspect"  | "i"           | "Show what each row and each seesaw is worth"
   let_go          | "Let go"   | "escape"      | ""
 }
 
@@ -26,7 +28,7 @@ pub fn is_available(command: Command) -> Bool {
     :redo => workshop.history.can_redo()
     :tidy => not workshop.is_tidy
     :clear => not workshop.board.seesaws.is_empty()
-    :go | :shuffle | :let_go => true
+    :go | :shuffle | :inspect | :let_go => true
   }
 }
 
@@ -38,6 +40,7 @@ pub fn run(command: Command) {
     :redo => workshop.redo_change()
     :tidy => workshop.tidy()
     :clear => workshop.clear()
+    :inspect => inspector.toggle()
     :let_go => hands.let_go()
   }
 }

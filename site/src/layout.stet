@@ -9,6 +9,9 @@ pub const tier_gap = 34.0
 const row_headroom = 40.0
 const row_footroom = 24.0
 
+// Inspect leaves this much room under each tier, for its marks and previews.
+pub const note_height = 40.0
+
 pub data Peg { row: Row, lane: Lane }
 pub data Plank { seesaw: Seesaw, y: F64 }
 
@@ -28,31 +31,35 @@ pub data Layout { lanes: LaneCount, bands: List<Band>, tray_top: F64 }
 pub fn lane_x(lane: Int) -> F64 { side_margin + (F64(lane) + 0.5) * lane_gap }
 
 // There's an empty row below the lowest seesaw, until the board is as long as it can be.
-pub fn Layout.new(board: Board, least_rows: Int) -> Layout {
+pub fn Layout.new(board: Board, least_rows: Int, has_notes: Bool = false) -> Layout {
+  room = if has_notes { note_height } else { 0.0 }
   var bands = List<Band>(), top = hopper_height
   for row in 0..min(max(board.length() + 1, least_rows), max_rows) {
-    band = lay_out_row(board, row, top)
+    band = lay_out_row(board, row, top, room)
     top = band.bottom
     bands.push(band)
   }
 
-  Layout { lanes: board.lanes, bands, tray_top: top }
+  // The last row's counts hang below it, and the marbles mustn't land on them.
+  Layout { lanes: board.lanes, bands, tray_top: top + room / 2.0 }
 }
 
-fn lay_out_row(board: Board, row: Row, top: F64) -> Band {
+fn lay_out_row(board: Board, row: Row, top: F64, room: F64) -> Band {
   tiers = stack_in_tiers(board.seesaws.filter(seesaw => seesaw.row == row))
   var planks = List<Plank>()
   for tier, seesaws in tiers {
-    for seesaw in seesaws { planks.push(Plank { seesaw, y: tier_y(top, tier) }) }
+    for seesaw in seesaws { planks.push(Plank { seesaw, y: tier_y(top, tier, room) }) }
   }
 
   pegs = free_pegs(board, row)
   peg_tier = tiers.find_where(seesaws => not covers_any(seesaws, pegs)) else tiers.size
-  bottom = tier_y(top, max(peg_tier, tiers.size - 1)) + row_footroom
-  Band { row, top, bottom, planks, pegs, peg_y: tier_y(top, peg_tier) }
+  bottom = tier_y(top, max(peg_tier, tiers.size - 1), room) + room + row_footroom
+  Band { row, top, bottom, planks, pegs, peg_y: tier_y(top, peg_tier, room) }
 }
 
-fn tier_y(top: F64, tier: Int) -> F64 { top + row_headroom + F64(tier) * tier_gap }
+fn tier_y(top: F64, tier: Int, room: F64) -> F64 {
+  top + row_headroom + F64(tier) * (tier_gap + room)
+}
 
 // The seesaws come from left to right, so first fit uses as few tiers as there can be.
 fn stack_in_tiers(seesaws: [Seesaw]) -> List<List<Seesaw>> {

@@ -4,7 +4,7 @@ import ./notation { written }
 test "every seesaw is drawn, and covers no other seesaw or peg" (picks: List<(Row, Lane, Lane)>) {
   // Few rows make for crowded ones.
   board = any_board(8, picks.map(((row, a, b)) => (Row(row % 3), a, b)))
-  layout = Layout(board, 0)
+  layout = Layout(board, 0, has_notes: each(false, true))
   expect layout.bands.sum(band => band.planks.size) == board.seesaws.size
   for band in layout.bands {
     for plank in band.planks {

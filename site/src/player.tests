@@ -61,3 +61,12 @@ pub fn open_level(tab: BrowserTab, title: Str) {
 pub fn warns(tab: BrowserTab) -> Bool {
   tab.count(css("[role=alert]"), showing: "couldn't be saved") > 0
 }
+
+// Inspect's counts from the top down, such as "8|8 6|8".
+pub fn counts_shown(tab: BrowserTab) -> Text { pairs_in(tab, ".count").join(" ") }
+
+fn pairs_in(tab: BrowserTab, selector: Str) -> List<Text> {
+  var pairs = tab.texts(css("{selector} .clean"))
+  for at, second in tab.texts(css("{selector} .sticky")) { pairs[at] += "|{second}" }
+  pairs
+}

@@ -1,5 +1,6 @@
 // How the page speaks of the game's things. People count rows and lanes from 1.
-import ./board { Seesaw }
+import ./board { LaneCount, Seesaw }
+import ./census { Counts, goal }
 import ./hunt { Report }
 import ./layout { Peg }
 import ./levels { Level }
@@ -29,6 +30,15 @@ pub fn tally(report: Report) -> Text {
   jammed = report.findings.count(finding => finding is :unsorted_by_jam(_))
   if jammed == 0 { return "{start}, whatever sticks." }
   "{start}, whatever sticks. A jam can spoil {jammed.with_noun("other", "others")}, shown in purple."
+}
+
+pub fn counts_in_words(counts: Counts) -> Text {
+  sticky = counts.sticky else return "{counts.clean} patterns"
+  "{counts.clean} patterns with nothing stuck, and {sticky} with at most one seesaw stuck"
+}
+
+pub fn goal_in_words(bottom: Counts, lanes: LaneCount) -> Text {
+  "The goal of {goal(lanes)} {if bottom.meet_goal(lanes) { "is" } else { "isn't" }} met."
 }
 
 pub fn level_tags(level: Level) -> List<Text> {

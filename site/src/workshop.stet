@@ -4,6 +4,7 @@ import ./attempt { Attempt }
 import ./board { Board, Row, Seesaw, max_rows }
 import ./hands
 import ./hunt { Report }
+import ./inspector
 import ./layout { Layout }
 import ./levels { Level, all_levels }
 import ./progress
@@ -27,7 +28,7 @@ pub live board = @attempt.board
 pub live level_index = all_levels.find(@level) else panic("only a listed level is ever opened")
 pub live is_last_level = @level_index == all_levels.size - 1
 pub live par = cost_of(@level.par_board())
-pub live layout = Layout(@board, max(@par.rows, 4))
+pub live layout = Layout(@board, max(@par.rows, 4), has_notes: inspector.is_on)
 pub live is_tidy = tidied(@board) == @board
 
 pub fn open_level(index: Int) {

@@ -1,4 +1,10 @@
-.tools { display: flex; justify-content: center; gap: 0.25rem; }
+.tools { display: flex; flex-wrap: wrap; align-items: center; justify-content: center; gap: 0.25rem; }
+.tools label { gap: 0.35rem; padding-inline: 0.3rem; font-size: 0.93rem; }
+
+@media (width < 30rem) {
+  .tools { column-gap: 0; }
+  .tools > button { gap: 0.2rem; padding-inline: 1.6vw; }
+}
 
 .hint {
   width: fit-content;

@@ -1,7 +1,9 @@
 import icons { Icon }
 import ../commands { Command }
 import ../hands
+import ../inspector
 import ../workshop
+import ./figures { CountsKey }
 import ./playfield { Playfield }
 
 pub view Bench() {
@@ -11,6 +13,15 @@ pub view Bench() {
       <CommandButton command={:redo} icon={icons.redo_2} class="ghost small"/>
       <CommandButton command={:tidy} icon={icons.arrow_up_to_line} class="ghost small"/>
       <CommandButton command={:clear} icon={icons.eraser} class="ghost small"/>
+      <label data-tip={Command.inspect.tip}>
+        <input
+          type="checkbox"
+          role="switch"
+          checked={inspector.is_on}
+          on.change={commands.run(:inspect)}
+        />
+        {Command.inspect.label}
+      </label>
     </div>
     <p class="hint" class.refused={workshop.refusal is not none} role="status">
       if workshop.refusal is some(refusal) {
@@ -21,6 +32,7 @@ pub view Bench() {
         "Join two pegs to hang a seesaw. Tap one to take it down."
       }
     </p>
+    if inspector.is_on { <CountsKey/> }
     <Playfield/>
   </section>
 }

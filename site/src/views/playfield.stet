@@ -1,10 +1,12 @@
 import ../cursor
 import ../hands
+import ../inspector
 import ../layout { Plank }
 import ../motion { entry_y, resting_y }
 import ../replay
 import ../workshop
 import ./drawing { Backboard, Ghost, SeesawShape }
+import ./figures { RowCounts, SpokenCounts }
 import ./handles { Handles }
 import ./rolling { Marbles, Trail }
 
@@ -30,12 +32,14 @@ pub view Playfield() {
         for band in layout.bands {
           for plank in band.planks key plank.seesaw.left { <SeesawShape plank={plank}/> }
         }
+        <RowCounts layout={layout}/>
         <Marbles/>
         if hands.ghost is some(seesaw) {
           fits = workshop.level.can_reach(seesaw) and workshop.board.has_room_for(seesaw)
           <Ghost plank={Plank { seesaw, y: layout.bands[seesaw.row].peg_y }} fits={fits}/>
         }
       </svg>
+      if inspector.is_on { <SpokenCounts/> }
       <Follower/>
       for band in layout.bands { <Handles band={band}/> }
     </div>

@@ -1,0 +1,77 @@
+import test_tabs { BrowserTab, css, open_tab }
+import ./audit
+import ./player { counts_shown, hang, open_level, open_with, shows_board }
+
+with test_tabs
+
+fn inspect(level_id: Str, board: Str) -> BrowserTab {
+  tab = open_with(level_id, board)
+  tab.click("Inspect")
+  tab
+}
+
+test "the counts follow each change, and meeting the goal wins nothing without Go" {
+  tab = inspect("three", "12 / 23")
+  expect counts_shown(tab) == "8 6 5" and tab.texts(css(".goal")) == ["goal 4"]
+  hang(tab, 3, 1, 3)
+  expect counts_shown(tab) == "8 6 5 5"
+  tab.click("Undo")
+  hang(tab, 3, 1, 2)
+  expect counts_shown(tab) == "8 6 5 4" and tab.texts(css(".goal")) == ["goal 4 ✓"]
+  expect tab.texts(css(".total")) == ["0 / 51 stars"]
+  tab.click("Go")
+  expect tab.texts(css(".total")) == ["3 / 51 stars"]
+}
+
+test "a level with jams has two counts in each place, and its goal is for the second" {
+  tab = inspect("jam-two", "")
+  expect counts_shown(tab) == "4|4" and tab.texts(css(".goal")) == ["goal 3"]
+  hang(tab, 1, 1, 2)
+  expect counts_shown(tab) == "4|4 3|4" and tab.texts(css(".goal")) == ["goal 3"]
+  expect tab.texts(css("[aria-label=Counts] li")) == [
+    "At the top: 4 patterns with nothing stuck, and 4 with at most one seesaw stuck.",
+    "After row 1: 3 patterns with nothing stuck, and 4 with at most one seesaw stuck. The goal of 3 isn't met.",
+  ]
+
+  hang(tab, 2, 1, 2)
+  expect counts_shown(tab) == "4|4 3|4 3|3" and tab.texts(css(".goal")) == ["goal 3 ✓"]
+}
+
+test "the counts follow Restore and another tab" {
+  tab = inspect("three", "12 / 23 / 12")
+  tab.click("Go")
+  tab.click("Clear")
+  expect counts_shown(tab) == "8"
+  tab.click("Restore")
+  expect counts_shown(tab) == "8 6 5 4"
+  other = open_tab("/")
+  other.click(player.seesaw(2, 2, 3))
+  expect counts_shown(tab) == "8 6 6 6" and counts_shown(other) == ""
+}
+
+test "Inspect stays on from level to level, and is off after a reload" {
+  tab = open_with("four", "12 34 / / 23")
+  expect not tab.is_checked("Inspect") and counts_shown(tab) == ""
+  tab.press("i")
+  expect tab.is_checked("Inspect") and counts_shown(tab) == "16 9 9 8"
+  open_level(tab, "A Spot of Jam")
+  expect tab.is_checked("Inspect") and counts_shown(tab) == "4|4 3|4"
+  tab.reload()
+  expect not tab.is_checked("Inspect") and counts_shown(tab) == ""
+}
+
+test "switching Inspect changes no board, verdict, roll or Undo step" {
+  tab = inspect("jam-three", "12 / 23")
+  expect counts_shown(tab) == "8|8 6|8 5|8"
+  tab.click("Go")
+  tab.type("Rows rolled", "1.5")
+  results = css(".verdict, .account, .tally")
+  before = tab.texts(results)
+  for is_on in [false, true] {
+    tab.press_in("Inspect", each("i", "space"))
+    expect tab.is_checked("Inspect") == is_on and (counts_shown(tab) != "") == is_on
+    expect tab.texts(results) == before and tab.value("Rows rolled") == "1.5"
+    expect audit.audit_page(tab) == :defeated
+    expect shows_board(tab, [(1, 1, 2), (2, 2, 3)]) and tab.is_disabled("Undo")
+  }
+}

@@ -1,0 +1,12 @@
+text { fill: white; font: 700 19px var(--font-sans); text-anchor: middle; dominant-baseline: central; }
+.backing { fill: #0c2622; }
+.sticky rect { fill: #9c2a8c; }
+
+.goal rect { fill: var(--felt); stroke: #a9c9bf; }
+.goal text { font-weight: 400; }
+.goal.met rect { fill: #9be3c4; stroke: none; }
+.goal.met text { fill: #0c2622; }
+
+.key { margin-bottom: 0.5rem; font-size: min(0.85rem, 3.3vw); text-align: center; }
+.key b { padding: 0.1rem 0.35rem; border-radius: 5px; background: #0c2622; color: white; }
+.key b.jam { background: #9c2a8c; }
