@@ -1,6 +1,7 @@
 // How many different patterns can come out of each row of a board.
 import ./board { Board, LaneCount, Seesaw }
 import ./codes { weigh }
+import ./levels { Level }
 import ./marbles { rolled }
 import ./patterns { binary, pattern_count }
 
@@ -91,4 +92,20 @@ pub fn counts_by_row(board: Board, has_jams: Bool) -> List<Counts> {
 
   counted.push(bottom_counts(board, has_jams))
   counted
+}
+
+// The bottom counts with this seesaw hung too, or none if it would be refused.
+pub fn preview(level: Level, take board: Board, seesaw: Seesaw) -> Counts? {
+  require every other in board.seesaws { other.id != seesaw.id }
+  claim (result is not none) == (level.can_reach(seesaw) and board.has_room_for(seesaw))
+  claim if result is some(counts) {
+    any hung: Board {
+      hung.lanes == board.lanes
+        and is_permutation(hung.seesaws, board.seesaws + [seesaw])
+        and are_true(counts, hung.lanes, hung.seesaws, level.has_jams)
+    }
+  }
+
+  if not level.can_reach(seesaw) or not board.hang(seesaw) { return none }
+  bottom_counts(board, level.has_jams)
 }

@@ -31,6 +31,12 @@ pub live held: Seesaw? = match @drag {
   else => none
 }
 
+// The peg that a seesaw is being hung from, by a drag or by two taps.
+pub live chosen_peg: Peg? = match @drag {
+  some(:drawing(from, _)) if @has_strayed => from
+  else => @anchor
+}
+
 // The seesaw that would be hung if the drag ended now.
 pub live ghost: Seesaw? = match @drag {
   some(:drawing(from, lane)) => bridge(from, lane)
@@ -134,7 +140,7 @@ fn finish_seesaw(from: Peg, lane: Lane) {
   if bridge(from, lane) is some(seesaw) { workshop.hang(seesaw) }
 }
 
-fn bridge(from: Peg, lane: Lane) -> Seesaw? {
+pub fn bridge(from: Peg, lane: Lane) -> Seesaw? {
   if from.lane == lane { return none }
   Seesaw {
     id: workshop.attempt.next_id,

@@ -1,5 +1,7 @@
 // What Inspect shows. It's all derived from the board on the bench, so it's never out of date.
-import ./census { Counts, counts_by_row }
+import ./census { Counts, counts_by_row, preview }
+import ./hands
+import ./layout { Peg }
 import ./workshop
 
 pub var is_on = false
@@ -8,6 +10,23 @@ pub live counts: List<Counts> = if @is_on {
   counts_by_row(workshop.board, workshop.level.has_jams)
 } else {
   []
+}
+
+// There's one for each peg that the chosen one can be joined to.
+pub live previews: Map<Peg, Counts> = if @is_on and hands.chosen_peg is some(chosen) {
+  previews_from(chosen)
+} else {
+  Map()
+}
+
+fn previews_from(chosen: Peg) -> Map<Peg, Counts> {
+  var found = Map<Peg, Counts>()
+  for lane in 0..workshop.board.lanes {
+    seesaw = hands.bridge(chosen, lane) else continue
+    found[Peg { ..chosen, lane }] = preview(workshop.level, workshop.board, seesaw) else continue
+  }
+
+  found
 }
 
 pub fn toggle() { @is_on = not @is_on }

@@ -1,6 +1,8 @@
 import test_tabs { BrowserTab, css, open_tab }
 import ./audit
-import ./player { counts_shown, hang, open_level, open_with, shows_board }
+import ./player {
+  counts_shown, hang, note_on, open_level, open_with, peg, previews_shown, shows_board,
+}
 
 with test_tabs
 
@@ -74,4 +76,44 @@ test "switching Inspect changes no board, verdict, roll or Undo step" {
     expect audit.audit_page(tab) == :defeated
     expect shows_board(tab, [(1, 1, 2), (2, 2, 3)]) and tab.is_disabled("Undo")
   }
+}
+
+test "a chosen peg shows what each seesaw from it would leave, until it's let go" {
+  tab = inspect("four", "12 34 / / 23")
+  expect previews_shown(tab) == []
+  tab.click(peg(2, 1))
+  expect previews_shown(tab) == ["2: 8", "3: 7", "4: 7"]
+  expect note_on(tab, peg(2, 2)) == "Joining it would leave 8 patterns."
+  expect note_on(tab, peg(2, 1)) is none and note_on(tab, peg(4, 2)) is none
+  tab.click(peg(2, 3))
+  expect previews_shown(tab) == [] and counts_shown(tab) == "16 9 8 7"
+  tab.press_in(peg(2, 2), "enter")
+  expect previews_shown(tab) == ["4: 5"]
+  tab.press("i")
+  expect previews_shown(tab) == [] and note_on(tab, peg(2, 4)) is none
+  tab.press("i")
+  expect previews_shown(tab) == ["4: 5"]
+  tab.press("escape")
+  expect previews_shown(tab) == [] and note_on(tab, peg(2, 4)) is none
+}
+
+test "a peg that's out of reach has no preview" {
+  tab = inspect("four", "")
+  open_level(tab, "Short Planks")
+  for (left, right) in [(1, 2), (3, 5), (4, 6)] { hang(tab, 1, left, right) }
+  tab.click(peg(2, 3))
+  expect previews_shown(tab) == ["1: 24", "2: 24", "4: 24", "5: 27"]
+}
+
+test "a drag has the previews of the peg that it began on, whichever was chosen before" {
+  tab = inspect("three", "12 / 23")
+  tab.click(peg(3, 1))
+  expect previews_shown(tab) == ["2: 4", "3: 5"]
+  tab.point_at(peg(4, 3), 20.0, 20.0)
+  tab.pointer_down()
+  expect previews_shown(tab) == ["2: 4", "3: 5"]
+  tab.point_at(peg(4, 2), 20.0, 20.0)
+  expect previews_shown(tab) == ["1: 5", "2: 5"]
+  if each(false, true) { tab.press("escape") } else { tab.pointer_up() }
+  expect previews_shown(tab) == []
 }

@@ -65,6 +65,30 @@ pub fn warns(tab: BrowserTab) -> Bool {
 // Inspect's counts from the top down, such as "8|8 6|8".
 pub fn counts_shown(tab: BrowserTab) -> Text { pairs_in(tab, ".count").join(" ") }
 
+// Each preview, after the lane that it's drawn in, such as "1: 4|6".
+pub fn previews_shown(tab: BrowserTab) -> List<Text> {
+  var previews = pairs_in(tab, ".preview")
+  for at in 0..previews.size {
+    // The first lane is drawn at 68, and they're 64 apart.
+    (x, _) = drawn_at(tab, ":nth-child({at + 1} of .preview)")
+    previews[at] = "{((x - 4.0) / 64.0).to_fixed(0)}: {previews[at]}"
+  }
+
+  previews
+}
+
+pub fn drawn_at(tab: BrowserTab, selector: Str) -> (F64, F64) {
+  transform = tab.attribute(css(selector), "transform") else panic("it isn't placed")
+  numbers =
+    transform.replace("translate(", "").cut(')').0.words().list().filter_map(it => it.to_float())
+  (numbers[0], numbers[1])
+}
+
+// What a screen reader says after this button's name.
+pub fn note_on(tab: BrowserTab, target: Str) -> Text? {
+  tab.texts(css("#{try tab.attribute(target, "aria-describedby")}")).join("")
+}
+
 fn pairs_in(tab: BrowserTab, selector: Str) -> List<Text> {
   var pairs = tab.texts(css("{selector} .clean"))
   for at, second in tab.texts(css("{selector} .sticky")) { pairs[at] += "|{second}" }

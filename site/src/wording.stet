@@ -37,6 +37,10 @@ pub fn counts_in_words(counts: Counts) -> Text {
   "{counts.clean} patterns with nothing stuck, and {sticky} with at most one seesaw stuck"
 }
 
+pub fn preview_in_words(bottom: Counts) -> Text {
+  "Joining it would leave {counts_in_words(bottom)}."
+}
+
 pub fn goal_in_words(bottom: Counts, lanes: LaneCount) -> Text {
   "The goal of {goal(lanes)} {if bottom.meet_goal(lanes) { "is" } else { "isn't" }} met."
 }

@@ -1,5 +1,6 @@
 text { fill: white; font: 700 19px var(--font-sans); text-anchor: middle; dominant-baseline: central; }
 .backing { fill: #0c2622; }
+.preview .backing { stroke: var(--maple); stroke-width: 3; }
 .sticky rect { fill: #9c2a8c; }
 
 .goal rect { fill: var(--felt); stroke: #a9c9bf; }

@@ -1,7 +1,7 @@
 // The figures that Inspect draws on the board. They lie under the marbles, and take no presses.
 import ../census { Counts, goal }
 import ../inspector
-import ../layout { Layout, hopper_height }
+import ../layout { Layout, hopper_height, lane_x }
 import ../wording { counts_in_words, goal_in_words }
 import ../workshop
 
@@ -23,6 +23,16 @@ pub view RowCounts(layout: Layout) {
           <text>"goal {goal(layout.lanes)}{if is_met { " ✓" } else { "" }}"</text>
         </g>
       }
+    </g>
+  }
+}
+
+// Each preview hangs under its peg.
+pub view Previews(layout: Layout) {
+  for peg, counts in inspector.previews key peg.lane {
+    y = layout.bands[peg.row].peg_y + 11.0 + scale_on(layout) * (11.0 + drop_of_last(counts))
+    <g class="preview" transform="translate({lane_x(peg.lane)} {y}) scale({scale_on(layout)})">
+      <Pair counts={counts}/>
     </g>
   }
 }

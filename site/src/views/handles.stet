@@ -2,9 +2,10 @@
 // makes one follow a drag beyond its edges, and the playfield then hears the moves.
 import ../cursor { Spot }
 import ../hands
+import ../inspector
 import ../layout { Band, Peg, Plank, lane_gap, lane_x, side_margin, tier_gap }
 import ../rearrange { Direction }
-import ../wording { peg_name, seesaw_name }
+import ../wording { peg_name, preview_in_words, seesaw_name }
 import ../workshop
 
 pub view Handles(band: Band) {
@@ -29,6 +30,7 @@ view PegHandle(peg: Peg, y: F64) {
     y={y}
     span={lane_gap}
     aria-label={peg_name(peg)}
+    note={inspector.previews.get(peg).map(preview_in_words)}
     aria-pressed={hands.anchor == peg}
     on.click={if hands.is_tap(event) { tap() }}
     on.pointerdown={hands.press_peg(peg, event)}
@@ -92,12 +94,15 @@ view RowHandle(band: Band) {
   />
 }
 
-// A button that's centered on a point of the drawing, and scales with it.
-view Handle(spot: Spot, x: F64, y: F64, span: F64, ...button) {
+// A button that's centered on a point of the drawing, and scales with it. A screen reader reads
+// its note after its name.
+view Handle(spot: Spot, x: F64, y: F64, span: F64, note: Text? = none, ...button) {
+  note_id: HtmlName = "{cursor.element_id(spot)}-note"
   (across, down) = (100.0 / workshop.layout.width(), 100.0 / workshop.layout.height())
   <button
     id={cursor.element_id(spot)}
     tabindex={if cursor.spot == spot { 0 } else { -1 }}
+    aria-describedby={if note is none { none } else { note_id }}
     on.focus={cursor.note_focus(spot)}
     style.left="{x * across}%"
     style.top="{y * down}%"
@@ -105,4 +110,7 @@ view Handle(spot: Spot, x: F64, y: F64, span: F64, ...button) {
     style.height="{tier_gap * down}%"
     ...
   ></button>
+  if note is some(words) {
+    <span id={note_id} class="sr-only" aria-hidden="true">{words}</span>
+  }
 }
