@@ -1,6 +1,7 @@
 import widgets/shortcuts
 import widgets/tooltips
 import ./commands
+import ./inspector
 import ./progress
 import ./referee
 import ./replay
@@ -8,6 +9,7 @@ import ./views/bench { Bench }
 import ./views/brief { Brief }
 import ./views/masthead { Masthead }
 import ./views/pattern_grid { PatternGrid }
+import ./views/summary { Summary }
 import ./views/transport { Transport }
 import ./views/unsaved { UnsavedWarning }
 import ./views/verdict { Verdict }
@@ -39,6 +41,7 @@ view Page() {
         <Verdict/>
         if not progress.is_all_saved { <UnsavedWarning/> }
         if replay.has_begun { <Transport/> }
+        if inspector.is_on { <Summary/> }
         if referee.report is some(report) { <PatternGrid report={report}/> }
       </div>
     </main>

@@ -1,7 +1,9 @@
 // What Inspect shows. It's all derived from the board on the bench, so it's never out of date.
+import ./board { Seesaw }
 import ./census { Counts, counts_by_row, preview }
 import ./hands
 import ./layout { Peg }
+import ./marks { Mark, marks_of }
 import ./workshop
 
 pub var is_on = false
@@ -12,11 +14,23 @@ pub live counts: List<Counts> = if @is_on {
   []
 }
 
+// A seesaw that has no mark is left out.
+pub live marks: Map<Seesaw, Mark> = if @is_on { marks_by_seesaw() } else { Map() }
+
 // There's one for each peg that the chosen one can be joined to.
 pub live previews: Map<Peg, Counts> = if @is_on and hands.chosen_peg is some(chosen) {
   previews_from(chosen)
 } else {
   Map()
+}
+
+fn marks_by_seesaw() -> Map<Seesaw, Mark> {
+  var found = Map<Seesaw, Mark>()
+  for at, mark in marks_of(workshop.board, workshop.level.has_jams) {
+    found[workshop.board.seesaws[at]] = mark else continue
+  }
+
+  found
 }
 
 fn previews_from(chosen: Peg) -> Map<Peg, Counts> {

@@ -1,7 +1,8 @@
 import test_tabs { BrowserTab, css, open_tab }
 import ./audit
 import ./player {
-  counts_shown, hang, note_on, open_level, open_with, peg, previews_shown, shows_board,
+  counts_shown, hang, marks_shown, note_on, open_level, open_with, peg, previews_shown, seesaw,
+  shows_board,
 }
 
 with test_tabs
@@ -15,12 +16,13 @@ fn inspect(level_id: Str, board: Str) -> BrowserTab {
 test "the counts follow each change, and meeting the goal wins nothing without Go" {
   tab = inspect("three", "12 / 23")
   expect counts_shown(tab) == "8 6 5" and tab.texts(css(".goal")) == ["goal 4"]
+  expect marks_shown(tab) == ["-", "-"]
   hang(tab, 3, 1, 3)
-  expect counts_shown(tab) == "8 6 5 5"
+  expect counts_shown(tab) == "8 6 5 5" and marks_shown(tab) == ["-", "-", "idle"]
   tab.click("Undo")
   hang(tab, 3, 1, 2)
   expect counts_shown(tab) == "8 6 5 4" and tab.texts(css(".goal")) == ["goal 4 ✓"]
-  expect tab.texts(css(".total")) == ["0 / 51 stars"]
+  expect tab.texts(css(".total")) == ["0 / 51 stars"] and marks_shown(tab) == ["-", "-", "-"]
   tab.click("Go")
   expect tab.texts(css(".total")) == ["3 / 51 stars"]
 }
@@ -47,7 +49,7 @@ test "the counts follow Restore and another tab" {
   tab.click("Restore")
   expect counts_shown(tab) == "8 6 5 4"
   other = open_tab("/")
-  other.click(player.seesaw(2, 2, 3))
+  other.click(seesaw(2, 2, 3))
   expect counts_shown(tab) == "8 6 6 6" and counts_shown(other) == ""
 }
 
@@ -64,7 +66,7 @@ test "Inspect stays on from level to level, and is off after a reload" {
 
 test "switching Inspect changes no board, verdict, roll or Undo step" {
   tab = inspect("jam-three", "12 / 23")
-  expect counts_shown(tab) == "8|8 6|8 5|8"
+  expect counts_shown(tab) == "8|8 6|8 5|8" and marks_shown(tab) == ["weak 2", "weak 2"]
   tab.click("Go")
   tab.type("Rows rolled", "1.5")
   results = css(".verdict, .account, .tally")
@@ -116,4 +118,56 @@ test "a drag has the previews of the peg that it began on, whichever was chosen 
   expect previews_shown(tab) == ["1: 5", "2: 5"]
   if each(false, true) { tab.press("escape") } else { tab.pointer_up() }
   expect previews_shown(tab) == []
+}
+
+const spares_warning = "Taking one spare seesaw down may make the others needed."
+
+fn summary(tab: BrowserTab) -> List<Text> { tab.texts(css(".summary dt, .summary .alert")) }
+
+test "taking down one spare seesaw may make another needed, and Undo brings back the marks" {
+  tab = inspect("cleaning", "14 / 23 / 12 / 13 / 34 / 24 / 23 / 12")
+  for _ in 0..2 {
+    expect counts_shown(tab) == "16 12 9 8 8 6 6 5 5"
+    expect marks_shown(tab) == ["spare", "spare", "spare", "idle", "-", "idle", "-", "idle"]
+    expect summary(tab) == ["3 idle", "3 spare", spares_warning]
+    tab.click(seesaw(1, 1, 4))
+    expect counts_shown(tab) == "16 16 12 10 10 8 7 6 5"
+    expect marks_shown(tab) == ["spare", "-", "idle", "-", "-", "-", "-"]
+    expect summary(tab) == ["1 idle", "1 spare"]
+    tab.click("Undo")
+  }
+
+  tab.click("Inspect")
+  expect tab.count(css(".mark, .count, .summary")) == 0
+}
+
+test "a seesaw that only stands in for a stuck one isn't idle" {
+  tab = inspect("jam-two", "12")
+  expect marks_shown(tab) == ["weak 1"] and summary(tab) == ["0 idle", "0 spare", "1 weak"]
+  hang(tab, 2, 1, 2)
+  expect marks_shown(tab) == ["-", "-"]
+  hang(tab, 3, 1, 2)
+  expect marks_shown(tab) == ["spare", "spare", "idle"]
+  expect summary(tab) == ["1 idle", "2 spare", "0 weak", spares_warning]
+  tab.click(seesaw(1, 1, 2))
+  expect marks_shown(tab) == ["-", "-"]
+}
+
+test "the largest board has its counts and marks, and a change never leaves the old ones up" {
+  set_time_limit(2m)
+  board = "12 34 56 78 / 18 23 45 67 /".repeat(10)
+  tab = inspect("jam-eight", board)
+  pairs = audit.labels(counts_shown(tab))
+  expect pairs.size == 21 and pairs[7..10] == ["9|24", "9|13", "9|9"] and pairs[20] == "9|9"
+  expect marks_shown(tab) == audit.places_in(board).map(((row, left, right)) => {
+    is_idle = row >= 10 or (row is 6 | 8 and (left, right) == (1, 8))
+    Text(if is_idle { "idle" } else { "spare" })
+  })
+
+  expect summary(tab) == ["46 idle", "34 spare", "0 weak", spares_warning]
+  always(
+    () => tab.count(css(".mark")) == tab.count(css(".seesaw")),
+    () => tab.click(seesaw(20, 1, 8)),
+  )
+  expect summary(tab)[0] == "45 idle"
 }

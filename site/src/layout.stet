@@ -100,6 +100,11 @@ pub fn Layout.row_nearest(self, y: F64) -> Row {
   @bands.find_where(band => y < band.bottom) else (@bands.size - 1)
 }
 
+// The middle of the mark that hangs under a seesaw, just clear of the seesaw's own button.
+pub fn Plank.mark_center(self) -> (F64, F64) {
+  ((lane_x(@seesaw.left) + lane_x(@seesaw.right)) / 2.0, @y + (tier_gap + note_height) / 2.0)
+}
+
 pub fn Layout.plank_y(self, seesaw: Seesaw) -> F64 {
   plank = @bands[seesaw.row].planks.first_where(it => it.seesaw == seesaw)
   plank?.y else panic("the seesaw isn't on the board that was laid out")

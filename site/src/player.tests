@@ -77,7 +77,29 @@ pub fn previews_shown(tab: BrowserTab) -> List<Text> {
   previews
 }
 
-pub fn drawn_at(tab: BrowserTab, selector: Str) -> (F64, F64) {
+// The mark that's drawn under each seesaw, or "-", by row and then from the left.
+pub fn marks_shown(tab: BrowserTab) -> List<Text> {
+  labels = tab.texts(css(".mark"))
+  centers = List.filled_by(labels.size, at => drawn_at(tab, ":nth-child({at + 1} of .mark)"))
+  var marks = List<(Text, Text)>()
+  for at in 1..=tab.count(css(".seesaw")) {
+    (x, y) = drawn_at(tab, ":nth-child({at} of .seesaw)")
+    under = centers.find_where(center => center.0 == x and y < center.1 < y + 50.0)
+    grip = css(":nth-child({at} of .grip)")
+    label = under.map(index => labels[index])
+
+    // A screen reader has to get the same.
+    expect note_on(tab, grip) == label
+    marks.push(
+      (tab.name_of(grip).replace("Take down the seesaw in row ", "").pad_start(17), label else "-")
+    )
+  }
+
+  expect marks.count(((_, label)) => label != "-") == labels.size
+  marks.sorted().map(((_, label)) => label)
+}
+
+fn drawn_at(tab: BrowserTab, selector: Str) -> (F64, F64) {
   transform = tab.attribute(css(selector), "transform") else panic("it isn't placed")
   numbers =
     transform.replace("translate(", "").cut(')').0.words().list().filter_map(it => it.to_float())

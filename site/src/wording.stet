@@ -4,6 +4,7 @@ import ./census { Counts, goal }
 import ./hunt { Report }
 import ./layout { Peg }
 import ./levels { Level }
+import ./marks { Mark }
 import ./patterns { are_light_and_heavy }
 import ./score { Score }
 
@@ -43,6 +44,14 @@ pub fn preview_in_words(bottom: Counts) -> Text {
 
 pub fn goal_in_words(bottom: Counts, lanes: LaneCount) -> Text {
   "The goal of {goal(lanes)} {if bottom.meet_goal(lanes) { "is" } else { "isn't" }} met."
+}
+
+pub fn mark_label(mark: Mark) -> Text {
+  match mark {
+    :idle => "idle"
+    :spare => "spare"
+    :weak(spoiled) => "weak {spoiled.size}"
+  }
 }
 
 pub fn level_tags(level: Level) -> List<Text> {

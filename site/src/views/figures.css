@@ -8,6 +8,13 @@ text { fill: white; font: 700 19px var(--font-sans); text-anchor: middle; domina
 .goal.met rect { fill: #9be3c4; stroke: none; }
 .goal.met text { fill: #0c2622; }
 
+.idle rect { fill: #0c2622; stroke: #a9c9bf; stroke-width: 1.5; stroke-dasharray: 5 4; }
+.idle text { fill: #cfe3dc; font-weight: 400; }
+.spare rect { fill: #9be3c4; }
+.spare text { fill: #0c2622; }
+.weak rect { fill: #ffd9f7; stroke: #c42fa6; stroke-width: 2; }
+.weak text { fill: #5c0f4e; }
+
 .key { margin-bottom: 0.5rem; font-size: min(0.85rem, 3.3vw); text-align: center; }
 .key b { padding: 0.1rem 0.35rem; border-radius: 5px; background: #0c2622; color: white; }
 .key b.jam { background: #9c2a8c; }

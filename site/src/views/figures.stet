@@ -2,7 +2,7 @@
 import ../census { Counts, goal }
 import ../inspector
 import ../layout { Layout, hopper_height, lane_x }
-import ../wording { counts_in_words, goal_in_words }
+import ../wording { counts_in_words, goal_in_words, mark_label }
 import ../workshop
 
 const line_height = 22.0
@@ -24,6 +24,32 @@ pub view RowCounts(layout: Layout) {
         </g>
       }
     </g>
+  }
+}
+
+pub view Marks(layout: Layout) {
+  for band in layout.bands {
+    for plank in band.planks key plank.seesaw.left {
+      mark = inspector.marks.get(plank.seesaw) else continue
+      (x, y) = plank.mark_center()
+      half_width = if mark is :weak(_) { 48.0 } else { 36.0 }
+      <g
+        class="mark"
+        class.idle={mark is :idle}
+        class.spare={mark is :spare}
+        class.weak={mark is :weak(_)}
+        transform="translate({x} {y}) scale({scale_on(layout)})"
+      >
+        <rect
+          x={-half_width}
+          y="-14"
+          width={2.0 * half_width}
+          height="28"
+          rx={if mark is :weak(_) { 4 } else { 14 }}
+        />
+        <text>{mark_label(mark)}</text>
+      </g>
+    }
   }
 }
 

@@ -5,7 +5,7 @@ import ../hands
 import ../inspector
 import ../layout { Band, Peg, Plank, lane_gap, lane_x, side_margin, tier_gap }
 import ../rearrange { Direction }
-import ../wording { peg_name, preview_in_words, seesaw_name }
+import ../wording { mark_label, peg_name, preview_in_words, seesaw_name }
 import ../workshop
 
 pub view Handles(band: Band) {
@@ -70,6 +70,7 @@ view SeesawHandle(plank: Plank) {
     y={plank.y}
     span={right - left + 44.0}
     aria-label="Take down {seesaw_name(seesaw)}"
+    note={inspector.marks.get(seesaw).map(mark_label)}
     on.click={if hands.is_tap(event) { tap() }}
     on.keydown={press(event)}
     // Some browsers open their menu when a finger rests.

@@ -6,7 +6,7 @@ import ../motion { entry_y, resting_y }
 import ../replay
 import ../workshop
 import ./drawing { Backboard, Ghost, SeesawShape }
-import ./figures { Previews, RowCounts, SpokenCounts }
+import ./figures { Marks, Previews, RowCounts, SpokenCounts }
 import ./handles { Handles }
 import ./rolling { Marbles, Trail }
 
@@ -33,6 +33,7 @@ pub view Playfield() {
           for plank in band.planks key plank.seesaw.left { <SeesawShape plank={plank}/> }
         }
         <RowCounts layout={layout}/>
+        <Marks layout={layout}/>
         <Previews layout={layout}/>
         <Marbles/>
         if hands.ghost is some(seesaw) {
