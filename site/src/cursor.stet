@@ -1,9 +1,12 @@
 // The board is one stop for the Tab key, and the arrow keys move among its buttons.
+import ./inspector
 import ./layout { Band }
 import ./workshop
 
-// A seesaw's spot is at its left end, and a row's number comes before its first lane.
-pub data Spot { row: Int, lane: Int }
+// A seesaw's spot is at its left end, and its weak mark comes just after it. A row's number comes
+// before its first lane.
+pub data Spot { row: Int, lane: Int, is_mark: Bool = false }
+Spot is Ordered
 
 pub const number_lane = -1
 
@@ -12,7 +15,9 @@ var wanted = Spot { row: 0, lane: 0 }
 // A change to the board may take away the button that the cursor was on.
 pub live spot = spot_nearest(@wanted)
 
-pub fn element_id(of: Spot) -> HtmlName { "spot-{of.row}-{of.lane}" }
+pub fn element_id(of: Spot) -> HtmlName {
+  if of.is_mark { "mark-{of.row}-{of.lane}" } else { "spot-{of.row}-{of.lane}" }
+}
 
 pub fn note_focus(focused: Spot) { @wanted = focused }
 
@@ -22,13 +27,13 @@ pub fn move_to(target: Spot) {
 }
 
 pub fn press(event: KeyEvent) {
-  Spot { row, lane } = @spot
-  lanes = lanes_with_buttons(workshop.layout.bands[row])
+  here = @spot
+  spots = spots_in(workshop.layout.bands[here.row])
   move_to(match event.key {
-    "ArrowUp" => Spot { row: row - 1, lane }
-    "ArrowDown" => Spot { row: row + 1, lane }
-    "ArrowLeft" => Spot { row, lane: lanes.last_where(other => other < lane) else lane }
-    "ArrowRight" => Spot { row, lane: lanes.first_where(other => other > lane) else lane }
+    "ArrowUp" => Spot { ..here, row: here.row - 1 }
+    "ArrowDown" => Spot { ..here, row: here.row + 1 }
+    "ArrowLeft" => spots.last_where(other => other < here) else here
+    "ArrowRight" => spots.first_where(other => other > here) else here
     else => return
   })
 
@@ -38,14 +43,24 @@ pub fn press(event: KeyEvent) {
 fn spot_nearest(target: Spot) -> Spot {
   bands = workshop.layout.bands
   row = target.row.clamp(0, bands.size - 1)
-  lane = lanes_with_buttons(bands[row]).min_by(other => ((other - target.lane).abs(), -other))
-  Spot { row, lane: lane else panic("every row has a seesaw or some pegs") }
+  nearest = spots_in(bands[row]).min_by(
+    other => ((other.lane - target.lane).abs(), -other.lane, other.is_mark != target.is_mark)
+  )
+  nearest else panic("every row has a seesaw or some pegs")
 }
 
-fn lanes_with_buttons(band: Band) -> List<Int> {
-  var lanes = List<Int>()
-  if band.row < workshop.board.length() { lanes.push(number_lane) }
-  for peg in band.pegs { lanes.push(peg.lane) }
-  for plank in band.planks { lanes.push(plank.seesaw.left) }
-  lanes.sorted()
+fn spots_in(band: Band) -> List<Spot> {
+  row = band.row
+  var spots = List<Spot>()
+  if row < workshop.board.length() { spots.push(Spot { row, lane: number_lane }) }
+  for peg in band.pegs { spots.push(Spot { row, lane: peg.lane }) }
+  for plank in band.planks {
+    lane = plank.seesaw.left
+    spots.push(Spot { row, lane })
+    if inspector.marks.get(plank.seesaw) is some(:weak(_)) {
+      spots.push(Spot { row, lane, is_mark: true })
+    }
+  }
+
+  spots.sorted()
 }

@@ -3,7 +3,8 @@ import ./board { Seesaw }
 import ./census { Counts, counts_by_row, preview }
 import ./hands
 import ./layout { Peg }
-import ./marks { Mark, marks_of }
+import ./marks { Mark, marks_of, next_spoiled }
+import ./replay
 import ./workshop
 
 pub var is_on = false
@@ -44,3 +45,8 @@ fn previews_from(chosen: Peg) -> Map<Peg, Counts> {
 }
 
 pub fn toggle() { @is_on = not @is_on }
+
+pub fn pick_weak_mark(seesaw: Seesaw) {
+  last = if replay.is_from_mark { replay.descent.trial } else { none }
+  if next_spoiled(workshop.board, seesaw, last) is some(trial) { replay.roll_from_mark(trial) }
+}

@@ -2,7 +2,7 @@ import test_tabs { BrowserTab, css, open_tab }
 import ./audit
 import ./player {
   counts_shown, hang, marks_shown, note_on, open_level, open_with, peg, previews_shown, seesaw,
-  shows_board,
+  shows_board, weak_mark,
 }
 
 with test_tabs
@@ -170,4 +170,71 @@ test "the largest board has its counts and marks, and a change never leaves the 
     () => tab.click(seesaw(20, 1, 8)),
   )
   expect summary(tab)[0] == "45 idle"
+}
+
+// The In, Stuck and Out lines, once the marbles have landed.
+fn landed(tab: BrowserTab) -> List<Text> {
+  tab.type("Rows rolled", tab.attribute("Rows rolled", "max") else panic("no slider"))
+  tab.texts(css(".account dd"))
+}
+
+test "a weak mark rolls its patterns in turn, and the jam then stays with its seesaw" {
+  tab = inspect("jam-three", "12 / 23 / 12")
+  expect marks_shown(tab) == ["weak 1", "weak 3", "weak 1"]
+  is_by_key = each(false, true)
+  for (start, out) in [
+    ("L H L", "L H L"), ("H L L", "L H L"), ("H H L", "H H L"), ("L H L", "L H L"),
+  ] {
+    if is_by_key {
+      tab.press_in(weak_mark(2, 2, 3), "enter")
+    } else {
+      tab.click(weak_mark(2, 2, 3))
+    }
+
+    expect landed(tab) == [start, "row 2, lanes 2 and 3", "{out}, not sorted"]
+    expect counts_shown(tab) == "8|8 6|8 5|8 4|7"
+      and marks_shown(tab) == ["weak 1", "weak 3", "weak 1"]
+  }
+
+  expect shows_board(tab, [(1, 1, 2), (2, 2, 3), (3, 1, 2)]) and tab.is_disabled("Undo")
+  tab.click(peg(4, 2))
+  expect previews_shown(tab) == ["1: 4|6", "3: 4|5"]
+  tab.click(peg(4, 3))
+  expect player.outcome(tab) == ["row 2, lanes 2 and 3", "L L H, sorted"]
+  expect marks_shown(tab) == ["-", "weak 1", "weak 1", "-"]
+}
+
+test "a weak mark starts over after any other roll, even a tile's with the same jam" {
+  tab = inspect("jam-three", "12 / 23 / 12")
+  tab.click("Go")
+  tab.click(weak_mark(2, 2, 3))
+  tab.click(each(weak_mark(1, 1, 2), css(".tile[aria-label^='L H L']"), "Shuffle"))
+  tab.click(weak_mark(2, 2, 3))
+  expect landed(tab)[..2] == ["L H L", "row 2, lanes 2 and 3"]
+    and audit.audit_page(tab) == :defeated
+}
+
+test "a weak mark goes on from its last pattern when its seesaw has been moved" {
+  tab = inspect("jam-three", "12 / / 23 / 12")
+  tab.click(weak_mark(3, 2, 3))
+  tab.press_in(seesaw(3, 2, 3), "shift+up")
+  tab.click(weak_mark(2, 2, 3))
+  expect landed(tab)[..2] == ["H L L", "row 2, lanes 2 and 3"]
+}
+
+test "the arrows reach a weak mark just after its seesaw, and carry on when it has gone" {
+  tab = inspect("jam-four", "13 24 / 12 34 / 23")
+  tab.focus(seesaw(1, 1, 3))
+  for (key, target) in [
+    ("right", weak_mark(1, 1, 3)), ("right", seesaw(1, 2, 4)), ("right", weak_mark(1, 2, 4)),
+    ("down", weak_mark(2, 3, 4)), ("left", seesaw(2, 3, 4)), ("left", weak_mark(2, 1, 2)),
+  ] {
+    tab.press(key)
+    expect tab.is_focused(target) and tab.count(css(`.field [tabindex="0"]`)) == 1
+  }
+
+  tab.press("i")
+  expect tab.count(css(`.field [tabindex="0"]`)) == 1
+  tab.press("right")
+  expect tab.is_focused(seesaw(2, 3, 4))
 }

@@ -2,9 +2,9 @@
 import ./board { Board, Seesaw }
 import ./census { bottom_counts, chances_after }
 import ./codes { is_sorted_code, roll_code, weigh }
-import ./hunt { always_sorts, sorts }
+import ./hunt { Trial, always_sorts, sorts }
 import ./marbles { rolled }
-import ./patterns { binary, pattern_count }
+import ./patterns { binary, pattern, pattern_count }
 
 // A weak seesaw comes with the codes of the patterns that are spoiled when it sticks.
 pub type Mark = idle | spare | weak(spoiled: List<Int>)
@@ -56,6 +56,26 @@ pub fn marks_of(board: Board, has_jams: Bool) -> List<Mark?> {
 
   is_passing = would_pass(board, has_jams)
   List.filled_by(board.seesaws.size, at => mark_of(board, has_jams, is_passing, at))
+}
+
+// The next pattern that this seesaw's jam spoils, after the one that was last rolled for it, if
+// any. The first follows the last.
+pub fn next_spoiled(board: Board, jam: Seesaw, last: Trial?) -> Trial? {
+  claim (result is none) == spoiled_by(board, jam).is_empty()
+
+  // It's the jam that spoils it, and it really does.
+  claim if result is some(trial) {
+    trial.jam == jam
+      and trial.marbles.size == board.lanes
+      and sorts(board, none, trial.marbles)
+      and not sorts(board, trial.jam, trial.marbles)
+  }
+
+  spoiled = codes_spoiled_by(board, jam)
+  later = spoiled.first_where(
+    code => last is some(trial) and trial.jam == jam and trial.marbles < pattern(board.lanes, code)
+  )
+  Trial { marbles: pattern(board.lanes, later else try spoiled.first()), jam }
 }
 
 fn mark_of(board: Board, has_jams: Bool, is_passing: Bool, at: Int) -> Mark? {

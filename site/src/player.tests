@@ -25,6 +25,10 @@ pub fn seesaw(row: Int, left: Int, right: Int) -> Text {
   "Take down the seesaw in row {row}, lanes {left} and {right}"
 }
 
+pub fn weak_mark(row: Int, left: Int, right: Int) -> Text {
+  css(".pick[aria-label*='row {row}, lanes {left} and {right}']")
+}
+
 pub fn hang(tab: BrowserTab, row: Int, from: Int, to: Int) {
   tab.click(peg(row, from))
   tab.click(peg(row, to))

@@ -28,6 +28,9 @@ pub var is_playing = false
 // The page scrolls after the marbles, until the player scrolls it or turns to something else.
 pub var is_followed = true
 
+// Whether this roll was chosen by picking a weak mark.
+pub var is_from_mark = false
+
 // Otherwise a new seesaw could be given the stuck one's id, and with it the jam.
 tested claim if @trial is some(chosen) and chosen.jam is some(jam) {
   jam.id < workshop.attempt.next_id
@@ -53,6 +56,14 @@ pub fn roll(chosen: Trial, chosen_pace: Pace) {
   @time = 0.0
   @is_playing = true
   @is_followed = true
+  @is_from_mark = false
+}
+
+// The page keeps still, or a second tap on the mark might land on a seesaw and take it down.
+pub fn roll_from_mark(chosen: Trial) {
+  roll(chosen, @pace)
+  @is_followed = false
+  @is_from_mark = true
 }
 
 pub fn reset() {

@@ -28,12 +28,14 @@ button:focus-visible { outline: 2px solid white; outline-offset: -2px; }
   box-shadow: 0 0 0 4px rgb(255 225 150 / 0.35);
 }
 
+.pick { border-radius: 6px; }
+
 .row-number { color: #a9c9bf; font-size: 0.8rem; }
 .row-number::before { content: attr(data-number); }
 .row-number:disabled { opacity: 0.5; cursor: default; }
 
 @media (hover: hover) {
   .peg:hover::before { scale: 1.6; opacity: 1; }
-  .grip:hover, .row-number:enabled:hover { background: rgb(255 255 255 / 0.14); }
+  .grip:hover, .pick:hover, .row-number:enabled:hover { background: rgb(255 255 255 / 0.14); }
   .row-number:enabled:hover::before { content: "+"; color: white; font-size: 1.1rem; }
 }

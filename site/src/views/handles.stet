@@ -1,16 +1,21 @@
-// The buttons that lie over the drawing, for its pegs, seesaws and rows. An empty on.pointermove
-// makes one follow a drag beyond its edges, and the playfield then hears the moves.
+// The buttons that lie over the drawing, for its pegs, seesaws, weak marks and rows. An empty
+// on.pointermove makes one follow a drag beyond its edges, and the playfield then hears the moves.
 import ../cursor { Spot }
 import ../hands
 import ../inspector
-import ../layout { Band, Peg, Plank, lane_gap, lane_x, side_margin, tier_gap }
+import ../layout { Band, Peg, Plank, lane_gap, lane_x, note_height, side_margin, tier_gap }
 import ../rearrange { Direction }
 import ../wording { mark_label, peg_name, preview_in_words, seesaw_name }
 import ../workshop
 
 pub view Handles(band: Band) {
   <RowHandle band={band}/>
-  for plank in band.planks key plank.seesaw.left { <SeesawHandle plank={plank}/> }
+  for plank in band.planks key plank.seesaw.left {
+    <SeesawHandle plank={plank}/>
+    if inspector.marks.get(plank.seesaw) is some(:weak(spoiled)) {
+      <WeakHandle plank={plank} count={spoiled.size}/>
+    }
+  }
   for peg in band.pegs key peg.lane { <PegHandle peg={peg} y={band.peg_y}/> }
 }
 
@@ -80,6 +85,22 @@ view SeesawHandle(plank: Plank) {
   />
 }
 
+view WeakHandle(plank: Plank, count: Int) {
+  seesaw = plank.seesaw
+  (x, y) = plank.mark_center()
+
+  <Handle
+    class="pick"
+    spot={Spot { row: seesaw.row, lane: seesaw.left, is_mark: true }}
+    x={x}
+    y={y}
+    span={lane_gap + 40.0}
+    depth={note_height}
+    aria-label="Weak {count}: roll a pattern with {seesaw_name(seesaw)}, stuck"
+    on.click={inspector.pick_weak_mark(seesaw)}
+  />
+}
+
 view RowHandle(band: Band) {
   <Handle
     class="row-number"
@@ -97,7 +118,15 @@ view RowHandle(band: Band) {
 
 // A button that's centered on a point of the drawing, and scales with it. A screen reader reads
 // its note after its name.
-view Handle(spot: Spot, x: F64, y: F64, span: F64, note: Text? = none, ...button) {
+view Handle(
+  spot: Spot,
+  x: F64,
+  y: F64,
+  span: F64,
+  depth: F64 = tier_gap,
+  note: Text? = none,
+  ...button,
+) {
   note_id: HtmlName = "{cursor.element_id(spot)}-note"
   (across, down) = (100.0 / workshop.layout.width(), 100.0 / workshop.layout.height())
   <button
@@ -108,7 +137,7 @@ view Handle(spot: Spot, x: F64, y: F64, span: F64, note: Text? = none, ...button
     style.left="{x * across}%"
     style.top="{y * down}%"
     style.width="{span * across}%"
-    style.height="{tier_gap * down}%"
+    style.height="{depth * down}%"
     ...
   ></button>
   if note is some(words) {

@@ -25,6 +25,9 @@ pub view Summary() {
           <dd>"Its jam spoils that many patterns."</dd>
         }
       </dl>
+      if marks.any(mark => mark is :weak(_)) {
+        <p class="muted">"Pick a weak mark to roll its patterns."</p>
+      }
       if spares > 1 {
         <p class="alert warning">"Taking one spare seesaw down may make the others needed."</p>
       }
