@@ -2,7 +2,7 @@
 // them. It shares no code with the game. Rows and lanes count from 1, and a marble is its label.
 import test_tabs { BrowserTab, css }
 import ./levels { Level, all_levels }
-import ./player { marbles_drawn }
+import ./player { counts_shown, marbles_drawn, marks_shown, previews_shown }
 
 // A seesaw's row and its two lanes.
 pub type Place = (Int, Int, Int)
@@ -16,6 +16,7 @@ pub fn audit_page(tab: BrowserTab) -> Verdict {
   places = places_shown(tab)
   audit_board(tab, level, places)
   audit_roll(tab, level, places)
+  audit_inspection(tab, level, places)
 
   lines = tab.texts(css(".verdict > h2, .verdict > p"))
   if lines == ["Go hunts for an order that defeats your board."] {
@@ -79,15 +80,86 @@ fn audit_roll(tab: BrowserTab, level: Level, places: [Place]) {
   expect tab.texts(css(".marble.astray")).sorted() == astray.sorted()
 }
 
+fn audit_inspection(tab: BrowserTab, level: Level, places: [Place]) {
+  if tab.count(css(".tools :checked")) == 0 {
+    expect tab.count(css(".count, .preview, .mark, .pick, .summary")) == 0
+    return
+  }
+
+  counts =
+    List.filled_by(length(places) + 1, rows => counts_of(level, places.filter(it => it.0 <= rows)))
+  expect counts_shown(tab) == counts.join(" ")
+  expect tab.texts(css(".goal"))
+    == ["goal {level.lanes + 1}{if passes(level, places) { " ✓" } else { "" }}"]
+
+  marks = places.map(place => mark_of(level, places, place))
+  expect marks_shown(tab) == marks
+  expect tab.count(css(".pick")) == marks.count(mark => mark.starts_with("weak"))
+  kinds = labels(if level.has_jams { "idle spare weak" } else { "idle spare" })
+  expect tab.texts(css(".summary dt"))
+    == kinds.map(kind => "{marks.count(mark => mark.starts_with(kind))} {kind}")
+  expect (tab.count(css(".summary .alert")) == 1) == (marks.count(mark => mark == "spare") > 1)
+
+  var previews = List<Text>()
+  if tab.count(css(".peg[aria-pressed=true]")) > 0 {
+    [row, from] = numbers_in_name(tab, ".peg[aria-pressed=true]") else panic("a peg is misnamed")
+    for to in 1..=level.lanes {
+      joined = (row, min(from, to), max(from, to))
+      if 0 < (to - from).abs() <= (level.reach else level.lanes) and has_room(places, joined) {
+        previews.push("{to}: {counts_of(level, places + [joined])}")
+      }
+    }
+  }
+
+  expect previews_shown(tab) == previews
+}
+
+fn counts_of(level: Level, places: [Place]) -> Text {
+  clean = patterns_out(level.lanes, places, false).size
+  if level.has_jams { "{clean}|{patterns_out(level.lanes, places, true).size}" } else { "{clean}" }
+}
+
+fn patterns_out(lanes: Int, places: [Place], has_jams: Bool) -> Set<List<Text>> {
+  var seen = Set<List<Text>>()
+  for marbles in all_patterns(lanes) {
+    seen.add(landing(places, none, marbles))
+    if has_jams {
+      for jam in places { seen.add(landing(places, jam, marbles)) }
+    }
+  }
+
+  seen
+}
+
+fn mark_of(level: Level, places: [Place], place: Place) -> Text {
+  arriving = patterns_out(level.lanes, places.filter(it => it.0 < place.0), level.has_jams)
+  if arriving.all(marbles => landing([place], none, marbles) == marbles) { return "idle" }
+  if passes(level, places) and passes(level, places.filter(it => it != place)) { return "spare" }
+  spoiled = spoiled_by(level, places, place).size
+  if level.has_jams and spoiled > 0 { "weak {spoiled}" } else { "-" }
+}
+
+// They're in the tiles' order.
+pub fn spoiled_by(level: Level, places: [Place], jam: Place) -> List<List<Text>> {
+  all_patterns(level.lanes).filter(
+    marbles => is_in_order(landing(places, none, marbles))
+      and not is_in_order(landing(places, jam, marbles))
+  )
+}
+
 pub fn places_shown(tab: BrowserTab) -> List<Place> {
   var places = List<Place>()
   for at in 1..=tab.count(css(".grip")) {
-    name = tab.attribute(css(":nth-child({at} of .grip)"), "aria-label") else panic("no name")
-    numbers = name.replace(",", "").words().list().filter_map(word => word.to_int())
+    numbers = numbers_in_name(tab, ":nth-child({at} of .grip)")
     places.push((numbers[0], numbers[1], numbers[2]))
   }
 
   places.sorted()
+}
+
+fn numbers_in_name(tab: BrowserTab, selector: Str) -> List<Int> {
+  name = tab.attribute(css(selector), "aria-label") else panic("no name")
+  name.replace(",", "").words().list().filter_map(word => word.to_int())
 }
 
 // Matches only a tile that has this pattern, with the right words and color.

@@ -44,14 +44,23 @@ test "a jam stays with its own seesaw when that shares its row with others" {
   for step in [Step.drag, :restore, :undo, :redo] { expect crowded.has(step) }
 }
 
+test "whatever is done to the board, Inspect stays true, and so do its weak marks' rolls" {
+  set_time_limit(5m)
+  (level_id, board, seed): (Str, Str, u64) =
+    each(("jam-three", "12 / 23 / 12", 8), ("jam-neighbors", "12 34 / 23 / 12 34 / 23", 9))
+
+  _ = play_session(level_id, board, seed, is_inspected: true)
+}
+
 // Returns the steps that changed the board while the stuck seesaw shared a row, before or after.
-fn play_session(level_id: Str, board: Str, seed: u64) -> List<Step> {
+fn play_session(level_id: Str, board: Str, seed: u64, is_inspected: Bool = false) -> List<Step> {
   level = all_levels.first_where(it => it.id == level_id) else panic("no such level")
   var rng = random.new(seed), session = Session { level, best: places_in(level.par) }
   tab = player.open_with(level_id, board)
   tab.store(:local, "seesaws.best", player.shelf_with(level_id, level.par))
   tab.resize(1280, 2200)
   tab.set_frame_rate(4)
+  if is_inspected { tab.click("Inspect") }
   session.pieces = places_in(board).map(place => session.new_piece(place))
   session.roll(tab, rng.below(4))
   var crowded = List<Step>()
@@ -68,6 +77,8 @@ fn play_session(level_id: Str, board: Str, seed: u64) -> List<Step> {
         crowded.push(step)
       }
     }
+
+    if is_inspected { session.inspect(tab, rng.below(1000)) }
   }
 
   crowded
@@ -79,6 +90,27 @@ fn Session.compare_with(self, tab: BrowserTab) {
   expect outcome(tab) == stuck_lines + [@landing()]
   expect tab.count(css(".seesaw.stuck")) == stuck_lines.size
   expect (audit_page(tab) != :no_verdict) == @has_verdict
+}
+
+// Chooses a peg, and lets it go. Then it goes once round a weak mark's patterns, if there's one.
+fn Session.inspect(edit self, tab: BrowserTab, pick: Int) {
+  tab.click(css(":nth-child({pick % tab.count(css(".peg")) + 1} of .peg)"))
+  @compare_with(tab)
+  tab.press("escape")
+
+  weak = @pieces.filter(it => not audit.spoiled_by(@level, @places(), it.place()).is_empty())
+  if weak.is_empty() { return }
+  piece = weak[pick % weak.size]
+  spoiled = audit.spoiled_by(@level, @places(), piece.place())
+  tab.click("Shuffle")
+  for marbles in spoiled + spoiled[..1] {
+    tab.click(player.weak_mark(piece.row, piece.left, piece.right))
+    tab.type("Rows rolled", tab.attribute("Rows rolled", "max") else panic("no slider"))
+    @marbles = marbles
+    @stuck = piece.name
+    @compare_with(tab)
+    expect @landing().ends_with("not sorted")
+  }
 }
 
 // Takes the step on the page and in the model. Returns false if it can't be tried now.
