@@ -1,5 +1,6 @@
 // The things that have both a button and a key.
 import widgets/shortcuts
+import ./cursor
 import ./hands
 import ./inspector
 import ./referee
@@ -40,7 +41,7 @@ pub fn run(command: Command) {
     :redo => workshop.redo_change()
     :tidy => workshop.tidy()
     :clear => workshop.clear()
-    :inspect => inspector.toggle()
+    :inspect => cursor.keep_in_sight(() => inspector.toggle())
     :let_go => hands.let_go()
   }
 }

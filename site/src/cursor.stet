@@ -1,4 +1,5 @@
 // The board is one stop for the Tab key, and the arrow keys move among its buttons.
+import page
 import ./inspector
 import ./layout { Band }
 import ./workshop
@@ -24,6 +25,16 @@ pub fn note_focus(focused: Spot) { @wanted = focused }
 pub fn move_to(target: Spot) {
   @wanted = target
   Window.focus(element_id(@spot))
+}
+
+// Makes a change that stretches or shrinks the board. If the focus is on the board and in the
+// window, it stays so.
+pub fn keep_in_sight(change: fn()) {
+  was_in_sight = page.rect(".field :focus") is some(box) and 0.0 <= box.y < F64(Window.size().1)
+  change()
+  if not was_in_sight { return }
+  move_to(@spot)
+  Window.scroll_into_view(element_id(@spot))
 }
 
 pub fn press(event: KeyEvent) {

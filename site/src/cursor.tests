@@ -112,3 +112,13 @@ test "in each layout, whatever the keys go to is in sight" {
 
   expect tab.is_focused(peg(1, 3))
 }
+
+test "switching Inspect by its key keeps the focus in sight, though the board's length changes" {
+  set_time_limit(2m)
+  tab = open_long_board(each(1280, 360), 700)
+  tab.focus(peg(14, 3))
+  for _ in 0..2 {
+    tab.press("i")
+    expect tab.is_focused(peg(14, 3)) and focus_is_in_sight(tab, 700)
+  }
+}

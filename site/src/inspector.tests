@@ -234,7 +234,7 @@ test "the arrows reach a weak mark just after its seesaw, and carry on when it h
   }
 
   tab.press("i")
-  expect tab.count(css(`.field [tabindex="0"]`)) == 1
+  expect tab.is_focused(seesaw(2, 1, 2))
   tab.press("right")
   expect tab.is_focused(seesaw(2, 3, 4))
 }

@@ -1,8 +1,8 @@
 // A finger on a phone's screen.
 import random
-import test_tabs { BrowserTab, css, open_blank_tab, wait }
+import test_tabs { BoundingBox, BrowserTab, css, open_blank_tab, wait }
 import ./audit { places_in, places_shown }
-import ./player { outcome, seesaw }
+import ./player { counts_shown, marks_shown, outcome, peg, seesaw, weak_mark }
 
 with test_tabs
 
@@ -168,7 +168,7 @@ test "once a touch is interrupted, held or not, it neither moves a seesaw nor sc
   match interruption {
     0 => tab.cancel_touch()
     1 => tab.press("escape")
-    2 => tab.finger_down(player.peg(1, 4), 20.0, 10.0, finger: 2)
+    2 => tab.finger_down(peg(1, 4), 20.0, 10.0, finger: 2)
     else => tab.store(:local, "seesaws.drafts", player.shelf_with("jam-four", "{board} / 12"))
   }
 
@@ -189,6 +189,83 @@ test "a swipe from a seesaw never picks it up, whichever way it sets off and how
   slide_to_row(tab, 3)
   tab.finger_up()
   expect is_untouched(tab, "12 / 23")
+}
+
+const full_rack = "13 24 57 68 / 15 26 37 48 / 12 34 56 78 / 35 46 / 25 47 / 23 45 67"
+
+test "a tap on a weak mark rolls a pattern, and a tap on its seesaw takes that down" {
+  set_time_limit(2m)
+  tab = open_on_phone("eight", full_rack)
+  tab.tap("Inspect")
+  expect counts_shown(tab) == "256 81 36 20 15 12 9" and tab.count(css(".mark")) == 0
+
+  player.visit_with(tab, "jam-eight", full_rack)
+  tab.tap("Inspect")
+  expect counts_shown(tab) == "256|256 81|189 36|108 20|68 15|48 12|37 9|27"
+  expect marks_shown(tab)
+    == audit.labels("8 8 8 8 18 18 18 18 15 39 39 15 48 48 10 10 12 48 12")
+      .map(count => "weak {count}")
+  for (row, left, right) in places_in(full_rack) {
+    tab.tap(weak_mark(row, left, right))
+    expect outcome(tab)[0] == audit.place_name((row, left, right))
+  }
+
+  expect is_untouched(tab, full_rack)
+  tab.tap(seesaw(6, 4, 5))
+  expect places_shown(tab) == places_in(full_rack).filter(place => place != (6, 4, 5))
+}
+
+test "the page keeps still while a weak mark's pattern rolls, and follows it on Play" {
+  set_time_limit(2m)
+  tab = open_on_phone("jam-eight", full_rack)
+  tab.tap("Inspect")
+  tab.scroll_by(css(".field"), 0.0, row_middle(tab, 6) - 200.0)
+  wait(1s)
+  tab.tap(weak_mark(6, 4, 5))
+  before = board_top(tab)
+  wait(2s)
+  expect before < -100.0 and board_top(tab) == before
+  tab.tap("Pause")
+  tab.tap("Play")
+  wait(1s)
+  expect 0.0 < tab.bounding_box(css(".marbles")).y < bottom_of_sight(tab)
+}
+
+test "on a phone, Inspect's figures can be read, and are clear of each other and of the game" {
+  set_time_limit(3m)
+
+  // The last has 20 rows, so its goal is just above the landed marbles.
+  (board, row) = each((full_rack, 4), ("18 23 / 67", 2), ("/".repeat(18) + "12 78 / 34", 20))
+  tab = open_on_phone("jam-eight", board)
+  tab.resize(each(360, 390), 800)
+  tab.tap("Inspect")
+  tab.tap("Go")
+  tab.type("Rows rolled", each("0", tab.attribute("Rows rolled", "max") else panic("no slider")))
+  tab.tap(peg(row, 1))
+  expect tab.count(css(".preview")) > 0 and not tab.overflows_horizontally(css("html"))
+
+  field = tab.bounding_box(css(".field"))
+  figures =
+    tab.bounding_boxes(css(".count > .backing, .goal rect, .preview > .backing, .mark rect"))
+  pieces = tab.bounding_boxes(css(".marble, .grip"))
+  for at, figure in figures {
+    expect field.x <= figure.x and figure.x + figure.width <= field.x + field.width
+    expect not (figures[..at] + pieces).any(other => other.overlaps(figure))
+  }
+
+  for text in tab.bounding_boxes(css(".count text, .preview text, .mark text")) {
+    expect text.height >= 11.0
+    expect figures.any(
+      box => box.overlaps(text) and box.x <= text.x and text.x + text.width <= box.x + box.width
+    )
+  }
+
+  // A mark's button may touch its seesaw's, to within the browser's rounding.
+  buttons = tab.bounding_boxes(css(".grip, .peg"))
+  for pick in if board == full_rack { tab.bounding_boxes(css(".pick")) } else { [] } {
+    inside = BoundingBox { ..pick, y: pick.y + 0.1, height: pick.height - 0.2 }
+    expect not buttons.any(button => button.overlaps(inside))
+  }
 }
 
 // The board, the outline, the hint, the verdict, the roll and the tools that can be used.
