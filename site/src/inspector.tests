@@ -238,3 +238,10 @@ test "the arrows reach a weak mark just after its seesaw, and carry on when it h
   tab.press("right")
   expect tab.is_focused(seesaw(2, 3, 4))
 }
+
+test "the help explains Inspect with an example, and lists its key" {
+  tab = open_tab("/")
+  tab.click("How to play")
+  expect tab.count(css(".example .bridge")) == 2 and tab.has_text(css(".example"), "The goal is 4.")
+  expect tab.has_text(css(".shortcuts"), "Inspect")
+}

@@ -1,5 +1,6 @@
 import widgets/shortcuts
 import ../commands
+import ../notation { written }
 import ../score { points_at_par, points_per_row, points_per_seesaw }
 import ../wording { seesaw_name }
 import ../workshop
@@ -25,6 +26,32 @@ pub view Help(on.close) {
       "left of a 4, call everything from 5 up heavy, and that pattern goes wrong too. On sticky "
       "days, each pattern must also come out right with each seesaw stuck in turn. Pick a "
       "pattern's tile to roll it, or Tab to the tiles and use the arrows and Enter."
+    </p>
+    <h3>"Inspect"</h3>
+    <p>
+      "Switch on Inspect to count the different patterns that can come out of each row. The board "
+      "passes when only the sorted ones are left, and there's one more of those than there are "
+      "lanes. On sticky days it's the second count, in purple, that has to get there, and it "
+      "takes in any one jam. Choose a peg, and the others show the bottom count that joining them "
+      "would give."
+    </p>
+    <div class="example">
+      <Diagram
+        board={written(3, "12 / 23")}
+        role="img"
+        aria-label="Three lanes, with a seesaw on lanes 1 and 2, and below it one on lanes 2 and 3"
+      />
+      <p>
+        "Here 8 patterns go in, 6 leave the first row and 5 leave the second. The goal is 4. A third "
+        "seesaw on lanes 1 and 2 gets there, but one on lanes 1 and 3 leaves 5, and is idle."
+      </p>
+    </div>
+    <p>
+      "An " <b>"idle"</b> " seesaw never swaps its marbles. The board would still pass without a "
+      <b>"spare"</b> " one, though taking it down may make other spares needed. One that's "
+      <b>"weak 2"</b>
+      " spoils two patterns if it sticks. Pick that mark to roll one, and again for "
+      "the next. With a keyboard, the mark is to the right of its seesaw."
     </p>
     <h3>"Scoring"</h3>
     <p>
