@@ -1,9 +1,12 @@
 // How many different patterns can come out of each row of a board.
 import ./board { Board, LaneCount, Seesaw }
-import ./codes { weigh }
+import ./codes { Code, is_sorted_code, roll_code, weigh }
+import ./hunt { Report, always_sorts }
 import ./levels { Level }
-import ./marbles { rolled }
+import ./marbles { in_order, rolled, weighed }
 import ./patterns { binary, pattern_count }
+
+part proofs/census
 
 // Some pattern comes out of these seesaws like this, with none stuck, or else with one if it may
 // be.
@@ -19,6 +22,12 @@ pub spec fn count_out(lanes: LaneCount, seesaws: [Seesaw], has_jams: Bool) -> In
     .count(code => can_come_out(lanes, seesaws, has_jams, binary(lanes, code)))
 }
 
+pub spec fn passes(board: Board, has_jams: Bool) -> Bool {
+  every code in 0..pattern_count(board.lanes) {
+    always_sorts(board, has_jams, binary(board.lanes, code))
+  }
+}
+
 // When a pattern can come out.
 pub type Chance = any_day | only_by_jam | impossible
 
@@ -28,14 +37,35 @@ pub fn Chance.is_possible(self, has_jams: Bool) -> Bool {
 
 // The chance of each pattern, by its code, of coming out of these seesaws.
 pub fn chances_after(lanes: LaneCount, seesaws: [Seesaw]) -> List<Chance> {
+  proved require fit(lanes, seesaws)
+  claim describe(result, lanes, seesaws)
+
   var chances = List.filled(pattern_count(lanes), Chance.any_day)
-  for seesaw in seesaws { chances = chances_below(lanes, seesaw, chances) }
+  for at, seesaw in seesaws {
+    invariant describe(chances, lanes, seesaws[..at])
+
+    chances = chances_below(lanes, seesaw, chances)
+    prove every out, chance in chances {
+      chance.is_possible(false) == can_come_out(lanes, seesaws[..at + 1], false, binary(lanes, out))
+        and chance.is_possible(true)
+          == can_come_out(lanes, seesaws[..at + 1], true, binary(lanes, out))
+    } by {
+      one_more_seesaw(lanes, seesaws[..at + 1], false, out)
+      one_more_seesaw(lanes, seesaws[..at + 1], true, out)
+    }
+  }
+
   chances
 }
 
 fn chances_below(lanes: LaneCount, seesaw: Seesaw, above: [Chance]) -> List<Chance> {
+  proved require above.size == pattern_count(lanes) and seesaw.right < lanes
+  claim follow_from(result, lanes, seesaw, above, above.size)
+
   var below = List.filled(above.size, Chance.impossible)
   for code, chance in above {
+    invariant follow_from(below, lanes, seesaw, above, code)
+
     if chance == :impossible { continue }
     landed = weigh(lanes, seesaw, code)
     if below[landed] != :any_day { below[landed] = chance }
@@ -62,6 +92,9 @@ pub fn goal(lanes: LaneCount) -> Int { lanes + 1 }
 pub fn Counts.meet_goal(self, lanes: LaneCount) -> Bool { (@sticky else @clean) == goal(lanes) }
 
 fn counts_after(lanes: LaneCount, seesaws: [Seesaw], has_jams: Bool) -> Counts {
+  proved require fit(lanes, seesaws)
+  claim are_true(result, lanes, seesaws, has_jams)
+
   chances = chances_after(lanes, seesaws)
   Counts {
     clean: chances.count(chance => chance.is_possible(false)),
@@ -73,6 +106,15 @@ pub fn bottom_counts(board: Board, has_jams: Bool) -> Counts {
   claim are_true(result, board.lanes, board.seesaws, has_jams)
 
   counts_after(board.lanes, board.seesaws, has_jams)
+}
+
+// Inspect and Go never disagree about whether a board passes.
+pub proof fn the_goal_is_met_just_if_go_passes(board: Board, has_jams: Bool) {
+  claim bottom_counts(board, has_jams).meet_goal(board.lanes) == passes(board, has_jams)
+  claim Report(board, has_jams).passes() == passes(board, has_jams)
+
+  only_sorted_patterns_at_the_goal(board.lanes, board.seesaws, has_jams)
+  each_landing_has_a_code(board.lanes, board.seesaws, has_jams)
 }
 
 // The counts at the top of the board, and after each row down to the lowest seesaw.

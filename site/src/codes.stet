@@ -3,6 +3,8 @@ import ./board { LaneCount, Seesaw }
 import ./marbles { in_order, rolled, weighed }
 import ./patterns { binary, pattern_count }
 
+part proofs/codes
+
 pub type Code = Int where 0 <= it < 256
 
 // The pattern that a working seesaw makes of this one.
@@ -12,7 +14,18 @@ pub fn weigh(lanes: LaneCount, seesaw: Seesaw, code: Code) -> Code {
   claim binary(lanes, result) == weighed(seesaw, binary(lanes, code))
 
   (left, right) = (bit_of(lanes, seesaw.left), bit_of(lanes, seesaw.right))
-  if (u8(code) & (left | right)) == left { u8(code) ^ (left | right) } else { code }
+  landed: Code = if (u8(code) & (left | right)) == left { u8(code) ^ (left | right) } else { code }
+  proof lanes_are_bits(lanes, code)
+  proof lanes_are_bits(lanes, landed)
+  prove bit(lanes, landed, seesaw.left)
+    == min(bit(lanes, code, seesaw.left), bit(lanes, code, seesaw.right))
+  prove bit(lanes, landed, seesaw.right)
+    == max(bit(lanes, code, seesaw.left), bit(lanes, code, seesaw.right))
+  prove every lane in 0..lanes {
+    seesaw.touches(lane) or bit(lanes, landed, lane) == bit(lanes, code, lane)
+  }
+
+  landed
 }
 
 pub fn roll_code(lanes: LaneCount, seesaws: [Seesaw], jam: Seesaw?, code: Code) -> Code {
@@ -21,7 +34,10 @@ pub fn roll_code(lanes: LaneCount, seesaws: [Seesaw], jam: Seesaw?, code: Code) 
   claim binary(lanes, result) == rolled(seesaws, jam, binary(lanes, code))
 
   var current = code
-  for seesaw in seesaws {
+  for at, seesaw in seesaws {
+    invariant current < pattern_count(lanes)
+    invariant binary(lanes, current) == rolled(seesaws[..at], jam, binary(lanes, code))
+
     if jam != seesaw { current = weigh(lanes, seesaw, current) }
   }
 

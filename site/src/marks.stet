@@ -1,19 +1,15 @@
 // What each seesaw on a board is worth.
 import ./board { Board, Seesaw }
-import ./census { bottom_counts, chances_after }
+import ./census { bottom_counts, can_come_out, chances_after, passes }
 import ./codes { is_sorted_code, roll_code, weigh }
-import ./hunt { Trial, always_sorts, sorts }
+import ./hunt { Report, Trial, always_sorts, sorts }
 import ./marbles { rolled }
 import ./patterns { binary, pattern, pattern_count }
 
+part proofs/marks
+
 // A weak seesaw comes with the codes of the patterns that are spoiled when it sticks.
 pub type Mark = idle | spare | weak(spoiled: List<Int>)
-
-pub spec fn passes(board: Board, has_jams: Bool) -> Bool {
-  every code in 0..pattern_count(board.lanes) {
-    always_sorts(board, has_jams, binary(board.lanes, code))
-  }
-}
 
 // These marbles reach the seesaw at this place in the list with the heavier on its right already.
 pub spec fn arrive_in_order(seesaws: [Seesaw], at: Int, jam: Seesaw?, marbles: [Int]) -> Bool {
@@ -58,6 +54,40 @@ pub fn marks_of(board: Board, has_jams: Bool) -> List<Mark?> {
   List.filled_by(board.seesaws.size, at => mark_of(board, has_jams, is_passing, at))
 }
 
+// A seesaw that's called idle swaps no marbles at all, whatever they weigh and whichever one
+// sticks.
+pub proof fn it_is_idle_in_any_order(
+  board: Board,
+  has_jams: Bool,
+  at: Int,
+  jam: Seesaw?,
+  marbles: [Int],
+) {
+  require 0 <= at < board.seesaws.size and marks_of(board, has_jams)[at] is some(:idle)
+  require marbles.size == board.lanes and (has_jams or jam is none)
+  claim arrive_in_order(board.seesaws, at, jam, marbles)
+
+  // If these two arrived the wrong way round, so would the pattern that's split between them.
+  above = board.seesaws[..at]
+  limit = rolled(above, jam, marbles)[board.seesaws[at].right]
+  patterns.split_and_roll_commute(above, jam, marbles, limit)
+  patterns.every_pattern_has_a_code(patterns.split_at(limit, marbles))
+  if jam is some(stuck) and not above.has(stuck) {
+    census.an_absent_jam_does_nothing(above, stuck, patterns.split_at(limit, marbles))
+  }
+}
+
+// Nobody who takes down an idle or a spare seesaw loses their pass.
+pub proof fn it_is_safe_to_take_down(board: Board, has_jams: Bool, at: Int) {
+  require 0 <= at < board.seesaws.size
+  require marks_of(board, has_jams)[at] is some(:idle | :spare) and Report(board, has_jams).passes()
+  claim Report(without(board, board.seesaws[at]), has_jams).passes()
+
+  census.the_goal_is_met_just_if_go_passes(board, has_jams)
+  census.the_goal_is_met_just_if_go_passes(without(board, board.seesaws[at]), has_jams)
+  if never_swaps(board, has_jams, at) { an_idle_seesaw_is_not_missed(board, has_jams, at) }
+}
+
 // The next pattern that this seesaw's jam spoils, after the one that was last rolled for it, if
 // any. The first follows the last.
 pub fn next_spoiled(board: Board, jam: Seesaw, last: Trial?) -> Trial? {
@@ -79,6 +109,9 @@ pub fn next_spoiled(board: Board, jam: Seesaw, last: Trial?) -> Trial? {
 }
 
 fn mark_of(board: Board, has_jams: Bool, is_passing: Bool, at: Int) -> Mark? {
+  proved require 0 <= at < board.seesaws.size and is_passing == passes(board, has_jams)
+  claim is_deserved(result, board, has_jams, at)
+
   seesaw = board.seesaws[at]
   if is_idle(board, has_jams, at) { return :idle }
   if is_passing {
@@ -91,6 +124,9 @@ fn mark_of(board: Board, has_jams: Bool, is_passing: Bool, at: Int) -> Mark? {
 }
 
 fn would_pass(board: Board, has_jams: Bool) -> Bool {
+  claim result == passes(board, has_jams)
+
+  proof census.the_goal_is_met_just_if_go_passes(board, has_jams)
   bottom_counts(board, has_jams).meet_goal(board.lanes)
 }
 
@@ -100,6 +136,10 @@ pub fn without(take board: Board, seesaw: Seesaw) -> Board {
 }
 
 fn is_idle(board: Board, has_jams: Bool, at: Int) -> Bool {
+  proved require 0 <= at < board.seesaws.size
+  claim result == never_swaps(board, has_jams, at)
+
+  proof idle_by_codes(board, has_jams, at)
   for code, chance in chances_after(board.lanes, board.seesaws[..at]) {
     if chance.is_possible(has_jams) and weigh(board.lanes, board.seesaws[at], code) != code {
       return false
@@ -110,6 +150,8 @@ fn is_idle(board: Board, has_jams: Bool, at: Int) -> Bool {
 }
 
 fn codes_spoiled_by(board: Board, jam: Seesaw) -> List<Int> {
+  claim result == spoiled_by(board, jam)
+
   var spoiled = List<Int>()
   for code in 0..pattern_count(board.lanes) {
     if not comes_out_sorted(board, jam, code) and comes_out_sorted(board, none, code) {
@@ -121,5 +163,10 @@ fn codes_spoiled_by(board: Board, jam: Seesaw) -> List<Int> {
 }
 
 fn comes_out_sorted(board: Board, jam: Seesaw?, code: Int) -> Bool {
-  is_sorted_code(roll_code(board.lanes, board.seesaws, jam, code))
+  proved require 0 <= code < pattern_count(board.lanes)
+  claim result == sorts(board, jam, binary(board.lanes, code))
+
+  landed = roll_code(board.lanes, board.seesaws, jam, code)
+  proof codes.sorted_codes_are_sorted(board.lanes, landed)
+  is_sorted_code(landed)
 }

@@ -5,7 +5,7 @@ spec fn code_of(weights: [Int]) -> Int {
   2 * code_of(weights[..weights.size - 1]) + last
 }
 
-proof fn every_pattern_has_a_code(weights: [Int]) {
+pub proof fn every_pattern_has_a_code(weights: [Int]) {
   require is_pattern(weights) and weights.size <= 8
   claim 0 <= code_of(weights) < (1 << weights.size)
   claim binary(weights.size, code_of(weights)) == weights
@@ -13,7 +13,7 @@ proof fn every_pattern_has_a_code(weights: [Int]) {
   if weights.size > 0 { every_pattern_has_a_code(weights[..weights.size - 1]) }
 }
 
-proof fn split_and_roll_commute(seesaws: [Seesaw], jam: Seesaw?, marbles: [Int], limit: Int) {
+pub proof fn split_and_roll_commute(seesaws: [Seesaw], jam: Seesaw?, marbles: [Int], limit: Int) {
   claim rolled(seesaws, jam, split_at(limit, marbles))
     == split_at(limit, rolled(seesaws, jam, marbles))
 
