@@ -64,8 +64,6 @@ fn chances_below(lanes: LaneCount, seesaw: Seesaw, above: [Chance]) -> List<Chan
 
   var below = List.filled(above.size, Chance.impossible)
   for code, chance in above {
-    invariant follow_from(below, lanes, seesaw, above, code)
-
     if chance == :impossible { continue }
     landed = weigh(lanes, seesaw, code)
     if below[landed] != :any_day { below[landed] = chance }

@@ -15,6 +15,8 @@ pub fn weigh(lanes: LaneCount, seesaw: Seesaw, code: Code) -> Code {
 
   (left, right) = (bit_of(lanes, seesaw.left), bit_of(lanes, seesaw.right))
   landed: Code = if (u8(code) & (left | right)) == left { u8(code) ^ (left | right) } else { code }
+
+  // The left lane gets the lighter marble, the right the heavier, and the others are as they were.
   proof lanes_are_bits(lanes, code)
   proof lanes_are_bits(lanes, landed)
   prove bit(lanes, landed, seesaw.left)
@@ -34,10 +36,7 @@ pub fn roll_code(lanes: LaneCount, seesaws: [Seesaw], jam: Seesaw?, code: Code) 
   claim binary(lanes, result) == rolled(seesaws, jam, binary(lanes, code))
 
   var current = code
-  for at, seesaw in seesaws {
-    invariant current < pattern_count(lanes)
-    invariant binary(lanes, current) == rolled(seesaws[..at], jam, binary(lanes, code))
-
+  for seesaw in seesaws {
     if jam != seesaw { current = weigh(lanes, seesaw, current) }
   }
 

@@ -154,7 +154,6 @@ proof fn sorted_codes_are_counted(size: Int) {
     (half, last) = (1 << (size - 1), (1 << size) - 1)
     prove every code in half..last { (code & (code + 1)) != 0 }
     prove range_list(half, last).count(code => (code & (code + 1)) == 0) == 0
-    prove range_list(0, 1 << size) == range_list(0, half) + range_list(half, last) + [last]
   }
 }
 

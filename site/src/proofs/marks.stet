@@ -1,6 +1,6 @@
 part of marks
 
-// With no other seesaw stuck, or with this one, a seesaw that doesn't swap might as well be down.
+// A seesaw that has no need to swap these marbles might as well be down.
 proof fn as_good_as_down(seesaws: [Seesaw], at: Int, jam: Seesaw?, marbles: [Int]) {
   require 0 <= at < seesaws.size and seesaws[at].right < marbles.size
   require arrive_in_order(seesaws, at, jam, marbles)
@@ -23,6 +23,8 @@ proof fn an_idle_seesaw_is_not_missed(board: Board, has_jams: Bool, at: Int) {
     always_sorts(rest, has_jams, binary(board.lanes, code))
   } by {
     weights = binary(board.lanes, code)
+
+    // First with nothing stuck, and then with each of the others.
     as_good_as_down(board.seesaws, at, none, weights)
     if has_jams {
       prove every jam in rest.seesaws { sorts(rest, jam, weights) } by {
