@@ -60,6 +60,10 @@ These are proved for every board that can be built. The files are in site/src.
 | Inserting a row moves the seesaws from there on down by one, and is refused just if the board has 20 rows. Tidy only slides seesaws up, until none can rise any more. Neither changes how any marbles come out, with or without a jam. | rearrange.stet |
 | A board earns a score just if it passes, with jams if its level has them. The score counts that board's seesaws and rows against those of its own level's par board, for the points and stars that are given on this page. | score.stet, attempt.stet |
 | One score beats another just if it has more stars, or as many stars and more points. Saving a seesaw or a row, at no cost in the other, always gains points and beats the old score. | score.stet |
+| Inspect has a count for the top and for each row down to the lowest seesaw, and a second just with jams. Each is the number of different patterns that can come out there. The bottom one meets its goal just if the hunt passes the board. | census.stet |
+| A preview is given just if the seesaw is in reach and has room, and is the bottom counts of the board with that seesaw added. | census.stet |
+| Each seesaw gets the first mark that fits it, or none, and a weak one lists just the patterns that its jam spoils, in the tiles' order. An idle one swaps no marbles, whatever they weigh, and with jams whichever seesaw sticks. A board that passes still does with any one idle or spare seesaw taken down. | marks.stet |
+| A weak mark always has a pattern to roll, which comes out sorted with nothing stuck, and unsorted with that seesaw stuck. Which one comes next is only tested. | marks.stet |
 
 The hunt, a replay's stages and routes, a move, Tidy, Restore and an inserted row are also proved not
 to stop with an error, given the conditions below. For the hunt, that assumes room on the stack for
@@ -73,7 +77,8 @@ The proofs take these for granted, and each is checked on every call. If a bug b
 would stop that step with an error.
 
 - A board that's put on the bench has its level's lanes, and no plank that's too long for the level.
-- A seesaw that's hung has an id that isn't on the board, and Restore's new ids are above the old.
+- A seesaw that's hung or previewed has an id that isn't on the board, and Restore's new ids are
+  above the old.
 - A seesaw that's moved is on the board.
 - A replay has one marble for each lane, and a route starts in one of those lanes.
 
@@ -86,6 +91,11 @@ would stop that step with an error.
 - That each button and drag makes the change that it should, and that Undo and Redo bring back the
   same seesaws, and so the same jam. jams.tests plays random sessions against a model, on three,
   four, six and eight lanes.
+- That Inspect is given the board as it stands and its level's jams, that each count, preview and
+  mark is drawn in its own place, and the summary. audit.tests works those out too, and jams.tests
+  plays random sessions with Inspect on, going round weak marks' patterns.
+- That Inspect's figures cover nothing on a phone, in touch.tests, and the words that a screen reader
+  is given. Nobody has tried a real screen reader.
 - That a finger's move leaves the same board, jam and landing as a mouse's. Both end in the same
   proved move, and touch.tests compares them over random drags. It also tries swipes, interruptions
   and scrolling at the edges, with Chromium's simulated touches. Nobody has tried a real phone.
@@ -106,6 +116,9 @@ would stop that step with an error.
 - That the keys reach every control, move a seesaw to each row that has room, and keep the focus in
   sight. cursor.tests tries four sizes of window.
 - The choice of notes. Nobody has listened to them.
+
+Inspect's speed was measured by hand. With 80 seesaws, its counts and marks take about 20 ms in
+Chromium, so they're worked out with each change and drawn in the same frame.
 
 Nothing here shows that par is the best possible. The par boards are well-known sorting networks,
 or, on levels with jams or short planks, the best that a computer search found.
@@ -144,7 +157,14 @@ or, on levels with jams or short planks, the best that a computer search found.
   swipe, and moves nothing. A held seesaw scrolls the page within 48 pixels of the top or the bottom
   of what can be seen, once the finger has moved that way, and until that end of the board shows.
 - The page scrolls after the marbles until the player scrolls it, moves the focus with the keys, or
-  presses outside the results. It follows again at the next roll, or on Play.
+  presses outside the results. It follows again at the next roll, or on Play. It keeps still for a
+  weak mark's roll, until Play, so that a second tap on the mark can't land on a seesaw.
+- With Inspect on, the rows are taller, to make room for marks and previews under the seesaws and
+  pegs. The counts are in the right margin, and a second count is under its first, in purple.
+- A drag from a peg shows previews too.
+- A weak mark goes on from its last pattern for as long as that roll is on the board, even if the
+  board is changed. After any other roll it starts from its first. Its roll keeps the current pace.
+- The right arrow goes from a seesaw to its weak mark.
 - Sound is off until it's turned on.
 
 ## Stet's parts
@@ -154,7 +174,8 @@ The page uses the starter's look, icons, dialog, tooltips, shortcuts and extra/u
 - extra/sortable reorders lists, and a seesaw is dropped on a row that may refuse it.
 - extra/zoomable and extra/gestures pan by dragging, which here draws a seesaw, and gestures has no
   long press.
-- extra/data_table is for rows of records, and the pattern tiles are one picture.
+- extra/data_table is for rows of records, and the pattern tiles are one picture. Inspect's counts
+  belong beside the board's rows.
 - list_keys moves along one axis, and the board and the tiles have two.
 - toasts would show a refusal in a corner, over Go on a phone, so it's shown by the board. The
   warning about saving isn't a toast or a slot's own notice either, since it mustn't cover anything.
