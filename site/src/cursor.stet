@@ -1,5 +1,5 @@
 // The board is one stop for the Tab key, and the arrow keys move among its buttons.
-import page
+import ./edges
 import ./inspector
 import ./layout { Band }
 import ./workshop
@@ -27,10 +27,10 @@ pub fn move_to(target: Spot) {
   Window.focus(element_id(@spot))
 }
 
-// Makes a change that stretches or shrinks the board. If the focus is on the board and in the
-// window, it stays so.
+// Makes a change that stretches or shrinks the board. If the focus is on the board and in
+// sight, it stays so.
 pub fn keep_in_sight(change: fn()) {
-  was_in_sight = page.rect(".field :focus") is some(box) and 0.0 <= box.y < F64(Window.size().1)
+  was_in_sight = edges.shows_focus()
   change()
   if not was_in_sight { return }
   move_to(@spot)

@@ -33,9 +33,16 @@ pub fn scroll_toward(finger: Track, seconds: F64) {
   }
 }
 
+// Whether one of the board's buttons has the focus, and some of it can be seen.
+pub fn shows_focus() -> Bool {
+  focused = page.rect(".field :focus") else return false
+  (top, bottom) = in_sight(focused)
+  top < focused.y + focused.height and focused.y < bottom
+}
+
 // A pinch may have zoomed in on part of the window, and on a phone Go's bar lies over the bottom.
 fn in_sight(board: page.Rect) -> (F64, F64) {
-  viewport = window.visual_viewport else panic("a page that's being touched is on show")
+  viewport = window.visual_viewport else panic("a page that's being used is on show")
   bottom = viewport.offset_top + viewport.height
   bar = page.rect(".launch") else panic("Go is always drawn")
   is_beside = bar.x >= board.x + board.width
