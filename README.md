@@ -38,6 +38,11 @@ whatever is stuck in the current roll.
   - *Spare:* the board passes, and would without this one.
   - *Weak,* on a level with jams: so many patterns come out sorted with nothing stuck, and unsorted
     with this one stuck. Picking the mark rolls them in turn, in the tiles' order, with it stuck.
+- **Prune.** This button in the summary, or the key P, takes down every idle seesaw, and goes on until
+  none is idle or spare. The others stay where they are, and so do empty rows. It's one change to the
+  board, so one Undo brings them all back, with any jam. It says how many came down, until the board
+  changes, another level is opened or Inspect is switched off. With nothing marked idle or spare, it
+  does nothing.
 
 ## The rules, and what's proved
 
