@@ -136,7 +136,7 @@ pub fn without(take board: Board, seesaw: Seesaw) -> Board {
   board
 }
 
-fn is_idle(board: Board, has_jams: Bool, at: Int) -> Bool {
+pub fn is_idle(board: Board, has_jams: Bool, at: Int) -> Bool {
   proved require 0 <= at < board.seesaws.size
   claim result == never_swaps(board, has_jams, at)
 

@@ -1,0 +1,24 @@
+// Clearing a board of its idle and spare seesaws.
+import ./board { Board, Seesaw }
+import ./marks { is_idle, marks_of }
+
+// Taking down a spare can change any other seesaw's mark, so they're worked out afresh after each.
+pub fn pruned(board: Board, has_jams: Bool) -> Board {
+  // The idle ones go first, or one of them might be needed to stand in for a spare.
+  var rest = without_idle(board, has_jams)
+  while lowest_idle_or_spare(rest, has_jams) is some(seesaw) { rest.take_down(seesaw) }
+  rest
+}
+
+fn without_idle(board: Board, has_jams: Bool) -> Board {
+  var rest = copy board
+  for at, seesaw in reverse board.seesaws {
+    if is_idle(board, has_jams, at) { rest.take_down(seesaw) }
+  }
+
+  rest
+}
+
+fn lowest_idle_or_spare(board: Board, has_jams: Bool) -> Seesaw? {
+  board.seesaws[try marks_of(board, has_jams).find_last_where(mark => mark is some(:idle | :spare))]
+}
