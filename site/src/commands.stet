@@ -14,6 +14,7 @@ pub table Command | label: Str | keys: Str     | tip: Str {
   tidy            | "Tidy"     | "t"           | "Slide every seesaw up as far as it can go"
   clear           | "Clear"    | ""            | "Take down every seesaw"
   inspect         | "Inspect"  | "i"           | "Show what each row and each seesaw is worth"
+  prune           | "Prune"    | "p"           | "Take down the idle and spare seesaws"
   let_go          | "Let go"   | "escape"      | ""
 }
 
@@ -29,6 +30,7 @@ pub fn is_available(command: Command) -> Bool {
     :redo => workshop.history.can_redo()
     :tidy => not workshop.is_tidy
     :clear => not workshop.board.seesaws.is_empty()
+    :prune => inspector.can_prune
     :go | :shuffle | :inspect | :let_go => true
   }
 }
@@ -42,6 +44,7 @@ pub fn run(command: Command) {
     :tidy => workshop.tidy()
     :clear => workshop.clear()
     :inspect => cursor.keep_in_sight(() => inspector.toggle())
+    :prune => inspector.prune()
     :let_go => hands.let_go()
   }
 }

@@ -66,6 +66,12 @@ pub fn warns(tab: BrowserTab) -> Bool {
   tab.count(css("[role=alert]"), showing: "couldn't be saved") > 0
 }
 
+// What Prune says, in a place that a screen reader is watching even while it's empty.
+pub fn prune_notice(tab: BrowserTab) -> Text {
+  expect tab.count(css(".pruned[role=status]")) == 1
+  tab.texts(css(".pruned")).join("")
+}
+
 // Inspect's counts from the top down, such as "8|8 6|8".
 pub fn counts_shown(tab: BrowserTab) -> Text { pairs_in(tab, ".count").join(" ") }
 

@@ -100,7 +100,7 @@ pub fn clear() { replace_board(Board(@board.lanes)) }
 
 pub fn restore(saved: Board) { replace_board(rebuilt_like(@board, saved, @attempt.next_id)) }
 
-fn replace_board(changed: Board) {
+pub fn replace_board(changed: Board) {
   if changed == @board { return }
   @history.record(@board)
   put_on_bench(changed)
@@ -142,5 +142,6 @@ fn report_clashes() {
 fn forget_old_board() {
   @refusal = none
   hands.let_go()
+  inspector.forget_pruning()
   replay.follow_change()
 }

@@ -1,14 +1,24 @@
-// How many seesaws have each of Inspect's marks.
+// How many seesaws have each of Inspect's marks, and the button that prunes them.
+import icons
 import ../inspector
 import ../wording { counts_in_words, goal_in_words }
 import ../workshop
+import ./bench { CommandButton }
 
 pub view Summary() {
   marks = inspector.marks.values()
   spares = marks.count(mark => mark is :spare)
 
   <section class="summary sheet" aria-label="Inspection">
-    <h3>"Inspection"</h3>
+    <div id="pruning">
+      <header>
+        <h3>"Inspection"</h3>
+        <CommandButton command={:prune} icon={icons.scissors} class="small"/>
+      </header>
+      <p class="pruned" role="status">
+        if inspector.pruned_count is some(count) { "Pruned {count.with_noun("seesaw", "seesaws")}." }
+      </p>
+    </div>
     <div role="status">
       if inspector.counts.last() is some(bottom) {
         <p>
