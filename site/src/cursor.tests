@@ -122,3 +122,23 @@ test "switching Inspect by its key keeps the focus in sight, though the board's 
     expect tab.is_focused(peg(14, 3)) and focus_is_in_sight(tab, 700)
   }
 }
+
+test "P keeps the focus on the board and in sight, though its seesaw and its row have gone" {
+  set_time_limit(2m)
+  tab = open_long_board(each(1280, 360), 700)
+  tab.press("i")
+  tab.focus(seesaw(14, 1, 2))
+  tab.press("p")
+  expect shows_board(tab, [(1, 1, 2), (2, 1, 2)])
+  expect tab.count(css(".field :focus")) == 1 and focus_is_in_sight(tab, 700)
+}
+
+test "the keys go on working once Enter has pressed Prune, and so disabled it" {
+  set_time_limit(2m)
+  tab = open_long_board(each(1280, 360), 700)
+  tab.press("i")
+  tab.press_in("Prune", "enter")
+  expect tab.is_disabled("Prune") and 0.0 < tab.bounding_box(css(".pruned")).y < 700.0
+  tab.press("control+z")
+  expect tab.count(css(".seesaw")) == 19
+}

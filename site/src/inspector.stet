@@ -2,6 +2,7 @@
 // date.
 import ./board { Seesaw }
 import ./census { Counts, counts_by_row, preview }
+import ./cursor
 import ./hands
 import ./layout { Peg }
 import ./marks { Mark, marks_of, next_spoiled }
@@ -60,7 +61,7 @@ pub fn prune() {
   if not @can_prune { return }
   rest = pruned(workshop.board, workshop.level.has_jams)
   count = workshop.board.seesaws.size - rest.seesaws.size
-  workshop.replace_board(rest)
+  cursor.keep_in_sight(() => workshop.replace_board(rest))
 
   // The change may have given way to another tab's.
   if workshop.board == rest { @pruned_count = count }

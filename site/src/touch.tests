@@ -268,6 +268,51 @@ test "on a phone, Inspect's figures can be read, and are clear of each other and
   }
 }
 
+const masterpiece = "17 24 36 58 / 12 35 47 68 / 15 26 78 / 23 45 67 / 12 34 56 78 / 23 45 67 / 12 34 56 78 / 23 45 67"
+
+test "a tap on Prune shortens the longest board, and what it says is in sight" {
+  set_time_limit(3m)
+  tab = open_on_phone("jam-eight", masterpiece + " / 15 26 37 48".repeat(12))
+  tab.set_reduced_motion(each(true, false))
+  tab.tap("Inspect")
+
+  // A hunt's tiles make room for the button to be at the top of the screen.
+  has_tiles = each(false, true)
+  if has_tiles {
+    for button in ["Go", "Pause"] { tab.tap(button) }
+  }
+
+  tap_prune_at(tab, if has_tiles { 5.0 } else { bottom_of_sight(tab) - 40.0 })
+  expect places_shown(tab) == places_in(masterpiece) and shows_notice(tab, "Pruned 48 seesaws.")
+  tab.tap("Go")
+  expect tab.is_visible("1,000 points")
+}
+
+test "Go's bar doesn't hide what Prune says, when the board is as long as it was" {
+  tab = open_on_phone("three", "12 / 12 / / / / 23")
+  tab.tap("Inspect")
+  tap_prune_at(tab, bottom_of_sight(tab) - 30.0)
+  expect shows_notice(tab, "Pruned 1 seesaw.")
+}
+
+// Scrolls until the button is this far down the screen, and taps it there.
+fn tap_prune_at(tab: BrowserTab, y: F64) {
+  tab.scroll_by(css(".field"), 0.0, tab.bounding_box("Prune").y - y)
+  wait(2s)
+  button = tab.bounding_box("Prune")
+  expect (button.y - y).abs() < 2.0
+
+  // Naming the button would have the test scroll it clear of the edge.
+  tab.finger_down(css("body"), button.x + 20.0, y + 10.0 - tab.bounding_box(css("body")).y)
+  tab.finger_up()
+  wait(2s)
+}
+
+fn shows_notice(tab: BrowserTab, words: Str) -> Bool {
+  notice = tab.bounding_box(css(".pruned"))
+  player.prune_notice(tab) == words and 0.0 <= notice.y <= bottom_of_sight(tab) - notice.height
+}
+
 // The board, the outline, the hint, the verdict, the roll and the tools that can be used.
 fn all_that_shows(tab: BrowserTab) -> (List<audit.Place>, List<Text>) {
   var lines = tab.texts(css(".hint, .verdict, .account, .tools :enabled"))

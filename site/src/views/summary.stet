@@ -13,7 +13,13 @@ pub view Summary() {
     <div id="pruning">
       <header>
         <h3>"Inspection"</h3>
-        <CommandButton command={:prune} icon={icons.scissors} class="small"/>
+        <CommandButton
+          command={:prune}
+          icon={icons.scissors}
+          class="small"
+          // On a phone this is under the board, which may be about to shrink by several screens.
+          on.click={Window.scroll_into_view("pruning")}
+        />
       </header>
       <p class="pruned" role="status">
         if inspector.pruned_count is some(count) { "Pruned {count.with_noun("seesaw", "seesaws")}." }
