@@ -344,3 +344,10 @@ test "a Prune that gives way to another tab's change doesn't say that it pruned"
   expect has_board(tab, "13 / 13") and prune_notice(tab) == ""
   expect tab.texts(css(".hint")) == ["Another tab has just changed this board."]
 }
+
+test "the help mentions Prune and lists its key, even with Inspect off" {
+  tab = open_tab("/")
+  tab.click("How to play")
+  expect tab.count(css("dialog p"), showing: "Prune, in Inspect's summary") == 1
+  expect tab.texts(css(".shortcuts"))[0].contains(" Prune P ")
+}

@@ -53,6 +53,11 @@ pub view Help(on.close) {
       " spoils two patterns if it sticks. Pick that mark to roll one, and again for "
       "the next. With a keyboard, the mark is to the right of its seesaw."
     </p>
+    <p>
+      <b>"Prune"</b>
+      ", in Inspect's summary, takes down every idle seesaw, and goes on until none is "
+      "idle or spare. The rows that it empties stay until you press Tidy. One Undo brings it all back."
+    </p>
     <h3>"Scoring"</h3>
     <p>
       "A board at par scores {points_at_par.with_commas()}. Each extra seesaw costs "
