@@ -99,6 +99,8 @@ fn audit_inspection(tab: BrowserTab, level: Level, places: [Place]) {
   expect tab.texts(css(".summary dt"))
     == kinds.map(kind => "{marks.count(mark => mark.starts_with(kind))} {kind}")
   expect (tab.count(css(".summary .alert")) == 1) == (marks.count(mark => mark == "spare") > 1)
+  expect tab.count(css(".summary button:enabled"))
+    == (if marks.has("idle") or marks.has("spare") { 1 } else { 0 })
 
   var previews = List<Text>()
   if tab.count(css(".peg[aria-pressed=true]")) > 0 {
@@ -137,6 +139,16 @@ fn mark_of(level: Level, places: [Place], place: Place) -> Text {
   if passes(level, places) and passes(level, places.filter(it => it != place)) { return "spare" }
   spoiled = spoiled_by(level, places, place).size
   if level.has_jams and spoiled > 0 { "weak {spoiled}" } else { "-" }
+}
+
+// The idle seesaws come down together, and then the lowest that's idle or spare, while there's one.
+pub fn left_by_prune(level: Level, places: [Place]) -> List<Place> {
+  var rest = places.filter(place => mark_of(level, places, place) != "idle")
+  loop {
+    lowest = rest.find_last_where(place => mark_of(level, rest, place) is "idle" | "spare")
+      else return rest
+    _ = rest.remove(lowest)
+  }
 }
 
 // They're in the tiles' order.

@@ -8,7 +8,7 @@ import ./player { outcome, shows_board }
 
 with test_tabs
 
-type Step = hang | take_down | drag | insert | tidy | clear | restore | undo | redo | roll
+type Step = hang | take_down | drag | insert | tidy | clear | restore | prune | undo | redo | roll
 
 data Piece { name: Int, row: Int, left: Int, right: Int }
 
@@ -22,6 +22,7 @@ data Session {
   marbles: List<Text> = [],
   stuck: Int? = none,
   has_verdict: Bool = false,
+  prune_notice: Text = "",
 }
 
 test "whatever is done to the board, a jam stays with its own seesaw" {
@@ -46,8 +47,13 @@ test "a jam stays with its own seesaw when that shares its row with others" {
 
 test "whatever is done to the board, Inspect stays true, and so do its weak marks' rolls" {
   set_time_limit(5m)
-  (level_id, board, seed): (Str, Str, u64) =
-    each(("jam-three", "12 / 23 / 12", 8), ("jam-neighbors", "12 34 / 23 / 12 34 / 23", 9))
+
+  // The last has both spare and idle seesaws, for Prune.
+  (level_id, board, seed): (Str, Str, u64) = each(
+    ("jam-three", "12 / 23 / 12", 8),
+    ("jam-neighbors", "12 34 / 23 / 12 34 / 23", 9),
+    ("jam-three", "12 / 12 / 13 / 23 / 12 / 23 / 13", 10),
+  )
 
   _ = play_session(level_id, board, seed, is_inspected: true)
 }
@@ -67,11 +73,13 @@ fn play_session(level_id: Str, board: Str, seed: u64, is_inspected: Bool = false
   for _ in 0..6 {
     // Undo and the moves come up more often, so that a jam lives through several of them.
     var steps: List<Step> = Step.all + [:undo, :undo, :drag, :drag, :hang]
+    if not is_inspected { steps.retain(step => step != :prune) }
     rng.shuffle(edit steps)
     for step in steps + [:undo, :redo] {
       before = copy session
       if not session.play(tab, step, rng.below(1000), rng.below(1000)) { continue }
       session.compare_with(tab)
+      if is_inspected { expect player.prune_notice(tab) == session.prune_notice }
       if step is :insert | :tidy { expect outcome(tab).last() == before.landing() }
       if before.pieces != session.pieces and (before.is_crowded() or session.is_crowded()) {
         crowded.push(step)
@@ -168,6 +176,11 @@ fn Session.play(edit self, tab: BrowserTab, step: Step, pick: Int, row_pick: Int
         place => pieces.first_where(piece => piece.place() == place) else @new_piece(place)
       )
     }
+    :prune => {
+      rest = audit.left_by_prune(@level, @places())
+      pieces.retain(piece => rest.has(piece.place()))
+      if pieces == @pieces { tab.press_in("Go", "p") } else { tab.click("Prune") }
+    }
     :undo | :redo => {
       has_moved = if step == :undo {
         step_through(tab, "Undo", edit @pieces, edit @past, edit @future)
@@ -175,7 +188,11 @@ fn Session.play(edit self, tab: BrowserTab, step: Step, pick: Int, row_pick: Int
         step_through(tab, "Redo", edit @pieces, edit @future, edit @past)
       }
 
-      if has_moved { @has_verdict = false }
+      if has_moved {
+        @has_verdict = false
+        @prune_notice = ""
+      }
+
       return has_moved
     }
     :roll => {
@@ -186,6 +203,13 @@ fn Session.play(edit self, tab: BrowserTab, step: Step, pick: Int, row_pick: Int
 
   // A change that's refused leaves the verdict up, and is no step for Undo.
   if pieces == @pieces { return true }
+  fewer = @pieces.size - pieces.size
+  @prune_notice = if step == :prune {
+    "Pruned {fewer} seesaw{if fewer > 1 { "s" } else { "" }}."
+  } else {
+    ""
+  }
+
   @past.push(@pieces)
   @future.clear()
   @pieces = pieces.sorted_by(piece => piece.place())

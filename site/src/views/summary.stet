@@ -22,7 +22,9 @@ pub view Summary() {
         />
       </header>
       <p class="pruned" role="status">
-        if inspector.pruned_count is some(count) { "Pruned {count.with_noun("seesaw", "seesaws")}." }
+        if inspector.pruned_count is some(count) {
+          "Pruned {count.with_noun("seesaw", "seesaws")}."
+        }
       </p>
     </div>
     <div role="status">
