@@ -109,7 +109,7 @@ pub fn next_spoiled(board: Board, jam: Seesaw, last: Trial?) -> Trial? {
   Trial { marbles: pattern(board.lanes, later else try spoiled.first()), jam }
 }
 
-fn mark_of(board: Board, has_jams: Bool, is_passing: Bool, at: Int) -> Mark? {
+pub fn mark_of(board: Board, has_jams: Bool, is_passing: Bool, at: Int) -> Mark? {
   proved require 0 <= at < board.seesaws.size and is_passing == passes(board, has_jams)
   claim is_deserved(result, board, has_jams, at)
 
@@ -124,7 +124,7 @@ fn mark_of(board: Board, has_jams: Bool, is_passing: Bool, at: Int) -> Mark? {
   if spoiled.is_empty() { none } else { :weak(spoiled) }
 }
 
-fn would_pass(board: Board, has_jams: Bool) -> Bool {
+pub fn would_pass(board: Board, has_jams: Bool) -> Bool {
   claim result == passes(board, has_jams)
 
   proof census.the_goal_is_met_just_if_go_passes(board, has_jams)

@@ -1,6 +1,6 @@
 // Clearing a board of its idle and spare seesaws.
 import ./board { Board, Seesaw }
-import ./marks { is_idle, marks_of }
+import ./marks { is_idle, mark_of, would_pass }
 
 // Taking down a spare can change any other seesaw's mark, so they're worked out afresh after each.
 pub fn pruned(board: Board, has_jams: Bool) -> Board {
@@ -19,6 +19,12 @@ fn without_idle(board: Board, has_jams: Bool) -> Board {
   rest
 }
 
+// It stops at the first that it finds, since marking them all each time would be slow on a phone.
 fn lowest_idle_or_spare(board: Board, has_jams: Bool) -> Seesaw? {
-  board.seesaws[try marks_of(board, has_jams).find_last_where(mark => mark is some(:idle | :spare))]
+  is_passing = would_pass(board, has_jams)
+  for at, seesaw in reverse board.seesaws {
+    if mark_of(board, has_jams, is_passing, at) is some(:idle | :spare) { return seesaw }
+  }
+
+  none
 }

@@ -2,6 +2,7 @@ import ./board { Lane, LaneCount, Row }
 import ./levels { all_levels }
 import ./model { any_board, ever_swaps, sorts_every_order }
 import ./notation { written }
+import ./hunt
 
 fn prunes_to(lanes: LaneCount, board: Str, rest: Str, has_jams: Bool = false) -> Bool {
   pruned(written(lanes, board), has_jams).looks_like(written(lanes, rest))
@@ -79,4 +80,18 @@ test "so has a par board with seesaws hung above it" (picks: List<(Row, Lane, La
   }
 
   check_by_every_order(board, level.has_jams)
+}
+
+// A search found it. Only 10 of its 80 seesaws are idle, so most come down one at a time.
+test "the slowest board that we know of is pruned to one that passes, and has no marks" {
+  set_time_limit(2m)
+  board = written(
+    8,
+    "15 23 47 68 / 15 23 47 68 / 12 34 56 78 / 14 27 36 58 / 17 28 34 56 / 16 27 38 45 / "
+      + "12 35 46 78 / 15 28 36 47 / 17 26 34 58 / 18 26 37 45 / 12 34 56 78 / 14 25 38 67 / "
+      + "18 23 47 56 / 14 25 37 68 / 12 36 45 78 / 17 24 35 68 / 12 34 57 68 / 18 23 45 67 / "
+      + "15 23 46 78 / 12 34 56 78",
+  )
+  rest = pruned(board, true)
+  expect marks.marks_of(rest, true) == List.filled(36, none) and hunt.Report(rest, true).passes()
 }
