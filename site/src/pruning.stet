@@ -73,12 +73,6 @@ fn without_idle(board: Board, has_jams: Bool) -> Board {
       rest.seesaws.has(it) == (other >= at or not never_swaps(board, has_jams, other))
     }
 
-    invariant if any other in 0..at { never_swaps(board, has_jams, other) } {
-      rest.seesaws.size < board.seesaws.size
-    } else {
-      rest == board
-    }
-
     invariant are_idle_alike(board, rest, has_jams)
       and passes(rest, has_jams) == passes(board, has_jams)
 

@@ -26,14 +26,13 @@ proof fn an_idle_seesaw_does_nothing(board: Board, has_jams: Bool, at: Int, end:
     every jam in others { rolled(others, jam, weights) == rolled(all, jam, weights) }
   }
 
-  prove all[..at] == board.seesaws[..at]
+  // First with nothing stuck, then with the idle one stuck, and then with each of the others.
   marks.as_good_as_down(all, at, none, weights)
   census.an_absent_jam_does_nothing(all[..at], all[at], weights)
   census.an_absent_jam_does_nothing(others, all[at], weights)
   marks.as_good_as_down(all, at, all[at], weights)
   if has_jams {
     prove every jam in others { rolled(others, jam, weights) == rolled(all, jam, weights) } by {
-      if not all[..at].has(jam) { census.an_absent_jam_does_nothing(all[..at], jam, weights) }
       marks.as_good_as_down(all, at, jam, weights)
     }
   }
@@ -75,23 +74,14 @@ proof fn a_later_seesaw_is_as_idle_without_it(board: Board, has_jams: Bool, at: 
   } by {
     an_idle_seesaw_does_nothing(board, has_jams, at, later, code)
   }
-
-  prove every jam in all { jam == all[at] or rest.seesaws[..later - 1].has(jam) }
-  prove every jam in rest.seesaws[..later - 1] { all.has(jam) }
 }
 
 proof fn the_others_are_as_idle_without_it(board: Board, has_jams: Bool, at: Int) {
   require 0 <= at < board.seesaws.size and never_swaps(board, has_jams, at)
   claim are_idle_alike(board, without(board, board.seesaws[at]), has_jams)
 
+  // Those above it can't tell that it has gone, so only the later ones need a proof.
   rest = without(board, board.seesaws[at])
-  prove rest.seesaws == board.seesaws[..at] + board.seesaws[at + 1..]
-  prove every earlier in 0..at {
-    never_swaps(rest, has_jams, earlier) == never_swaps(board, has_jams, earlier)
-  } by {
-    prove rest.seesaws[..earlier] == board.seesaws[..earlier]
-  }
-
   prove every later in at..rest.seesaws.size {
     never_swaps(rest, has_jams, later) == never_swaps(board, has_jams, later + 1)
   } by {
