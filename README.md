@@ -69,6 +69,7 @@ These are proved for every board that can be built. The files are in site/src.
 | A preview is given just if the seesaw is in reach and has room, and is the bottom counts of the board with that seesaw added. | census.stet |
 | Each seesaw gets the first mark that fits it, or none, and a weak one lists just the patterns that its jam spoils, in the tiles' order. An idle one swaps no marbles, whatever they weigh, and with jams whichever seesaw sticks. A board that passes still does with any one idle or spare seesaw taken down. | marks.stet |
 | A weak mark always has a pattern to roll, which comes out sorted with nothing stuck, and unsorted with that seesaw stuck. Which one comes next is only tested. | marks.stet |
+| Pruning a board takes down every seesaw that was idle, and leaves none that's idle or spare. It hangs and moves nothing, and takes something down just if something was idle or spare. The board then passes just if it did before, and one that didn't pass loses only its idle seesaws. Pruning always comes to an end. | pruning.stet |
 
 The hunt, a replay's stages and routes, a move, Tidy, Restore and an inserted row are also proved not
 to stop with an error, given the conditions below. For the hunt, that assumes room on the stack for
@@ -99,6 +100,9 @@ would stop that step with an error.
 - That Inspect is given the board as it stands and its level's jams, that each count, preview and
   mark is drawn in its own place, and the summary. audit.tests works those out too, and jams.tests
   plays random sessions with Inspect on, going round weak marks' patterns.
+- That the Prune button and P put the pruned board on the bench as one change, so that one Undo brings
+  it all back with its jam, and what Prune says and for how long. inspector.tests has those cases,
+  and jams.tests prunes in its random sessions. Which of several spares comes down is only tested too.
 - That Inspect's figures cover nothing on a phone, in touch.tests, and the words that a screen reader
   is given. Nobody has tried a real screen reader.
 - That a finger's move leaves the same board, jam and landing as a mouse's. Both end in the same
@@ -123,7 +127,9 @@ would stop that step with an error.
 - The choice of notes. Nobody has listened to them.
 
 Inspect's speed was measured by hand. With 80 seesaws, its counts and marks take about 20 ms in
-Chromium, so they're worked out with each change and drawn in the same frame.
+Chromium, so they're worked out with each change and drawn in the same frame. So was Prune's. On
+the slowest board that a search found, which is in pruning.tests, it takes about 0.2 seconds from
+press to picture, and 0.9 with Chromium slowed four times.
 
 Nothing here shows that par is the best possible. The par boards are well-known sorting networks,
 or, on levels with jams or short planks, the best that a computer search found.
@@ -170,6 +176,11 @@ or, on levels with jams or short planks, the best that a computer search found.
 - A weak mark goes on from its last pattern for as long as that roll is on the board, even if the
   board is changed. After any other roll it starts from its first. Its roll keeps the current pace.
 - The right arrow goes from a seesaw to its weak mark.
+- Once the idle seesaws are down, Prune takes down the lowest that's idle or spare, and looks again.
+  So a seesaw that was marked spare may stay, and one that had no mark may go. Another order might
+  leave fewer.
+- The Prune button scrolls what it says into sight. The key P leaves the page where it is, apart from
+  keeping the focus in sight if that's on the board.
 - Sound is off until it's turned on.
 
 ## Stet's parts
