@@ -46,47 +46,75 @@ whatever is stuck in the current roll.
 
 ## The rules, and what's proved
 
-These are proved for every board that can be built. The files are in site/src.
+These rules are proved for every board that can be built, in the files of site/src that are named.
+The proofs cover what the game works out. That the page draws those answers, that each button and key
+asks for the right one, and that boards are saved, are only tested. Stet's pages are experimental, and
+the proofs trust Stet to run the code as it's written.
 
-| Rule | Where |
+A *pattern* has a light or a heavy marble in each lane. A *jam* is one seesaw that's stuck.
+
+| Go and its verdict | Where |
+|-|-|
+| A working seesaw sends the heavier marble right, and no marble is lost or doubled. | marbles.stet |
+| A board passes only if it sorts every pattern, of which there are at most 256. On a level with jams, it must do so with nothing stuck, and with each seesaw stuck in turn. | hunt.stet, attempt.stet |
+| A board that passes sorts any marbles at all, whatever they weigh, even with ties. | hunt.stet, patterns.stet |
+| If a board doesn't pass, Go finds an order of the numbered marbles that really comes out unsorted. So does each pattern that it marks as failing. | hunt.stet |
+| Go blames a jam only on a level with jams, and only on one of the board's own seesaws. | hunt.stet, attempt.stet |
+| A verdict is always about the open level's board as it stands. Changing the board drops it, and a level opens without one. | attempt.stet |
+
+| Rolling | Where |
+|-|-|
+| A roll starts with the marbles that it's given. In each row, every working seesaw sends its heavier marble right, and the other marbles go straight on. They land as they do in Go's hunt. | descent.stet |
+| A marble's route has no gaps, and agrees with the roll at every row. It changes lanes exactly where it meets a working seesaw that has the heavier marble on the left. | descent.stet |
+| No two marbles enter a row, or land, in the same lane. | descent.stet |
+| A marble counts as astray exactly when it lands where another weight belongs. | descent.stet |
+
+| Building | Where |
 |-|-|
 | No lane touches two seesaws in the same row. | board.stet |
-| A seesaw that isn't stuck sends the heavier marble right, and no marble is lost or doubled. | marbles.stet |
-| A board passes only if it sorts every pattern of light and heavy marbles, of which there are at most 256. In a hunt with jams, it must do so with no seesaw stuck, and with each one stuck. | hunt.stet |
-| A board that passes sorts any marbles at all, whatever they weigh, even with ties. | hunt.stet, patterns.stet |
-| If a board doesn't pass, the hunt gives an order of the numbered marbles that really comes out unsorted. So does each pattern that it marks as failing. A jam that it blames is one of the board's own seesaws, in a hunt with jams. | hunt.stet |
-| The verdict that the game holds is about the open level's board as it stands, with jams just if that level has them. Changing the board drops it, and a level opens without one. So a pass means that this board sorts any marbles, and a defeat really defeats this board. | attempt.stet |
-| A replay starts with the marbles that it's given. In each row, every working seesaw sends its heavier marble right and the other marbles go straight on, down to the landing that the rules give. | descent.stet |
-| A marble's route has no gaps, crosses over just where a working seesaw has its heavier marble on the left, and agrees with the replay at every row. No two routes enter a row, or land, in the same lane. A marble is astray just if it lands where another weight belongs. | descent.stet |
-| No two seesaws on a board have the same id, and the next id is above them all. No change to the board winds it back. When a roll is carried to a changed board, the seesaw with the stuck one's id is stuck, and no other is. | board.stet, attempt.stet, hunt.stet |
 | Hanging a seesaw adds just that one, and taking one down removes just that one. | board.stet |
-| A move is refused just if another seesaw has one of its lanes in that row. Otherwise only its row changes, and the same seesaw is stuck as before. | rearrange.stet |
-| Restore gives a board that looks like the one that it's handed. A seesaw stays up just if that has one in its place, and a jam never passes to another seesaw. | rearrange.stet |
-| Inserting a row moves the seesaws from there on down by one, and is refused just if the board has 20 rows. Tidy only slides seesaws up, until none can rise any more. Neither changes how any marbles come out, with or without a jam. | rearrange.stet |
-| A board earns a score just if it passes, with jams if its level has them. The score counts that board's seesaws and rows against those of its own level's par board, for the points and stars that are given on this page. | score.stet, attempt.stet |
-| One score beats another just if it has more stars, or as many stars and more points. Saving a seesaw or a row, at no cost in the other, always gains points and beats the old score. | score.stet |
-| Inspect has a count for the top and for each row down to the lowest seesaw, and a second just with jams. Each is the number of different patterns that can come out there. The bottom one meets its goal just if the hunt passes the board. | census.stet |
-| A preview is given just if the seesaw is in reach and has room, and is the bottom counts of the board with that seesaw added. | census.stet |
-| Each seesaw gets the first mark that fits it, or none, and a weak one lists just the patterns that its jam spoils, in the tiles' order. An idle one swaps no marbles, whatever they weigh, and with jams whichever seesaw sticks. A board that passes still does with any one idle or spare seesaw taken down. | marks.stet |
-| A weak mark always has a pattern to roll, which comes out sorted with nothing stuck, and unsorted with that seesaw stuck. Which one comes next is only tested. | marks.stet |
-| Pruning a board takes down every seesaw that was idle, and leaves none that's idle or spare. It hangs and moves nothing, and takes something down just if something was idle or spare. The board then passes just if it did before, and one that didn't pass loses only its idle seesaws. Pruning always comes to an end. | pruning.stet |
+| Moving a seesaw changes only its row. It's refused exactly when another seesaw has one of its lanes in that row. | rearrange.stet |
+| Inserting a row moves the seesaws from there on down by one. It's refused exactly when the board has 20 rows. | rearrange.stet |
+| Tidy only slides seesaws up, until none can rise any more. | rearrange.stet |
+| Neither Tidy nor an inserted row changes how any marbles come out, with or without a jam. | rearrange.stet |
+| Restore makes the board match the one that it's given, and leaves up each seesaw that's already in the right place. That it's given the best board is only tested. | rearrange.stet |
+| A jam stays with its own seesaw for as long as that's up, through a move, Restore or any other change, and never passes to another. The game tells seesaws apart by an id, and no two on a board share one. That a new seesaw never gets the id of a stuck one that was taken down is only tested. | board.stet, hunt.stet, attempt.stet, rearrange.stet |
 
-The hunt, a replay's stages and routes, a move, Tidy, Restore and an inserted row are also proved not
-to stop with an error, given the conditions below. For the hunt, that assumes room on the stack for
-one call for each lane. The other rules are about calls that return.
+| Scores | Where |
+|-|-|
+| A board gets a score exactly when Go passes it. | score.stet, attempt.stet |
+| Its seesaws and rows are counted against its own level's par board. Par scores 1,000, and each seesaw over or under is worth 10 points, and each row 20. Reading the par board is only tested. | score.stet, attempt.stet |
+| A pass has one star, a second for making par in seesaws or in rows, and a third for both. | score.stet |
+| The better of two scores has more stars, or as many stars and more points. | score.stet |
+| Using fewer seesaws or fewer rows, and no more of the other, always gives more points and a better score. | score.stet |
 
-The proofs stop at those files. None is about a handler, the browser's storage or what a view draws.
+| Inspect and Prune | Where |
+|-|-|
+| There's a count for the top, and for each row down to the lowest seesaw. It's the number of different patterns that can come out there. Only levels with jams have a second count, which allows for any one jam. | census.stet |
+| The bottom count, or with jams the second one there, meets its goal exactly when Go would pass the board. | census.stet |
+| A seesaw has a preview exactly when it's in reach and has room. The preview is the bottom counts with that seesaw added. | census.stet |
+| Each seesaw gets the first mark that fits it, or none. | marks.stet |
+| An idle seesaw never swaps its marbles, whatever they weigh, and on a level with jams, whichever seesaw sticks. | marks.stet |
+| A passing board still passes with any one idle or spare seesaw taken down. | marks.stet |
+| A weak mark counts the patterns that come out sorted with nothing stuck, and unsorted with its seesaw stuck. It always has one of them to roll. Which comes next is only tested. | marks.stet |
+| Prune takes down every seesaw that was idle, and leaves none that's idle or spare. It never hangs or moves one, and does nothing if none was idle or spare. | pruning.stet |
+| After Prune, a passing board still passes, though it may have lost a seesaw that had no mark, and may not be the smallest that would do. A failing board still fails, and has lost only its idle seesaws. | pruning.stet |
+| Prune can't go on forever. How long it takes was only measured. | pruning.stet |
+
+Go's hunt, working out a roll and its routes, a move, Tidy, Restore and inserting a row are also
+proved never to stop with an error, given the conditions below and enough memory. For the other steps,
+what's proved is that any answer they give is right.
 
 ## What's checked as the game runs
 
 The proofs take these for granted, and each is checked on every call. If a bug broke one, the game
 would stop that step with an error.
 
-- A board that's put on the bench has its level's lanes, and no plank that's too long for the level.
+- The board being built has its level's lanes, and no seesaw that's too long for the level.
 - A seesaw that's hung or previewed has an id that isn't on the board, and Restore's new ids are
-  above the old.
+  above those on the board.
 - A seesaw that's moved is on the board.
-- A replay has one marble for each lane, and a route starts in one of those lanes.
+- A roll has one marble for each lane, and a route starts in one of those lanes.
 
 ## What's only tested
 
@@ -108,9 +136,10 @@ would stop that step with an error.
 - That a finger's move leaves the same board, jam and landing as a mouse's. Both end in the same
   proved move, and touch.tests compares them over random drags. It also tries swipes, interruptions
   and scrolling at the edges, with Chromium's simulated touches. Nobody has tried a real phone.
-- That a new seesaw is given the next id, and that a stuck seesaw's id is below that even once it's
-  been taken down. The proof that Restore passes on no jam relies on this. Ids start over only on
-  opening a level or taking up another tab's change, and both end the roll.
+- That a new seesaw never gets the id of a stuck one that was taken down, and with it the jam. New ids
+  come from a counter, which is proved to be above every id on the board, and not to go back when the
+  board changes. It starts over only on opening a level or taking up another tab's change, and both
+  end the roll.
 - Saving, reloading, two tabs, and that each level keeps its best board. visits.tests plays random
   sessions in two tabs against a model, and progress.tests makes every kind of change in a tab that
   has missed another's save.
