@@ -1,10 +1,21 @@
 // What a player does and sees, for the page tests. Rows and lanes count from 1.
 import json
 import test_tabs { BrowserTab, css, open_blank_tab }
+import ./audit
 
 // Opens a level with this board on the bench, as if it had been left there on an earlier visit.
 pub fn open_with(level_id: Str, board: Str) -> BrowserTab {
   tab = open_blank_tab()
+  visit_with(tab, level_id, board)
+  tab
+}
+
+pub fn open_on_phone(level_id: Str, board: Str) -> BrowserTab {
+  tab = open_blank_tab(browser: "phone")
+  tab.add_touch_screen()
+  tab.resize(390, 800)
+  tab.set_reduced_motion(true)
+  tab.set_frame_rate(10)
   visit_with(tab, level_id, board)
   tab
 }
@@ -38,6 +49,26 @@ pub fn hang(tab: BrowserTab, row: Int, from: Int, to: Int) {
 pub fn shows_board(tab: BrowserTab, seesaws: [(Int, Int, Int)]) -> Bool {
   tab.count(css(".seesaw")) == seesaws.size
     and seesaws.all(((row, left, right)) => tab.is_visible(seesaw(row, left, right)))
+}
+
+pub fn is_untouched(tab: BrowserTab, board: Str) -> Bool {
+  audit.places_shown(tab) == audit.places_in(board)
+    and tab.is_disabled("Undo")
+    and tab.count(css(".held, .outline")) == 0
+}
+
+// Heights are measured from the top of the window.
+pub fn board_top(tab: BrowserTab) -> F64 { tab.bounding_box(css(".field")).y }
+
+pub fn row_middle(tab: BrowserTab, row: Int) -> F64 {
+  number = tab.bounding_box("Insert a row above row {row}")
+  number.y + number.height / 2.0
+}
+
+// In a narrow window, the bar that Go is in lies over the bottom of the page.
+pub fn bottom_of_sight(tab: BrowserTab, window_height: F64 = 800.0) -> F64 {
+  bar = tab.bounding_box(css(".launch"))
+  if bar.x == 0.0 { bar.y } else { window_height }
 }
 
 // Reads the marbles off the drawing, from left to right.

@@ -1,8 +1,11 @@
 // A finger on a phone's screen.
 import random
-import test_tabs { BoundingBox, BrowserTab, css, open_blank_tab, wait }
+import test_tabs { BoundingBox, BrowserTab, css, wait }
 import ./audit { places_in, places_shown }
-import ./player { counts_shown, marks_shown, outcome, peg, seesaw, weak_mark }
+import ./player {
+  board_top, bottom_of_sight, counts_shown, is_untouched, marks_shown, open_on_phone, outcome, peg,
+  row_middle, seesaw, weak_mark,
+}
 
 with test_tabs
 
@@ -325,16 +328,6 @@ fn all_that_shows(tab: BrowserTab) -> (List<audit.Place>, List<Text>) {
   (places_shown(tab), lines)
 }
 
-fn open_on_phone(level_id: Str, board: Str) -> BrowserTab {
-  tab = open_blank_tab(browser: "phone")
-  tab.add_touch_screen()
-  tab.resize(390, 800)
-  tab.set_reduced_motion(true)
-  tab.set_frame_rate(10)
-  player.visit_with(tab, level_id, board)
-  tab
-}
-
 fn hold(tab: BrowserTab, target: Str) {
   tab.finger_down(target, 20.0, 10.0)
   wait(1s)
@@ -344,22 +337,3 @@ fn hold(tab: BrowserTab, target: Str) {
 fn slide_to(tab: BrowserTab, y: F64) { tab.finger_move(css(".field"), 100.0, y - board_top(tab)) }
 
 fn slide_to_row(tab: BrowserTab, row: Int) { slide_to(tab, row_middle(tab, row)) }
-
-fn board_top(tab: BrowserTab) -> F64 { tab.bounding_box(css(".field")).y }
-
-fn row_middle(tab: BrowserTab, row: Int) -> F64 {
-  number = tab.bounding_box("Insert a row above row {row}")
-  number.y + number.height / 2.0
-}
-
-// In a narrow window, the bar that Go is in lies over the bottom of the page.
-fn bottom_of_sight(tab: BrowserTab, window_height: F64 = 800.0) -> F64 {
-  bar = tab.bounding_box(css(".launch"))
-  if bar.x == 0.0 { bar.y } else { window_height }
-}
-
-fn is_untouched(tab: BrowserTab, board: Str) -> Bool {
-  places_shown(tab) == places_in(board)
-    and tab.is_disabled("Undo")
-    and tab.count(css(".held, .outline")) == 0
-}
