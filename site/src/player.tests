@@ -71,6 +71,12 @@ pub fn bottom_of_sight(tab: BrowserTab, window_height: F64 = 800.0) -> F64 {
   if bar.x == 0.0 { bar.y } else { window_height }
 }
 
+// Whether all of every marble can be seen, with the ring round one that's gone astray.
+pub fn shows_marbles(tab: BrowserTab, window_height: Int) -> Bool {
+  marbles = tab.bounding_box(css(".marbles"))
+  0.0 <= marbles.y <= bottom_of_sight(tab, window_height: F64(window_height)) - marbles.height
+}
+
 // Reads the marbles off the drawing, from left to right.
 pub fn marbles_drawn(tab: BrowserTab) -> Text {
   labels = tab.texts(css(".marble"))
