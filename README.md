@@ -151,6 +151,7 @@ would stop that step with an error.
 - Reading and writing a board's notation, which is how the par boards and the saved boards are kept,
   and that every level can be passed at par.
 - That each marble is drawn along its route, the layout, and when the page follows the marbles.
+  landing.tests rolls boards of every length in four sizes of window, and looks where they land.
 - That the keys reach every control, move a seesaw to each row that has room, and keep the focus in
   sight. cursor.tests tries four sizes of window.
 - The choice of notes. Nobody has listened to them.
@@ -199,6 +200,9 @@ or, on levels with jams or short planks, the best that a computer search found.
 - The page scrolls after the marbles until the player scrolls it, moves the focus with the keys, or
   presses outside the results. It follows again at the next roll, or on Play. It keeps still for a
   weak mark's roll, until Play, so that a second tap on the mark can't land on a seesaw.
+- A roll that's followed to its end leaves every marble wholly in sight, and clear of Go's bar, on any
+  board, in windows down to 375 by 553 and 667 by 375. One that's cut short by the slider or by a
+  change to the board leaves the page where it is.
 - With Inspect on, the rows are taller, to make room for marks and previews under the seesaws and
   pegs. The counts are in the right margin, and a second count is under its first, in purple.
 - A drag from a peg shows previews too.

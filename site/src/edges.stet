@@ -1,4 +1,4 @@
-// The page scrolls when a finger carries a seesaw to the top or the bottom of what can be seen.
+// What can be seen of the page. It scrolls when a finger carries a seesaw to the top or the bottom.
 // Everything here is in pixels, and heights are measured from the top of the window.
 import browser
 import page
@@ -31,6 +31,12 @@ pub fn scroll_toward(finger: Track, seconds: F64) {
   if finger.y > max(bottom - edge_depth, finger.highest + least_approach) and hidden_below > 0.0 {
     window.scroll_by(top: min(step, hidden_below), behavior: :instant)
   }
+}
+
+// A smooth scroll may not have got there yet, so this one is instant.
+pub fn show_landing() {
+  landing = document.get_element_by_id("landing") else panic("the board is always drawn")
+  landing.scroll_into_view(block: :nearest, behavior: :instant)
 }
 
 // Whether one of the board's buttons has the focus, and some of it can be seen.

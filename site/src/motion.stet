@@ -10,12 +10,19 @@ const touch_down = 0.22
 pub const weighed = 0.4
 const crossed = 0.8
 
+// This far into their landing, they're well on their way to the tray.
+const under_way = 0.15
+
 const greatest_dip = 9.0
 const height_above_plank = 20.0
 
 pub data Point { x: F64, y: F64 }
 
 pub fn duration(descent: Descent) -> F64 { F64(descent.board.length() + 1) }
+
+pub fn is_falling(descent: Descent, time: F64) -> Bool {
+  time >= F64(descent.board.length()) + under_way
+}
 
 // How far a seesaw's right end is below its pivot.
 pub fn dip(descent: Descent, seesaw: Seesaw, time: F64) -> F64 {

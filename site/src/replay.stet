@@ -1,5 +1,6 @@
 // The marbles that are on the board, and how far they've rolled.
 import ./descent { Descent }
+import ./edges
 import ./hunt { Trial }
 import ./motion
 import ./sound
@@ -105,6 +106,7 @@ task advance {
     @time = later
   }
 
+  if @is_followed { edges.show_landing() }
   @is_playing = false
 }
 

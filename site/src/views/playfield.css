@@ -21,8 +21,8 @@
 
 svg { display: block; width: 100%; }
 
-#follower { position: absolute; width: 100%; scroll-margin-block: 4rem; pointer-events: none; }
+#follower, #landing { position: absolute; width: 100%; scroll-margin-block: 4rem; pointer-events: none; }
 
 @media (width < 48rem) {
-  #follower { scroll-margin-bottom: 1rem; }
+  #follower, #landing { scroll-margin-bottom: 1rem; }
 }

@@ -48,14 +48,17 @@ pub view Playfield() {
   </div>
 }
 
-// An unseen box round the row that the marbles are in. The page scrolls to keep it in sight.
+// An unseen box round the row that the marbles are in, and a line where they'll land. The page
+// scrolls to keep the box in sight, and then the line, since their last fall may not fit the window.
 view Follower() {
+  live is_falling = motion.is_falling(replay.descent, replay.time)
+
   task keep_in_sight {
     run while replay.is_playing and replay.is_followed
-    restart on replay.row
+    restart on replay.row, @is_falling
 
     await next_draw()
-    Window.scroll_into_view("follower")
+    Window.scroll_into_view(if @is_falling { "landing" } else { "follower" })
   }
 
   layout = workshop.layout
@@ -71,4 +74,5 @@ view Follower() {
     style.top="{100.0 * top / layout.height()}%"
     style.height="{100.0 * (bottom - top) / layout.height()}%"
   ></div>
+  <div id="landing" style.top="{100.0 * resting_y(layout) / layout.height()}%"></div>
 }
