@@ -1,4 +1,4 @@
-import test_tabs { css, open_tab, wait }
+import test_tabs { BoundingBox, BrowserTab, css, open_tab, wait }
 import ./player { hang, marbles_drawn }
 
 with test_tabs
@@ -108,6 +108,31 @@ test "Next failure goes round the failures, each with a jam that spoils it" {
     tab.type("Rows rolled", "4")
     expect marbles_drawn(tab) == landing
   }
+}
+
+test "a mouse that keeps still can click Next failure all the way round" {
+  set_time_limit(2m)
+  tab = player.open_with("jam-four", "12 34 / 13 24")
+  tab.resize(1400, 900)
+  tab.set_frame_rate(10)
+  tab.click("Go")
+  tab.hover("Next failure")
+  before = places_of_pickers(tab)
+  for pattern in "LLHL LHLL LHLH LHHL HLLL HLLH HLHL HLHH HHLL HHLH HHHL LLHL".words() {
+    tab.pointer_down()
+    tab.pointer_up()
+    wait(600ms)
+    expect tab.texts(css(".account dd"))[0].replace(" ", "") == pattern
+    is_clean = pattern is "LHLH" | "LHHL" | "HLLH" | "HLHL"
+    expect tab.has_text(css(".account"), "Stuck") == not is_clean
+    expect tab.has_text(css(".account"), "row") == not is_clean
+    expect places_of_pickers(tab) == before
+  }
+}
+
+// Where Next failure and the tiles are.
+fn places_of_pickers(tab: BrowserTab) -> List<BoundingBox> {
+  tab.bounding_boxes(css("[aria-label=Patterns] button"))
 }
 
 test "eight lanes have 256 patterns, of which nine start out sorted" {
