@@ -130,6 +130,31 @@ test "a mouse that keeps still can click Next failure all the way round" {
   }
 }
 
+test "the panel above Next failure and the tiles keeps its size, whatever is rolled and how far" {
+  set_time_limit(3m)
+  (level, board) = each(("jam-eight", "/".repeat(18) + "12 34 / 78"), ("eight", "12 34"))
+  tab = player.open_with(level, board)
+  tab.set_reduced_motion(true)
+  tab.click("Go")
+  rolls = ["Shuffle", "Next failure"] + [":not(.unsorted, .jammed)", ".unsorted", ".jammed"].map(
+    kind => css(":nth-last-child(1 of .tile{kind})")
+  )
+
+  for (width, height) in [(320, 568), (390, 800), (800, 400), (1400, 900)] {
+    tab.resize(width, height)
+    before = tab.bounding_box(css("[aria-label='This roll']"))
+    for roll in rolls.filter(it => tab.count(it) == 1) {
+      tab.click(roll)
+      for time in ["0", tab.attribute("Rows rolled", "max") else panic("no slider")] {
+        tab.type("Rows rolled", time)
+        panel = tab.bounding_box(css("[aria-label='This roll']"))
+        expect (panel.width, panel.height) == (before.width, before.height)
+        expect not tab.overflows_horizontally(css(".account, .account dd"))
+      }
+    }
+  }
+}
+
 // Where Next failure and the tiles are.
 fn places_of_pickers(tab: BrowserTab) -> List<BoundingBox> {
   tab.bounding_boxes(css("[aria-label=Patterns] button"))
