@@ -203,6 +203,8 @@ or, on levels with jams or short planks, the best that a computer search found.
 - A roll that's followed to its end leaves every marble wholly in sight, and clear of Go's bar, on any
   board, in windows down to 375 by 553 and 667 by 375. One that's cut short by the slider or by a
   change to the board leaves the page where it is.
+- "This roll" keeps room for a Stuck line on levels with jams, and for the longest Out line, so that
+  "Next failure" and the tiles don't move from one roll to the next.
 - With Inspect on, the rows are taller, to make room for marks and previews under the seesaws and
   pegs. The counts are in the right margin, and a second count is under its first, in purple.
 - A drag from a peg shows previews too.

@@ -8,3 +8,8 @@ dd { margin: 0; font-weight: 600; word-spacing: 0.2em; font-variant-numeric: tab
 .jam { color: var(--jam); font-weight: 400; word-spacing: normal; }
 .sorted { color: var(--good); }
 .unsorted { color: var(--bad); }
+
+.room-for-jam::after { content: "\a0"; }
+.out { display: grid; }
+.out > span, .out::after { grid-area: 1 / 1; }
+.out::after { content: attr(data-longest); visibility: hidden; }

@@ -3,6 +3,7 @@ import icons { Icon }
 import ../marbles { is_sorted }
 import ../replay
 import ../wording { marble_list, seesaw_place }
+import ../workshop
 
 pub view Transport() {
   (label, icon) = if replay.is_playing {
@@ -44,11 +45,15 @@ pub view Transport() {
   </section>
 }
 
+// It keeps room for the most that it may have to say, so that the buttons below it never move.
 view Account() {
   trial = replay.descent.trial
   landing = replay.descent.landing()
 
-  <dl class="account">
+  // An H is the widest label.
+  longest = "{marble_list(landing.map(_ => 1))}, not sorted"
+
+  <dl class="account" class.room-for-jam={workshop.level.has_jams and trial.jam is none}>
     <dt>"In"</dt>
     <dd>{marble_list(trial.marbles)}</dd>
     if trial.jam is some(jam) {
@@ -56,12 +61,14 @@ view Account() {
       <dd class="jam">{seesaw_place(jam)}</dd>
     }
     <dt>"Out"</dt>
-    if not replay.has_landed {
-      <dd>"…"</dd>
-    } else if is_sorted(landing) {
-      <dd class="sorted">"{marble_list(landing)}, sorted"</dd>
-    } else {
-      <dd class="unsorted">"{marble_list(landing)}, not sorted"</dd>
-    }
+    <dd class="out" data-longest={longest}>
+      if not replay.has_landed {
+        <span>"…"</span>
+      } else if is_sorted(landing) {
+        <span class="sorted">"{marble_list(landing)}, sorted"</span>
+      } else {
+        <span class="unsorted">"{marble_list(landing)}, not sorted"</span>
+      }
+    </dd>
   </dl>
 }
