@@ -1,6 +1,6 @@
-import test_tabs { css, open_blank_tab, open_tab }
-import ./audit
-import ./player { peg, seesaw, shows_board }
+import test_tabs { BrowserTab, css, open_blank_tab, open_tab, wait }
+import ./audit { places_in, places_shown }
+import ./player { is_untouched, peg, row_middle, seesaw, shows_board }
 
 with test_tabs
 
@@ -79,11 +79,58 @@ test "once a press is interrupted, letting go of it does nothing" {
     else => tab.store(:local, "seesaws.drafts", player.shelf_with("three", "13"))
   }
 
-  (places, hint) = (audit.places_shown(tab), tab.texts(css(".hint")))
+  (places, hint) = (places_shown(tab), tab.texts(css(".hint")))
   tab.pointer_up()
-  expect audit.places_shown(tab) == places and tab.texts(css(".hint")) == hint
+  expect places_shown(tab) == places and tab.texts(css(".hint")) == hint
 
   // The next press is a tap again.
   tab.click(peg(4, 2))
   expect tab.is_visible("Now pick another peg in row 4.")
+}
+
+const cluttered = "14 / 23 / 12 / 13 / 34 / 24 / 23 / 12"
+
+test "a seesaw that's carried by the wheel moves to the row under the pointer" {
+  tab = open_cluttered()
+  y = press(tab, seesaw(1, 1, 4))
+  turn_wheel(tab, row_middle(tab, 7) - y)
+  expect tab.count(css(".outline:not(.blocked)")) == 1
+  tab.pointer_up()
+  expect places_shown(tab) == places_in(" / 23 / 12 / 13 / 34 / 24 / 14 23 / 12")
+  tab.click("Undo")
+  expect is_untouched(tab, cluttered)
+}
+
+test "the wheel can't drop a seesaw where a lane is taken, or take one down by coming back" {
+  tab = open_cluttered()
+  y = press(tab, seesaw(1, 1, 4))
+  turn_wheel(tab, row_middle(tab, 3) - y)
+  comes_back = each(false, true)
+  if comes_back { turn_wheel(tab, -1000.0) }
+  tab.pointer_up()
+  expect is_untouched(tab, cluttered)
+  expect tab.is_visible("A lane can't touch two seesaws in the same row.") == not comes_back
+  tab.click(seesaw(1, 1, 4))
+  expect places_shown(tab) == places_in(cluttered)[1..]
+}
+
+fn open_cluttered() -> BrowserTab {
+  tab = player.open_with("cleaning", cluttered)
+  tab.resize(1366, 650)
+  tab.set_reduced_motion(true)
+  tab
+}
+
+// Returns how far down the window the pointer is.
+fn press(tab: BrowserTab, target: Str) -> F64 {
+  tab.hover(target)
+  tab.pointer_down()
+  button = tab.bounding_box(target)
+  button.y + button.height / 2.0
+}
+
+// The pointer stays where it is, since its button is down.
+fn turn_wheel(tab: BrowserTab, pixels: F64) {
+  tab.scroll_by(css(".field"), 0.0, pixels)
+  wait(1s)
 }
