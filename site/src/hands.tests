@@ -1,6 +1,7 @@
+import random
 import test_tabs { BrowserTab, css, open_blank_tab, open_tab, wait }
 import ./audit { places_in, places_shown }
-import ./player { is_untouched, peg, row_middle, seesaw, shows_board }
+import ./player { board_top, is_untouched, peg, row_middle, seesaw, shows_board }
 
 with test_tabs
 
@@ -112,6 +113,67 @@ test "the wheel can't drop a seesaw where a lane is taken, or take one down by c
   expect tab.is_visible("A lane can't touch two seesaws in the same row.") == not comes_back
   tab.click(seesaw(1, 1, 4))
   expect places_shown(tab) == places_in(cluttered)[1..]
+}
+
+test "however the page scrolls during a press, letting go is a drop in the row under the pointer" {
+  set_time_limit(3m)
+  tab = open_cluttered()
+  var rng = random.new(each(1, 2)), moves = 0
+  for _ in 0..12 {
+    places = places_shown(tab)
+    (from, left, right) = places[rng.below(places.size)]
+    y = press(tab, seesaw(from, left, right))
+    var has_scrolled = false
+    for _ in 0..=rng.below(2) {
+      before = board_top(tab)
+      match rng.below(4) {
+        0 => turn_wheel(tab, F64(rng.below(7) - 3))
+        1 => tab.press(if rng.below(2) == 0 { "home" } else { "end" })
+        else => turn_wheel(tab, F64(rng.below(800) - 400))
+      }
+
+      wait(1s)
+      if board_top(tab) != before { has_scrolled = true }
+    }
+
+    rows = tab.bounding_boxes(css(".band"))
+    dropped =
+      ((rows.find_where(row => y < row.y + row.height) else (rows.size - 1)) + 1, left, right)
+    others = places.filter(place => place != (from, left, right))
+    tab.pointer_up()
+    if not has_scrolled {
+      expect places_shown(tab) == others
+      tab.click("Undo")
+    } else if dropped.0 != from and audit.has_room(others, dropped) {
+      expect places_shown(tab) == (others + [dropped]).sorted()
+      moves += 1
+      tab.click("Undo")
+    }
+
+    expect is_untouched(tab, cluttered)
+  }
+
+  expect moves > 0
+}
+
+test "a finger takes nothing down if the page scrolls before it lifts, wherever it was put down" {
+  set_time_limit(3m)
+  tab = player.open_on_phone("cleaning", cluttered)
+  start = each(seesaw(1, 1, 4), peg(2, 1), css(".hint"), "Insert a row above row 1")
+  tab.resize(390, 700)
+  for row in [3, 4, 5] {
+    tab.press("home")
+    wait(1s)
+    pressed = tab.bounding_box(start)
+    tab.finger_down(start, pressed.width / 2.0, pressed.height / 2.0)
+    tab.scroll_by(
+      css(".field"),
+      0.0,
+      row_middle(tab, row) + 12.0 - pressed.y - pressed.height / 2.0,
+    )
+    tab.finger_up()
+    expect is_untouched(tab, cluttered) and tab.count(css(".peg[aria-pressed=true]")) == 0
+  }
 }
 
 fn open_cluttered() -> BrowserTab {
