@@ -136,6 +136,8 @@ would stop that step with an error.
 - That a finger's move leaves the same board, jam and landing as a mouse's. Both end in the same
   proved move, and touch.tests compares them over random drags. It also tries swipes, interruptions
   and scrolling at the edges, with Chromium's simulated touches. Nobody has tried a real phone.
+- That scrolling takes no seesaw down. hands.tests scrolls by the wheel and the keys during random
+  presses, and under a finger.
 - That a new seesaw never gets the id of a stuck one that was taken down, and with it the jam. New ids
   come from a counter, which is proved to be above every id on the board, and not to go back when the
   board changes. It starts over only on opening a level or taking up another tab's change, and both
@@ -197,6 +199,10 @@ or, on levels with jams or short planks, the best that a computer search found.
 - A finger picks a seesaw up after resting on it for 0.35 seconds. If it strays before then, it's a
   swipe, and moves nothing. A held seesaw scrolls the page within 48 pixels of the top or the bottom
   of what can be seen, once the finger has moved that way, and until that end of the board shows.
+- No seesaw comes down because the page scrolled during a press. Once the wheel has scrolled it with a
+  mouse's button down, or anything else has by over 20 pixels, the press is a drag, whether or not the
+  mouse moves. A finger's tap does nothing if another control has come under it before it lifts. A
+  press on the board stops any smooth scroll that's under way.
 - The page scrolls after the marbles until the player scrolls it, moves the focus with the keys, or
   presses outside the results. It follows again at the next roll, or on Play. It keeps still for a
   weak mark's roll, until Play, so that a second tap on the mark can't land on a seesaw.

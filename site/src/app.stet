@@ -2,6 +2,7 @@ import widgets/shortcuts
 import widgets/tooltips
 import ./commands
 import ./inspector
+import ./presses
 import ./progress
 import ./referee
 import ./replay
@@ -28,6 +29,7 @@ view Page() {
 
   <div
     class="game"
+    on.mount={presses.listen()}
     on.keydown={
       replay.notice_key(event)
       if @listener.press(event, commands.with_keys) is some(command) { commands.run(command) }

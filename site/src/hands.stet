@@ -1,7 +1,9 @@
 // What the player is in the middle of doing to the board.
+import page
 import ./board { Lane, Row, Seesaw }
 import ./edges { Track }
 import ./layout { Peg }
+import ./presses
 import ./workshop
 
 // A press that strays by no more than this many pixels is still a tap.
@@ -18,6 +20,7 @@ var drag: Drag? = none
 var pointer_id = 0
 var is_finger = false
 var pressed_at = (0.0, 0.0)
+var pointer = (0.0, 0.0)
 var track = Track(0.0)
 var has_strayed = false
 
@@ -68,6 +71,7 @@ fn begin_drag(drag: Drag, press: PointerEvent) {
   @pointer_id = press.id
   @is_finger = press.touch
   @pressed_at = (press.client_x, press.client_y)
+  @pointer = @pressed_at
   @track = Track(press.client_y)
   @has_strayed = false
   @may_be_tap = true
@@ -83,7 +87,6 @@ task pick_up {
   @drag = :sliding(seesaw, seesaw.row)
 }
 
-// A scroll brings a pointermove, so the outline keeps up with the row that's under the finger.
 task scroll_at_edges {
   run while @held is not none and @has_strayed
 
@@ -95,27 +98,49 @@ task scroll_at_edges {
   }
 }
 
-// The event has to come from an element that the drawing fills exactly.
+// The outline keeps up with the row that's under the pointer.
+task follow_scrolling {
+  run while @drag is not none
+
+  loop {
+    await Window.wait_for(["scroll"])
+    follow_pointer()
+  }
+}
+
 pub fn follow_drag(event: PointerEvent) {
   if @drag is none or event.id != @pointer_id { return }
-  if (event.client_x - @pressed_at.0).hypot(event.client_y - @pressed_at.1) > tap_slack {
+  @pointer = (event.client_x, event.client_y)
+  follow_pointer()
+}
+
+fn follow_pointer() {
+  (x, y) = @pointer
+
+  // A scroll carries a mouse over the board, as a move does. A finger's drag is always its own.
+  is_carried = not @is_finger and presses.is_carried()
+  if is_carried or (x - @pressed_at.0).hypot(y - @pressed_at.1) > tap_slack {
     @has_strayed = true
     @may_be_tap = false
   }
 
   if not @has_strayed { return }
-  @track.move_to(event.client_y)
+  @track.move_to(y)
   layout = workshop.layout
-  scale = layout.width() / event.width
+  field = page.rect(".field") else panic("the board is always drawn")
+  scale = layout.width() / field.width
   @drag = match @drag {
-    some(:drawing(from, _)) => :drawing(from, layout.lane_nearest(event.x * scale))
-    some(:sliding(seesaw, _)) => :sliding(seesaw, layout.row_nearest(event.y * scale))
+    some(:drawing(from, _)) => :drawing(from, layout.lane_nearest((x - field.x) * scale))
+    some(:sliding(seesaw, _)) => :sliding(seesaw, layout.row_nearest((y - field.y) * scale))
     some(:resting(_)) | none => none
   }
 }
 
 pub fn end_drag(release: PointerEvent) {
   if release.id != @pointer_id { return }
+
+  // The latest scroll may not have been heard yet. After a pinch, one only shows as a move.
+  if presses.is_carried() or release.client_y != @pointer.1 { follow_drag(release) }
   finished = @drag.take() else return
   if not @has_strayed { return }
   match finished {

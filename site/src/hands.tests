@@ -164,8 +164,9 @@ test "a finger takes nothing down if the page scrolls before it lifts, wherever 
   for row in [3, 4, 5] {
     tab.press("home")
     wait(1s)
+    size = tab.bounding_box(start)
+    tab.finger_down(start, size.width / 2.0, size.height / 2.0)
     pressed = tab.bounding_box(start)
-    tab.finger_down(start, pressed.width / 2.0, pressed.height / 2.0)
     tab.scroll_by(
       css(".field"),
       0.0,
