@@ -137,7 +137,7 @@ would stop that step with an error.
   proved move, and touch.tests compares them over random drags. It also tries swipes, interruptions
   and scrolling at the edges, with Chromium's simulated touches. Nobody has tried a real phone.
 - That scrolling takes no seesaw down. hands.tests scrolls by the wheel and the keys during random
-  presses, and under a finger.
+  presses, and under a finger. presses.tests taps twice from random heights, and at the limits.
 - That a new seesaw never gets the id of a stuck one that was taken down, and with it the jam. New ids
   come from a counter, which is proved to be above every id on the board, and not to go back when the
   board changes. It starts over only on opening a level or taking up another tab's change, and both
@@ -199,6 +199,11 @@ or, on levels with jams or short planks, the best that a computer search found.
 - A finger picks a seesaw up after resting on it for 0.35 seconds. If it strays before then, it's a
   swipe, and moves nothing. A held seesaw scrolls the page within 48 pixels of the top or the bottom
   of what can be seen, once the finger has moved that way, and until that end of the board shows.
+- For two seconds after a tap or a click on "Next failure", a tile, Play or "Roll again", another
+  within 40 pixels of that spot on the screen does nothing if the page has scrolled something else
+  under it. The roll goes on, and the page keeps following it. Taps that are later or elsewhere work
+  as ever, and so do swipes, drags, holds, and a control that's still under the finger. The same goes
+  for Prune and "Next level", which can scroll the board under a finger too.
 - No seesaw comes down because the page scrolled during a press. Once the wheel has scrolled it with a
   mouse's button down, or anything else has by over 20 pixels, the press is a drag, whether or not the
   mouse moves. A finger's tap does nothing if another control has come under it before it lifts. A

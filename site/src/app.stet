@@ -18,15 +18,6 @@ import ./views/verdict { Verdict }
 view Page() {
   var listener = shortcuts.Listener()
 
-  // The page has to keep still between the two taps that hang a seesaw. A press among the results
-  // is about the roll, so that doesn't count.
-  task notice_presses {
-    run while replay.is_followed
-
-    await Window.wait_for_press_outside(".results")
-    replay.stop_following()
-  }
-
   <div
     class="game"
     on.mount={presses.listen()}

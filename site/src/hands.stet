@@ -3,11 +3,8 @@ import page
 import ./board { Lane, Row, Seesaw }
 import ./edges { Track }
 import ./layout { Peg }
-import ./presses
+import ./presses { tap_slack }
 import ./workshop
-
-// A press that strays by no more than this many pixels is still a tap.
-const tap_slack = 8.0
 
 // A finger picks a seesaw up by resting on it for this long. Until then it may be starting a swipe.
 const hold_time = 350ms
@@ -83,6 +80,7 @@ task pick_up {
 
   await sleep(hold_time)
   some(:resting(seesaw)) = @drag else return
+  presses.heed()
   @may_be_tap = false
   @drag = :sliding(seesaw, seesaw.row)
 }

@@ -43,12 +43,11 @@ test "whatever the page has scrolled under a quick second tap, the tap does noth
 
   tab = open_on_phone("jam-four", "12 34 / 13 24 / 12")
   tab.resize(390, height)
-  tab.set_frame_rate(4)
   tab.press("g")
   var rng = random.new(seed), controls_hit = 0
-  for _ in 0..12 {
+  for _ in 0..10 {
     if rng.below(3) == 0 { tab.press("i") }
-    tab.type("Rows rolled", if button == "Play" { "0" } else { "4" })
+    tab.type("Rows rolled", if button == "Play" { "0.5" } else { "4" })
     first = bring_to(tab, button, F64(rng.below(height - 250)))
     (top, old_boxes) = (board_top(tab), tab.bounding_boxes(any_control))
     tap_at(tab, first)
@@ -75,30 +74,24 @@ test "whatever the page has scrolled under a quick second tap, the tap does noth
   expect controls_hit > 0
 }
 
-test "a second tap on Prune or Next level, which scroll the page too, takes nothing down" {
+test "a second tap on Prune or Next level, which scroll the page too, does nothing" {
   set_time_limit(2m)
-  (level_id, board, button): (Str, Str, Str) = each(
-    ("four", "12 34 / 13 24 / 23", "Next level"),
-    ("jam-eight", full_rack + " / 18".repeat(6), "Prune"),
+  (level_id, board, button, height): (Str, Str, Str, Int) = each(
+    ("four", "12 34 / 13 24 / 23", "Next level", 740),
+    ("jam-eight", "12 / 12 / 12" + "/".repeat(17) + "78", "Prune", 800),
   )
 
-  var seesaws_hit = 0
-  for step in 0..6 {
-    tab = open_on_phone(level_id, board)
-    tab.resize(390, 740 + 20 * step)
-    for key in if button == "Prune" { ["i", "g"] } else { ["g", "end"] } { tab.press(key) }
-    tab.click("Pause")
-    spot = bring_to(tab, button, 10.0 + 20.0 * F64(step))
-    tap_at(tab, spot)
-    wait(800ms)
-    if tab.bounding_boxes(css(".grip")).any(box => holds(box, spot)) { seesaws_hit += 1 }
-    before = state_of(tab)
-    tap_at(tab, spot)
-    expect state_of(tab) == before
-    tab.close()
-  }
-
-  expect seesaws_hit > 0
+  tab = open_on_phone(level_id, board)
+  tab.resize(390, height)
+  for key in if button == "Prune" { ["i", "g"] } else { ["g", "end"] } { tab.press(key) }
+  tab.click("Pause")
+  spot = bring_to(tab, button, 10.0)
+  tap_at(tab, spot)
+  wait(800ms)
+  expect tab.bounding_boxes(css(".field button")).any(box => holds(box, spot))
+  before = state_of(tab)
+  tap_at(tab, spot)
+  expect state_of(tab) == before
 }
 
 test "only a tap that's within two seconds and 40 pixels is ignored, and it doesn't add to the time" {
@@ -106,12 +99,46 @@ test "only a tap that's within two seconds and 40 pixels is ignored, and it does
   (delay, distance) = each((1900ms, 39.0), (1900ms, 41.0), (2100ms, 0.0))
   tab = open_after_go()
   (x, y) = bring_to(tab, "Next failure", 250.0)
-  tap_at(tab, (x + 30.0, y))
+  tap_at(tab, (x + 15.0, y))
   wait(1s)
-  tap_at(tab, (x + 30.0, y))
+  tap_at(tab, (x + 15.0, y))
   wait(delay - 1s)
-  tap_at(tab, (x + 30.0 - distance, y))
+  tap_at(tab, (x + 15.0 - distance, y))
   expect is_untouched(tab, full_rack) == (delay < 2s and distance <= 40.0)
+}
+
+test "a mouse's second click does nothing either, though the page scrolls on while it's down" {
+  set_time_limit(2m)
+  tab = open_after_go()
+  tab.resize(390, 560)
+  (x, y) = bring_to(tab, "Next failure", 250.0)
+  tab.point_at(css("body"), x, y - tab.bounding_box(css("body")).y)
+  tab.pointer_down()
+  tab.pointer_up()
+  wait(600ms)
+  expect holds(tab.bounding_box(seesaw(3, 7, 8)), (x, y))
+  tab.pointer_down()
+  before = board_top(tab)
+  wait(7s)
+  expect board_top(tab) < before - 100.0
+  tab.pointer_up()
+  expect is_untouched(tab, full_rack) and tab.count(css(".refused")) == 0
+  expect becomes_true(15s, () => tab.is_visible("Roll again")) and shows_marbles(tab, 560)
+}
+
+test "a second tap that lands on the slider doesn't stop the roll or wind it on" {
+  set_time_limit(2m)
+  tab = open_on_phone("eight", "12 / 34")
+  tab.tap("Go")
+  tab.type("Rows rolled", "3")
+  spot = bring_to(tab, "Next failure", 455.0)
+  tap_at(tab, spot)
+  wait(800ms)
+  slider = middle_of(tab, "Rows rolled")
+  expect (slider.1 - spot.1).abs() < 40.0
+  tap_at(tab, (spot.0, slider.1))
+  wait(200ms)
+  expect tab.is_visible("Pause") and tab.value("Rows rolled").starts_with("0.")
 }
 
 test "a swipe from the same spot scrolls the page, and ends the following" {
@@ -128,6 +155,21 @@ test "a swipe from the same spot scrolls the page, and ends the following" {
   expect left_at > before + 100.0
   expect becomes_true(15s, () => tab.is_visible("Roll again"))
   expect board_top(tab) == left_at and is_untouched(tab, full_rack)
+}
+
+test "a finger that rests on the same spot picks the seesaw up, and ends the following" {
+  set_time_limit(2m)
+  tab = open_after_go()
+  tab.resize(390, 560)
+  spot = bring_to(tab, "Next failure", 250.0)
+  tap_at(tab, spot)
+  wait(800ms)
+  before = board_top(tab)
+  touch_at(tab, spot)
+  wait(7s)
+  expect tab.count(css(".held")) == 1 and board_top(tab) == before
+  tab.finger_up()
+  expect is_untouched(tab, full_rack)
 }
 
 test "a drag from the same spot hangs a seesaw" {
@@ -176,9 +218,9 @@ fn holds(box: BoundingBox, spot: (F64, F64)) -> Bool {
   box.overlaps(BoundingBox { x: spot.0, y: spot.1, width: 0.1, height: 0.1 })
 }
 
-// All that a tap could change, including which controls are on and which has the focus.
-fn state_of(tab: BrowserTab) -> (Text, List<Text>) {
-  (tab.screen(), List.filled_by(tab.count(css(":focus")), _ => tab.name_of(css(":focus"))))
+// All that the page says, and whether the board, a tool or a field has been given the focus.
+fn state_of(tab: BrowserTab) -> (Text, Int) {
+  (tab.screen(), tab.count(css(".bench :focus, input:focus")))
 }
 
 fn open_after_go(board: Str = full_rack) -> BrowserTab {

@@ -115,10 +115,3 @@ pub fn notice_key(key: KeyEvent) {
 }
 
 pub fn stop_following() { @is_followed = false }
-
-task notice_scrolling {
-  run while @is_followed
-
-  await Window.wait_for(["wheel", "touchmove"])
-  @is_followed = false
-}

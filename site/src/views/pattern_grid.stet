@@ -39,7 +39,7 @@ pub view PatternGrid(report: Report) {
     <header>
       <h3>"Light and heavy"</h3>
       if not report.passes() {
-        <button class="small" on.click={referee.roll_next_failure()}>"Next failure"</button>
+        <button class="small scrolls-page" on.click={referee.roll_next_failure()}>"Next failure"</button>
       }
     </header>
     <p class="tally">{tally(report)}</p>
@@ -54,7 +54,7 @@ pub view PatternGrid(report: Report) {
         label = "{marble_list(weights)}: {outcome(finding)}"
         <button
           id="tile-{code}"
-          class="tile"
+          class="tile scrolls-page"
           class.unsorted={finding is :unsorted}
           class.jammed={finding is :unsorted_by_jam(_)}
           tabindex={if code == @current { 0 } else { -1 }}

@@ -16,7 +16,7 @@ pub view Summary() {
         <CommandButton
           command={:prune}
           icon={icons.scissors}
-          class="small"
+          class="small scrolls-page"
           // On a phone this is under the board, which may be about to shrink by several screens.
           on.click={Window.scroll_into_view("pruning")}
         />

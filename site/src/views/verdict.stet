@@ -43,7 +43,7 @@ view Prize(earned: Score) {
     <strong>"{earned.points().with_commas()} points"</strong>
     <p class="muted">{against_par(earned)}</p>
     if not workshop.is_last_level {
-      <button on.click={open_next_level()}>
+      <button class="scrolls-page" on.click={open_next_level()}>
         "Next level"
         <Icon name={icons.arrow_right}/>
       </button>
