@@ -13,7 +13,7 @@ async function open(tab, scheme, level, board) {
   await tab.send("Emulation.setEmulatedMedia", {
     features: Object.entries(features).map(([name, value]) => ({ name, value })),
   });
-  await tab.send("Emulation.setDeviceMetricsOverride", { width: 1400, height: 1500, deviceScaleFactor: 1, mobile: false });
+  await tab.send("Emulation.setDeviceMetricsOverride", { width: 1400, height: 1900, deviceScaleFactor: 1, mobile: false });
 
   // Any of the site's files will do to reach its storage before the game does.
   await tab.visit("/icon.svg", "body");
@@ -38,7 +38,8 @@ async function press(tab, ...names) {
 
 const count = (tab, selector) => tab.run(it => document.querySelectorAll(it).length, selector);
 
-// Gives each match this attribute for a moment, and counts the pixels round it that change.
+// Changes each match for a moment, and counts the pixels round it that change. A style or a class
+// is added to those that it has, and any other attribute is replaced.
 async function changedPixels(tab, selector, name, value) {
   const picture = async () => {
     await tab.run(() => document.getAnimations().forEach(animation => animation.finish()));
@@ -51,7 +52,8 @@ async function changedPixels(tab, selector, name, value) {
     const boxes = matches.map(it => it.getBoundingClientRect().toJSON());
     const set = (it, text) => name === "style" ? it.style.cssText = text : it.setAttribute(name, text);
     const old = matches.map(it => it.getAttribute(name) ?? "");
-    matches.forEach((it, at) => set(it, name === "style" ? old[at] + value : value));
+    const isAdded = name === "style" || name === "class";
+    matches.forEach((it, at) => set(it, isAdded ? `${old[at]} ${value}` : value));
     window.putBack = () => matches.forEach((it, at) => set(it, old[at]));
     return boxes;
   }, selector, name, value);
@@ -68,7 +70,7 @@ async function changedPixels(tab, selector, name, value) {
 
     const linear = byte => byte <= 10 ? byte / 3294.6 : ((byte / 255 + 0.055) / 1.055) ** 2.4;
     return boxes.map(({ x, y, width, height }) => {
-      const images = pens.map(pen => pen.getImageData(x - 1, y - 1, width + 3, height + 3).data);
+      const images = pens.map(pen => pen.getImageData(x - 2, y - 2, width + 5, height + 5).data);
       let changed = 0;
       for (let at = 0; at < images[0].length; at += 4) {
         const [a, b] = images.map(it =>
@@ -105,9 +107,42 @@ async function checkStickyFingers(tab, scheme) {
   await expectUnlike(tab, ".peg[aria-pressed=true]", "aria-pressed", "false");
 }
 
+// Between them, these scenes draw every kind of piece, figure and tile, in each of its states.
+async function checkEveryPiece(tab, scheme) {
+  const pieces = [".peg", ".row-number", ".plank", ".pan", ".marble", ".marble text", ".lane-number", ".legend"];
+  const figures = [".count text", ".mark text", ".preview text", ".key b"];
+  for (const [level, board, tile, lanes] of [
+    ["jam-four", "12 34 / 13 24 / / 12", "H L L L: spoiled by a jam", 4],
+    ["jam-eight", "13 24 57 68 / 15 26 37 48 / / 12 34 56 78 / 35 46", "H L L L L L L L: spoiled by a jam", 8],
+    ["cleaning", "14 / 23 / / 12 / 13 / 34 / 24 / 23", null, 4],
+  ]) {
+    await open(tab, scheme, level, board);
+    await press(tab, "Inspect", "Peg in row 3, lane 2");
+    for (const selector of [...pieces, ...figures.slice(0, tile ? 4 : 3)]) await expectSeen(tab, selector);
+    await expectUnlike(tab, ".peg[aria-pressed=true]", "aria-pressed", "false");
+    if (!tile) continue;
+
+    await press(tab, "Go", tile, "Pause");
+    await expectSeen(tab, ".stuck .blob");
+    await expectSeen(tab, ".tile");
+    await expectUnlike(tab, ".tile[aria-pressed=true]", "aria-pressed", "false");
+    await expectUnlike(tab, ".tile:not(.unsorted, .jammed)", "class", "unsorted");
+    await expectUnlike(tab, ".tile:not(.unsorted, .jammed)", "class", "jammed");
+    await expectUnlike(tab, ".tile.unsorted", "class", "jammed");
+    if (lanes > 5) continue;
+
+    await expectSeen(tab, ".tile i");
+    await expectUnlike(tab, ".tile i:not(.heavy)", "class", "heavy");
+  }
+
+  await press(tab, "Stumped? Peek at a par board");
+  for (const selector of ["dialog .bridge", "dialog .lane"]) await expectSeen(tab, selector);
+}
+
 await withTab(async tab => {
   for (const scheme of ["light", "dark"]) {
     await checkStickyFingers(tab, scheme);
+    await checkEveryPiece(tab, scheme);
     for (const fault of faults.splice(0)) {
       console.error(`In ${scheme} high contrast, ${fault}.`);
       process.exitCode = 1;
