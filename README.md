@@ -156,6 +156,9 @@ would stop that step with an error.
   landing.tests rolls boards of every length in four sizes of window, and looks where they land.
 - That the keys reach every control, move a seesaw to each row that has room, and keep the focus in
   sight. cursor.tests tries four sizes of window.
+- That the pieces, the figures and the tiles can be seen and told apart in high contrast, light and
+  dark. test/high-contrast.mjs compares pixels in Chromium's imitation of that mode. Nobody has tried
+  the real one.
 - The choice of notes. Nobody has listened to them.
 
 Inspect's speed was measured by hand. With 80 seesaws, its counts and marks take about 20 ms in
@@ -227,6 +230,9 @@ or, on levels with jams or short planks, the best that a computer search found.
   leave fewer.
 - The Prune button scrolls what it says into sight. The key P leaves the page where it is, apart from
   keeping the focus in sight if that's on the board.
+- In high contrast, the board and the tiles keep colors of their own, with more contrast, in place of
+  the player's palette. A sorted tile is pale and round, an unsorted one is red and square, and one
+  that a jam spoils is dark purple with a dashed edge.
 - Sound is off until it's turned on.
 
 ## Stet's parts

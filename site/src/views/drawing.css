@@ -16,3 +16,8 @@
 .stuck .plank, .stuck .pan { fill: #d9a3d0; }
 .blob { fill: #c42fa6; stroke: #5c0f4e; }
 .glint { fill: none; stroke: #ffd9f7; stroke-width: 2; stroke-linecap: round; }
+
+@media (forced-colors: active) {
+  .groove { stroke: rgb(255 255 255 / 0.1); }
+  .blob { stroke: white; stroke-width: 2; }
+}

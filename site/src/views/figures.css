@@ -18,3 +18,8 @@ text { fill: white; font: 700 19px var(--font-sans); text-anchor: middle; domina
 .key { margin-bottom: 0.5rem; font-size: min(0.85rem, 3.3vw); text-align: center; }
 .key b { padding: 0.1rem 0.35rem; border-radius: 5px; background: #0c2622; color: white; }
 .key b.jam { background: #9c2a8c; }
+
+/* The key has to match the counts on the board. */
+@media (forced-colors: active) {
+  .key b { forced-color-adjust: none; }
+}

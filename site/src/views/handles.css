@@ -39,3 +39,10 @@ button:focus-visible { outline: 2px solid white; outline-offset: -2px; }
   .grip:hover, .pick:hover, .row-number:enabled:hover { background: rgb(255 255 255 / 0.14); }
   .row-number:enabled:hover::before { content: "+"; color: white; font-size: 1.1rem; }
 }
+
+@media (forced-colors: active) {
+  .peg::before { height: 40%; background: var(--maple); opacity: 1; }
+  .peg[aria-pressed="true"]::before { background: white; box-shadow: 0 0 0 2px black, 0 0 0 4px white; }
+  .row-number { color: white; }
+  .row-number:disabled { opacity: 0.7; }
+}

@@ -30,3 +30,14 @@ i.heavy { width: 9px; height: 9px; margin: 0; background: #1b2150; }
 }
 
 @keyframes sweep { from { background: var(--rule); } }
+
+/* The tiles keep their hues, which the tally names, and differ in lightness and edge as well. */
+@media (forced-colors: active) {
+  .tiles { forced-color-adjust: none; }
+  .tile { box-sizing: border-box; border: 1px solid CanvasText; background: #c9f0dd; }
+  .tile.unsorted { background: #f0564a; }
+  .tile.jammed { border: 1px dashed white; background: #550a4b; }
+  .tile:hover, .tile[aria-pressed="true"], .tile:focus-visible { outline-color: Highlight; }
+  i { box-shadow: 0 0 0 1px black; }
+  i.heavy { background: black; box-shadow: 0 0 0 1px white; }
+}

@@ -26,3 +26,9 @@ svg { display: block; width: 100%; }
 @media (width < 48rem) {
   #follower, #landing { scroll-margin-bottom: 1rem; }
 }
+
+/* The board is a picture, so it keeps its own colors, on a darker felt. */
+@media (forced-colors: active) {
+  .frame { forced-color-adjust: none; }
+  .field { background: #081c19; }
+}
