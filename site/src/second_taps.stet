@@ -64,7 +64,10 @@ fn place_of(control: Element) -> Place {
 
 fn on_screen(client_x: F64, client_y: F64) -> Spot {
   seen = viewport()
-  Spot { x: (client_x - seen.offset_left) * seen.scale, y: (client_y - seen.offset_top) * seen.scale }
+  Spot {
+    x: (client_x - seen.offset_left) * seen.scale,
+    y: (client_y - seen.offset_top) * seen.scale,
+  }
 }
 
 fn viewport() -> VisualViewport {

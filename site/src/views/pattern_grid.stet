@@ -39,7 +39,9 @@ pub view PatternGrid(report: Report) {
     <header>
       <h3>"Light and heavy"</h3>
       if not report.passes() {
-        <button class="small scrolls-page" on.click={referee.roll_next_failure()}>"Next failure"</button>
+        <button class="small scrolls-page" on.click={referee.roll_next_failure()}>
+          "Next failure"
+        </button>
       }
     </header>
     <p class="tally">{tally(report)}</p>

@@ -49,7 +49,8 @@ pub view Playfield() {
 }
 
 // An unseen box round the row that the marbles are in, and a line where they'll land. The page
-// scrolls to keep the box in sight, and then the line, since their last fall may not fit the window.
+// scrolls to keep the box in sight, and then the line, since their last fall may not fit the
+// window.
 view Follower() {
   live is_falling = motion.is_falling(replay.descent, replay.time)
 

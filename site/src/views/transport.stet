@@ -28,7 +28,12 @@ pub view Transport() {
       </label>
     </header>
     <div class="controls">
-      <button class="icon" class.scrolls-page={not replay.is_playing} aria-label={label} on.click={replay.play_or_pause()}>
+      <button
+        class="icon"
+        class.scrolls-page={not replay.is_playing}
+        aria-label={label}
+        on.click={replay.play_or_pause()}
+      >
         <Icon name={icon}/>
       </button>
       <input
