@@ -1,5 +1,8 @@
 # Reviews
 
+Fixed since: the second look's two bugs and its first point, and the first two points after Prune.
+The owner has left the other points as built.
+
 ## 2027-01-08, a second look (6804a57)
 
 **Two bugs were found.** Neither gives a wrong verdict or score.
