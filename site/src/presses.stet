@@ -60,7 +60,7 @@ pub fn heed() {
 
 fn begin(event: browser.PointerEvent) {
   control = closest(event, controls)
-  is_misled = closest(event, "dialog") is none and second_taps.is_misled(control, event)
+  is_misled = second_taps.is_misled(control, event)
   is_among_results = closest(event, ".results") is not none
   @press = Press { start: event, control, scroll_y: window.scroll_y, is_among_results, is_misled }
   if is_misled { return }

@@ -43,8 +43,15 @@ pub fn is_misled(control: Element?, press: MouseEvent) -> Bool {
   @first_taps.any(
     first => (spot.x - first.spot.x).hypot(spot.y - first.spot.y) <= reach
       and viewport().page_top != first.page_top
-      and not first.places.any(place => place.control == control and place.was_under(spot))
+      and first.was_elsewhere(control, spot)
   )
+}
+
+// A control that has appeared since wasn't scrolled here, unless it's part of a board that was.
+fn FirstTap.was_elsewhere(self, control: Element?, spot: Spot) -> Bool {
+  pressed = control else return true
+  place = @places.first_where(it => it.control == pressed) else return pressed.matches(".field *")
+  not place.was_under(spot)
 }
 
 // A browser gives a finger's near miss to the closest control, so one that hasn't moved counts too.
