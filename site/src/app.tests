@@ -11,6 +11,34 @@ test "the first level opens with three lanes and two seesaws" {
   expect tab.count(css(".groove")) == 3 and tab.count(css(".seesaw")) == 2
 }
 
+test "a saved level that doesn't exist gives the first, with no warning" {
+  tab = open_with("nonesuch", "")
+  expect tab.is_visible("One Short") and player.shows_board(tab, [(1, 1, 2), (2, 2, 3)])
+  expect not player.warns(tab) and tab.is_disabled("Back a level")
+  expect tab.count(css(".peg")) == 6 and tab.texts(css(".tags li")) == ["3 marbles"]
+  for row in [3, 4] {
+    for lane in 1..=3 { expect tab.is_visible(player.peg(row, lane)) }
+  }
+}
+
+test "a level's tags give its marbles, its reach and its jams" {
+  tab = open_tab("/")
+  player.open_level(tab, "Short Planks")
+  expect tab.texts(css(".tags li")) == ["6 marbles", "Reach of 2"]
+  player.open_level(tab, "Bucket Brigade")
+  expect tab.texts(css(".tags li")) == ["4 marbles", "Neighbors only", "Any one seesaw may stick"]
+}
+
+test "a level's card shows its best board, or else the one in progress, or else its starting board" {
+  tab = open_with("three", "12 / 23 / 12")
+  for button in ["Go", "Clear", "Forward a level"] { tab.click(button) }
+  hang(tab, 1, 1, 2)
+  tab.click("Levels")
+  cards = [1, 2, 3].map(place => ".cards:first-of-type .level:nth-child({place})")
+  expect cards.map(card => tab.count(css("{card} .bridge"))) == [3, 1, 8]
+  expect tab.is_focused(css(cards[1]))
+}
+
 test "the list of levels shows what's been won, and opens any level" {
   tab = open_with("four", "12 34 / 13 24 / / 23")
   tab.click("Go")

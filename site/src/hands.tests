@@ -197,3 +197,48 @@ fn turn_wheel(tab: BrowserTab, pixels: F64) {
   tab.scroll_by(css(".field"), 0.0, pixels)
   wait(1s)
 }
+
+test "a mouse that slips by 6 pixels still takes a seesaw down, and one that moves 12 doesn't" {
+  tab = player.open_with("three", "12 / 23")
+  distance = each(6.0, 12.0)
+  tab.point_at(seesaw(1, 1, 2), 20.0, 20.0)
+  tab.pointer_down()
+  tab.point_at(seesaw(1, 1, 2), 20.0 + distance, 20.0)
+  tab.pointer_up()
+  if distance == 6.0 {
+    expect places_shown(tab) == places_in("/ 23")
+  } else {
+    expect is_untouched(tab, "12 / 23")
+  }
+}
+
+test "a right click takes nothing down, and chooses no peg" {
+  tab = player.open_with("three", "12 / 23")
+  for target in [seesaw(1, 1, 2), peg(3, 1)] {
+    tab.right_click(target)
+    expect is_untouched(tab, "12 / 23") and tab.count(css(".peg[aria-pressed=true]")) == 0
+  }
+}
+
+test "a finger that rests for 0.25 seconds is a tap, and by 0.45 it has picked the seesaw up" {
+  tab = player.open_on_phone("three", "12 / 23")
+  if each(true, false) {
+    always(
+      () => tab.count(css(".held")) == 0,
+      () => {
+        tab.finger_down(seesaw(1, 1, 2), 20.0, 20.0)
+        wait(250ms)
+        tab.finger_up()
+        wait(1s)
+      },
+    )
+
+    expect places_shown(tab) == places_in("/ 23")
+  } else {
+    tab.finger_down(seesaw(1, 1, 2), 20.0, 20.0)
+    wait(450ms)
+    expect tab.count(css(".held")) == 1
+    tab.finger_up()
+    expect is_untouched(tab, "12 / 23")
+  }
+}

@@ -110,6 +110,36 @@ test "Next failure goes round the failures, each with a jam that spoils it" {
   }
 }
 
+test "Next failure goes on from a weak mark's pattern, or from a tile that comes out sorted" {
+  tab = player.open_with("jam-three", "12 / 23 / 12")
+  for button in ["Inspect", "Go"] { tab.click(button) }
+  rolls: List<(Text, List<Text>)> = [
+    (player.weak_mark(1, 1, 2), ["H L L", "row 1, lanes 1 and 2", "…"]),
+    ("Next failure", ["H H L", "row 2, lanes 2 and 3", "…"]),
+    ("H H H: sorted", ["H H H", "…"]),
+    ("Next failure", ["L H L", "row 2, lanes 2 and 3", "…"]),
+  ]
+
+  for (button, account) in rolls {
+    tab.click(button)
+    expect tab.texts(css(".account dd")) == account
+  }
+}
+
+test "the tally counts what a jam can spoil, and a board that passes has no Next failure" {
+  tab = player.open_with("jam-two", "12")
+  tab.click("Go")
+  expect tab.is_visible("Next failure")
+    and tab.texts(css(".tally")) == [
+      "3 of the 4 patterns come out sorted, whatever sticks. A jam can spoil 1 other, shown in purple.",
+    ]
+
+  hang(tab, 2, 1, 2)
+  tab.click("Go")
+  expect tab.texts(css(".tally")) == ["4 of the 4 patterns come out sorted, whatever sticks."]
+  expect not tab.is_visible("Next failure")
+}
+
 test "a mouse that keeps still can click Next failure all the way round" {
   set_time_limit(2m)
   tab = player.open_with("jam-four", "12 34 / 13 24")

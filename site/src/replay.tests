@@ -171,3 +171,31 @@ test "the page goes on following the marbles when their pace is changed" {
   wait(2s)
   expect page_top(tab) < left_at
 }
+
+test "a roll that's wound to its end leaves the page where it is, until it's rolled again" {
+  set_time_limit(2m)
+  tab = roll_down_a_long_board()
+  tab.click("Pause")
+  left_at = page_top(tab)
+  tab.type("Rows rolled", "19")
+  wait(1s)
+  expect outcome(tab) == ["6 7 5 4 3 2 8 1, not sorted"]
+  expect page_top(tab) == left_at and tab.bounding_box(css(".marbles")).y > 500.0
+  tab.click("Roll again")
+  expect test_tabs.becomes_true(40s, () => tab.is_visible("Roll again"))
+  expect player.shows_marbles(tab, 500)
+}
+
+test "Go turns slow motion on and Shuffle turns it off, and every other roll keeps the pace" {
+  tab = player.open_with("jam-three", "12 / 23 / 12")
+  tab.click("Inspect")
+  mark = player.weak_mark(1, 1, 2)
+  for (button, is_slow) in [
+    ("Go", true), ("Next failure", true),
+    ("Shuffle", false), (mark, false), ("H H H: sorted", false), ("Next failure", false),
+    ("Go", true), (mark, true),
+  ] {
+    tab.click(button)
+    expect tab.is_checked("Slow motion") == is_slow
+  }
+}

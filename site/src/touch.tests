@@ -337,3 +337,14 @@ fn hold(tab: BrowserTab, target: Str) {
 fn slide_to(tab: BrowserTab, y: F64) { tab.finger_move(css(".field"), 100.0, y - board_top(tab)) }
 
 fn slide_to_row(tab: BrowserTab, row: Int) { slide_to(tab, row_middle(tab, row)) }
+
+test "a finger keeps its seesaw while another comes down off the board and lifts again" {
+  tab = open_on_phone("three", "12 / 23")
+  hold(tab, seesaw(1, 1, 2))
+  tab.finger_down(css(".hint"), 20.0, 5.0, finger: 2)
+  tab.finger_up(finger: 2)
+  expect tab.count(css(".held")) == 1
+  slide_to_row(tab, 3)
+  tab.finger_up()
+  expect places_shown(tab) == places_in("/ 23 / 12")
+}
