@@ -1,7 +1,6 @@
 // Some controls scroll the page, and have the class "scrolls-page". A quick second tap on one may
 // land on something else.
 import browser
-import ./presses
 
 const time_allowed = 2s
 const reach = 40.0
@@ -22,15 +21,15 @@ type FirstTap {
 
 var first_taps: List<FirstTap> = []
 
-// It has to hear of a tap before the control does.
-pub fn notice(control: Element, press: MouseEvent) {
+// It has to hear of a tap before the control does. The selector matches every control on the page.
+pub fn notice(control: Element, press: MouseEvent, selector: Str) {
   if not control.matches(".scrolls-page") { return }
   @first_taps.push(FirstTap {
     time: Clock.monotonic(),
     control,
     spot: on_screen(press.client_x, press.client_y),
     page_top: viewport().page_top,
-    places: document.query_selector_all(presses.controls).map(other => place_of(other)),
+    places: document.query_selector_all(selector).map(other => place_of(other)),
   })
 }
 

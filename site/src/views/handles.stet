@@ -1,9 +1,11 @@
 // The buttons that lie over the drawing, for its pegs, seesaws, weak marks and rows. An empty
 // on.pointermove makes one follow a drag beyond its edges, and the playfield then hears the moves.
+// presses.stet lets a click reach them only if it ends a tap.
 import ../cursor { Spot }
 import ../hands
 import ../inspector
 import ../layout { Band, Peg, Plank, lane_gap, lane_x, note_height, side_margin, tier_gap }
+import ../presses
 import ../rearrange { Direction }
 import ../wording { mark_label, peg_name, preview_in_words, seesaw_name }
 import ../workshop
@@ -37,8 +39,8 @@ view PegHandle(peg: Peg, y: F64) {
     aria-label={peg_name(peg)}
     note={inspector.previews.get(peg).map(preview_in_words)}
     aria-pressed={hands.anchor == peg}
-    on.click={if hands.is_tap(event) { tap() }}
-    on.pointerdown={hands.press_peg(peg, event)}
+    on.click={tap()}
+    on.pointerdown={presses.grip_peg(peg, event)}
     on.pointermove={}
   />
 }
@@ -76,11 +78,11 @@ view SeesawHandle(plank: Plank) {
     span={right - left + 44.0}
     aria-label="Take down {seesaw_name(seesaw)}"
     note={inspector.marks.get(seesaw).map(mark_label)}
-    on.click={if hands.is_tap(event) { tap() }}
+    on.click={tap()}
     on.keydown={press(event)}
     // Some browsers open their menu when a finger rests.
     on.contextmenu={if event.touch { event.prevent_default() }}
-    on.pointerdown={hands.press_seesaw(seesaw, event)}
+    on.pointerdown={presses.grip_seesaw(seesaw, event)}
     on.pointermove={}
   />
 }

@@ -3,6 +3,7 @@ import ../hands
 import ../inspector
 import ../layout { Plank }
 import ../motion { entry_y, resting_y }
+import ../presses
 import ../replay
 import ../workshop
 import ./drawing { Backboard, Ghost, SeesawShape }
@@ -20,8 +21,8 @@ pub view Playfield() {
     <div
       class="field"
       on.keydown={cursor.press(event)}
-      on.pointermove={hands.follow_drag(event)}
-      on.pointerup={hands.end_drag(event)}
+      on.pointermove={presses.notice_move(event)}
+      on.pointerup={presses.notice_lift(event)}
       on.pointercancel={hands.cancel_drag()}
       // Otherwise the browser would take the finger that's holding a seesaw, and scroll with it.
       on.touchmove={if hands.held is not none { event.prevent_default() }}
