@@ -1,6 +1,7 @@
 import widgets/shortcuts
 import widgets/tooltips
 import ./commands
+import ./following
 import ./inspector
 import ./presses
 import ./progress
@@ -20,9 +21,11 @@ view Page() {
 
   <div
     class="game"
-    on.mount={presses.listen()}
+    on.mount={
+      presses.listen()
+      following.listen()
+    }
     on.keydown={
-      replay.notice_key(event)
       if @listener.press(event, commands.with_keys) is some(command) { commands.run(command) }
     }
   >

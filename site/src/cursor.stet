@@ -1,7 +1,8 @@
 // The board is one stop for the Tab key, and the arrow keys move among its buttons.
-import ./edges
+import page
 import ./inspector
 import ./layout { Band }
+import ./sight
 import ./workshop
 
 // A seesaw's spot is at its left end, and its weak mark comes just after it. A row's number comes
@@ -30,11 +31,18 @@ pub fn move_to(target: Spot) {
 // Makes a change that stretches or shrinks the board. If the focus is on the board and in
 // sight, it stays so.
 pub fn keep_in_sight(change: fn()) {
-  was_in_sight = edges.shows_focus()
+  was_in_sight = shows_focus()
   change()
   if not was_in_sight { return }
   move_to(@spot)
   Window.scroll_into_view(element_id(@spot))
+}
+
+// Whether one of the board's buttons has the focus, and some of it can be seen.
+fn shows_focus() -> Bool {
+  focused = page.rect(".field :focus") else return false
+  (top, bottom) = sight.limits_at(focused)
+  top < focused.y + focused.height and focused.y < bottom
 }
 
 pub fn press(event: KeyEvent) {

@@ -2,6 +2,7 @@
 import page
 import ./board { Lane, Row, Seesaw }
 import ./edges { Track }
+import ./frames
 import ./layout { Peg }
 import ./workshop
 
@@ -68,11 +69,10 @@ pub fn drag_to(x: F64, y: F64) {
 task scroll_at_edges {
   run while @held is not none and @drag is some(:sliding(_, some(_)))
 
-  var last_frame = await Window.next_frame()
+  var clock = await frames.start_clock()
   loop {
-    now = await Window.next_frame()
-    edges.scroll_toward(@finger else return, min(now - last_frame, 100.0) / 1000.0)
-    last_frame = now
+    seconds = await clock.tick()
+    edges.scroll_toward(@finger else return, seconds)
   }
 }
 

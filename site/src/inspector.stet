@@ -71,5 +71,7 @@ pub fn forget_pruning() { @pruned_count = none }
 
 pub fn pick_weak_mark(seesaw: Seesaw) {
   last = if replay.is_from_mark { replay.descent.trial } else { none }
-  if next_spoiled(workshop.board, seesaw, last) is some(trial) { replay.roll_from_mark(trial) }
+  if next_spoiled(workshop.board, seesaw, last) is some(trial) {
+    replay.roll(trial, replay.pace, from_mark: true)
+  }
 }

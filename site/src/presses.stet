@@ -2,9 +2,9 @@
 // control does. It lets a click through only if it ends a tap, and tells hands.stet of each drag.
 import browser
 import ./board { Seesaw }
+import ./following
 import ./hands { Drag }
 import ./layout { Peg }
-import ./replay
 import ./second_taps
 
 const controls = "button, label, input"
@@ -62,7 +62,7 @@ pub fn listen() {
   window.on_pointermove(event => watch_overlooked(event), capture: true)
   window.on_pointerup(_ => if edit @latest is some(press) { press.lift() }, capture: true)
   window.on_pointercancel(_ => heed(), capture: true)
-  window.on_touchmove(_ => if not @is_overlooking { replay.stop_following() }, passive: true)
+  window.on_touchmove(_ => if not @is_overlooking { following.notice_swipe() }, passive: true)
   window.on_wheel(_ => notice_wheel(), passive: true)
   window.on_click(event => screen_click(event), capture: true)
 
@@ -87,7 +87,7 @@ fn begin(start: browser.PointerEvent) {
   }
 
   if is_misled { return }
-  announce(is_among_results)
+  following.notice_press(is_among_results)
 
   // A smooth scroll that's under way would turn a click on the board into a drag.
   if closest(start, ".field") is not none {
@@ -125,13 +125,7 @@ fn heed() {
 fn Press.heed(edit self) {
   if @meaning != :overlooked { return }
   @meaning = :ignored
-  announce(@is_among_results)
-}
-
-// The page has to keep still between the two taps that hang a seesaw. A press among the results is
-// about the roll, so that doesn't count.
-fn announce(is_among_results: Bool) {
-  if not is_among_results { replay.stop_following() }
+  following.notice_press(@is_among_results)
 }
 
 fn watch_overlooked(move: browser.PointerEvent) {
@@ -139,7 +133,6 @@ fn watch_overlooked(move: browser.PointerEvent) {
 }
 
 fn notice_wheel() {
-  replay.stop_following()
   heed()
   if edit @grip is some(on_piece) { on_piece.scroll_slack = 0.0 }
 }

@@ -1,6 +1,7 @@
 // The marbles that are on the board, and how far they've rolled.
 import ./descent { Descent }
-import ./edges
+import ./following
+import ./frames
 import ./hunt { Trial }
 import ./motion
 import ./sound
@@ -11,12 +12,6 @@ pub table Pace | rows_per_second: F64 {
   brisk        | 1.6
 }
 
-// These scroll the page, or move the focus and take the page with it.
-const scrolling_keys: List<Text> = [
-  "ArrowUp", "ArrowDown", "ArrowLeft", "ArrowRight", "PageUp", "PageDown", "Home", "End", " ",
-  "Tab",
-]
-
 // The marbles that wait in the hopper before anything has been rolled.
 const opening_order = [6, 3, 8, 2, 5, 7, 1, 4]
 
@@ -25,9 +20,6 @@ var trial: Trial? = none
 pub var time = 0.0
 pub var pace = Pace.slow
 pub var is_playing = false
-
-// The page scrolls after the marbles, until the player scrolls it or turns to something else.
-pub var is_followed = true
 
 // Whether this roll was chosen by picking a weak mark.
 pub var is_from_mark = false
@@ -51,20 +43,13 @@ fn opening_trial(lanes: Int) -> Trial {
   Trial { marbles: opening_order.filter(number => number <= lanes), jam: none }
 }
 
-pub fn roll(chosen: Trial, chosen_pace: Pace) {
+pub fn roll(chosen: Trial, chosen_pace: Pace, from_mark: Bool = false) {
   @trial = chosen
   @pace = chosen_pace
   @time = 0.0
   @is_playing = true
-  @is_followed = true
-  @is_from_mark = false
-}
-
-// The page keeps still, or a second tap on the mark might land on a seesaw and take it down.
-pub fn roll_from_mark(chosen: Trial) {
-  roll(chosen, @pace)
-  @is_followed = false
-  @is_from_mark = true
+  @is_from_mark = from_mark
+  following.notice_roll(from_mark)
 }
 
 pub fn reset() {
@@ -75,7 +60,7 @@ pub fn reset() {
 pub fn play_or_pause() {
   if @has_landed { @time = 0.0 }
   @is_playing = @has_begun and not @is_playing
-  @is_followed = true
+  following.notice_play()
 }
 
 pub fn seek(moment: F64) {
@@ -94,24 +79,14 @@ pub fn follow_change() {
 task advance {
   run while @is_playing
 
-  var last_frame = await Window.next_frame()
+  var clock = await frames.start_clock()
   while not @has_landed {
-    now = await Window.next_frame()
-
-    // A hidden tab gets no frames, so the gap is limited.
-    seconds = min(now - last_frame, 100.0) / 1000.0
-    last_frame = now
+    seconds = await clock.tick()
     later = min(@time + seconds * @pace.rows_per_second, @duration)
     sound.accompany(@time, later)
     @time = later
   }
 
-  if @is_followed { edges.show_landing() }
+  following.notice_landing()
   @is_playing = false
 }
-
-pub fn notice_key(key: KeyEvent) {
-  if scrolling_keys.has(key.key) { @is_followed = false }
-}
-
-pub fn stop_following() { @is_followed = false }

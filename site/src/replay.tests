@@ -199,3 +199,19 @@ test "Go turns slow motion on and Shuffle turns it off, and every other roll kee
     expect tab.is_checked("Slow motion") == is_slow
   }
 }
+
+test "the page goes on following when a dialog or a seesaw takes an arrow key for itself" {
+  set_time_limit(2m)
+  tab = roll_down_a_long_board()
+  if each(true, false) {
+    tab.press_in("How to play", "enter")
+    tab.press("down")
+  } else {
+    tab.press_in(seesaw(4, 1, 2), "shift+up")
+  }
+
+  wait(2s)
+  left_at = page_top(tab)
+  wait(3s)
+  expect page_top(tab) < left_at and tab.is_visible("Pause")
+}

@@ -43,26 +43,15 @@ pub view Playfield() {
         }
       </svg>
       if inspector.is_on { <SpokenCounts/> }
-      <Follower/>
+      <Landmarks/>
       for band in layout.bands { <Handles band={band}/> }
     </div>
   </div>
 }
 
-// An unseen box round the row that the marbles are in, and a line where they'll land. The page
-// scrolls to keep the box in sight, and then the line, since their last fall may not fit the
-// window.
-view Follower() {
-  live is_falling = motion.is_falling(replay.descent, replay.time)
-
-  task keep_in_sight {
-    run while replay.is_playing and replay.is_followed
-    restart on replay.row, @is_falling
-
-    await next_draw()
-    Window.scroll_into_view(if @is_falling { "landing" } else { "follower" })
-  }
-
+// The places that following.stet scrolls to: an unseen box round the row that the marbles are in,
+// and a line where they'll land.
+view Landmarks() {
   layout = workshop.layout
   top = entry_y(layout, replay.row)
   bottom = if replay.row < workshop.board.length() {
