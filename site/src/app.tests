@@ -1,7 +1,8 @@
 import test_tabs { BrowserTab, css, open_tab, wait }
 import ./audit { audit_page }
 import ./levels { all_levels }
-import ./player { hang, open_with }
+import ./player { hang, open_level, open_with }
+import ./readout { peg, shows_board, warns }
 
 with test_tabs
 
@@ -13,19 +14,19 @@ test "the first level opens with three lanes and two seesaws" {
 
 test "a saved level that doesn't exist gives the first, with no warning" {
   tab = open_with("nonesuch", "")
-  expect tab.is_visible("One Short") and player.shows_board(tab, [(1, 1, 2), (2, 2, 3)])
-  expect not player.warns(tab) and tab.is_disabled("Back a level")
+  expect tab.is_visible("One Short") and shows_board(tab, [(1, 1, 2), (2, 2, 3)])
+  expect not warns(tab) and tab.is_disabled("Back a level")
   expect tab.count(css(".peg")) == 6 and tab.texts(css(".tags li")) == ["3 marbles"]
   for row in [3, 4] {
-    for lane in 1..=3 { expect tab.is_visible(player.peg(row, lane)) }
+    for lane in 1..=3 { expect tab.is_visible(peg(row, lane)) }
   }
 }
 
 test "a level's tags give its marbles, its reach and its jams" {
   tab = open_tab("/")
-  player.open_level(tab, "Short Planks")
+  open_level(tab, "Short Planks")
   expect tab.texts(css(".tags li")) == ["6 marbles", "Reach of 2"]
-  player.open_level(tab, "Bucket Brigade")
+  open_level(tab, "Bucket Brigade")
   expect tab.texts(css(".tags li")) == ["4 marbles", "Neighbors only", "Any one seesaw may stick"]
 }
 
@@ -73,7 +74,7 @@ test "a peek at par shows the level's answer, and leaves the board alone" {
   expect tab.is_visible("It has 2 seesaws in 2 rows. Each stripe is a row.")
   expect tab.count(css("dialog .bridge")) == 2
   tab.press("escape")
-  expect tab.count(css("dialog")) == 0 and player.shows_board(tab, [(1, 1, 2)])
+  expect tab.count(css("dialog")) == 0 and shows_board(tab, [(1, 1, 2)])
 }
 
 test "the game's keys do nothing behind the help" {

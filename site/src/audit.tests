@@ -1,11 +1,12 @@
-// Reads the level and the board off the page, and works out from the spec what the page may say of
-// them. It shares no code with the game. Rows and lanes count from 1, and a marble is its label.
+// Works out from the spec what the page may say of the level and the board that it shows, and
+// checks that it does. It shares no code with the game. Rows and lanes count from 1, and a marble
+// is its label.
 import test_tabs { BrowserTab, css }
 import ./levels { Level, all_levels }
-import ./player { counts_shown, marbles_drawn, marks_shown, previews_shown }
-
-// A seesaw's row and its two lanes.
-pub type Place = (Int, Int, Int)
+import ./readout {
+  Place, counts_shown, marbles_drawn, marks_shown, places_in, places_shown, previews_shown,
+  tapped_peg,
+}
 
 pub type Verdict = no_verdict | passed | defeated
 
@@ -103,8 +104,7 @@ fn audit_inspection(tab: BrowserTab, level: Level, places: [Place]) {
     == (if marks.has("idle") or marks.has("spare") { 1 } else { 0 })
 
   var previews = List<Text>()
-  if tab.count(css(".peg[aria-pressed=true]")) > 0 {
-    [row, from] = numbers_in_name(tab, ".peg[aria-pressed=true]") else panic("a peg is misnamed")
+  if tapped_peg(tab) is some((row, from)) {
     for to in 1..=level.lanes {
       joined = (row, min(from, to), max(from, to))
       if 0 < (to - from).abs() <= (level.reach else level.lanes) and has_room(places, joined) {
@@ -159,21 +159,6 @@ pub fn spoiled_by(level: Level, places: [Place], jam: Place) -> List<List<Text>>
   )
 }
 
-pub fn places_shown(tab: BrowserTab) -> List<Place> {
-  var places = List<Place>()
-  for at in 1..=tab.count(css(".grip")) {
-    numbers = numbers_in_name(tab, ":nth-child({at} of .grip)")
-    places.push((numbers[0], numbers[1], numbers[2]))
-  }
-
-  places.sorted()
-}
-
-fn numbers_in_name(tab: BrowserTab, selector: Str) -> List<Int> {
-  name = tab.attribute(css(selector), "aria-label") else panic("no name")
-  name.replace(",", "").words().list().filter_map(word => word.to_int())
-}
-
 // Matches only a tile that has this pattern, with the right words and color.
 fn tile_selector(level: Level, places: [Place], marbles: [Text]) -> Text {
   (class, words) = if not is_in_order(landing(places, none, marbles)) {
@@ -208,19 +193,6 @@ pub fn stars_and_points(level: Level, places: [Place]) -> (Int, Int) {
     1 + [extra_seesaws, extra_rows].count(extra => extra <= 0),
     1000 - 10 * extra_seesaws - 20 * extra_rows,
   )
-}
-
-// Reads a board such as "12 34 / 23".
-pub fn places_in(board: Str) -> List<Place> {
-  var places = List<Place>()
-  for row, line in board.split('/').list() {
-    for word in line.words() {
-      digits = word.to_int() else panic("the board is miswritten")
-      places.push((row + 1, digits / 10, digits % 10))
-    }
-  }
-
-  places
 }
 
 pub fn length(places: [Place]) -> Int { places.map(place => place.0).max() else 0 }

@@ -1,6 +1,7 @@
 import test_tabs { BrowserTab, css, open_tab }
 import ./audit
-import ./player { peg, seesaw, shows_board }
+import ./player { open_with }
+import ./readout { outcome, peg, places_in, seesaw, shows_board }
 
 with test_tabs
 
@@ -28,18 +29,18 @@ test "the arrows stop at the edges" {
 }
 
 test "the keys alone move a stuck seesaw, and it stays stuck" {
-  tab = player.open_with("jam-two", "12")
+  tab = open_with("jam-two", "12")
   tab.press("g")
   tab.press_in(seesaw(1, 1, 2), "shift+down")
   expect shows_board(tab, [(2, 1, 2)]) and tab.is_focused(seesaw(2, 1, 2))
-  expect player.outcome(tab) == ["row 2, lanes 1 and 2", "2 1, not sorted"]
+  expect outcome(tab) == ["row 2, lanes 1 and 2", "2 1, not sorted"]
 }
 
 test "the keys take any seesaw to each row that has room for it, and the jam stays with its own" {
   board = "14 23 / 12 / 34 / 13 24 / / 23"
-  var others = audit.places_in(board)
+  var others = places_in(board)
   var moved = others.remove(each(0..7))
-  tab = player.open_with("jam-four", board)
+  tab = open_with("jam-four", board)
   tab.press("s")
   jam = tab.texts(css(".account .jam"))
   expect jam.size == 1
@@ -67,7 +68,7 @@ test "the keys take any seesaw to each row that has room for it, and the jam sta
 }
 
 fn open_long_board(width: Int, height: Int) -> BrowserTab {
-  tab = player.open_with("jam-eight", "12 /".repeat(19))
+  tab = open_with("jam-eight", "12 /".repeat(19))
   tab.resize(width, height)
   tab.set_reduced_motion(true)
   tab

@@ -1,7 +1,7 @@
 // What's left when something in the browser's storage has been damaged.
 import test_tabs { BrowserTab, css, open_blank_tab }
-import ./audit { places_in, places_shown }
 import ./player { hang, open_level }
+import ./readout { places_in, places_shown }
 
 with test_tabs
 

@@ -1,7 +1,10 @@
 import random
 import test_tabs { BrowserTab, css, open_blank_tab, open_tab, wait }
-import ./audit { places_in, places_shown }
-import ./player { board_top, is_untouched, peg, row_middle, seesaw, shows_board }
+import ./audit
+import ./player { open_on_phone, open_with, shelf_with }
+import ./readout {
+  board_top, is_untouched, peg, places_in, places_shown, row_middle, seesaw, shows_board,
+}
 
 with test_tabs
 
@@ -69,7 +72,7 @@ test "a press that's called off before it has moved doesn't take the seesaw down
 
 test "once a press is interrupted, letting go of it does nothing" {
   set_time_limit(3m)
-  tab = player.open_with("three", "12 / / 23")
+  tab = open_with("three", "12 / / 23")
   tab.point_at(each(seesaw(1, 1, 2), peg(4, 1)), 20.0, 20.0)
   tab.pointer_down()
   if each(false, true) { tab.point_at(peg(4, 3), 20.0, 20.0) }
@@ -77,7 +80,7 @@ test "once a press is interrupted, letting go of it does nothing" {
     0 => tab.press("escape")
     1 => tab.press("t")
     // Another tab puts a different seesaw under the pointer.
-    else => tab.store(:local, "seesaws.drafts", player.shelf_with("three", "13"))
+    else => tab.store(:local, "seesaws.drafts", shelf_with("three", "13"))
   }
 
   (places, hint) = (places_shown(tab), tab.texts(css(".hint")))
@@ -158,7 +161,7 @@ test "however the page scrolls during a press, letting go is a drop in the row u
 
 test "a finger takes nothing down if the page scrolls before it lifts, wherever it was put down" {
   set_time_limit(3m)
-  tab = player.open_on_phone("cleaning", cluttered)
+  tab = open_on_phone("cleaning", cluttered)
   start = each(seesaw(1, 1, 4), peg(2, 1), css(".hint"), "Insert a row above row 1")
   tab.resize(390, 700)
   for row in [3, 4, 5] {
@@ -178,7 +181,7 @@ test "a finger takes nothing down if the page scrolls before it lifts, wherever 
 }
 
 fn open_cluttered() -> BrowserTab {
-  tab = player.open_with("cleaning", cluttered)
+  tab = open_with("cleaning", cluttered)
   tab.resize(1366, 650)
   tab.set_reduced_motion(true)
   tab
@@ -199,7 +202,7 @@ fn turn_wheel(tab: BrowserTab, pixels: F64) {
 }
 
 test "a mouse that slips by 6 pixels still takes a seesaw down, and one that moves 12 doesn't" {
-  tab = player.open_with("three", "12 / 23")
+  tab = open_with("three", "12 / 23")
   distance = each(6.0, 12.0)
   tab.point_at(seesaw(1, 1, 2), 20.0, 20.0)
   tab.pointer_down()
@@ -213,7 +216,7 @@ test "a mouse that slips by 6 pixels still takes a seesaw down, and one that mov
 }
 
 test "a right click takes nothing down, and chooses no peg" {
-  tab = player.open_with("three", "12 / 23")
+  tab = open_with("three", "12 / 23")
   for target in [seesaw(1, 1, 2), peg(3, 1)] {
     tab.right_click(target)
     expect is_untouched(tab, "12 / 23") and tab.count(css(".peg[aria-pressed=true]")) == 0
@@ -221,7 +224,7 @@ test "a right click takes nothing down, and chooses no peg" {
 }
 
 test "a finger that rests for 0.25 seconds is a tap, and by 0.45 it has picked the seesaw up" {
-  tab = player.open_on_phone("three", "12 / 23")
+  tab = open_on_phone("three", "12 / 23")
   if each(true, false) {
     always(
       () => tab.count(css(".held")) == 0,

@@ -1,8 +1,9 @@
 import test_tabs { BrowserTab, css, open_tab }
 import ./audit
-import ./player {
-  counts_shown, hang, marks_shown, note_on, open_level, open_with, peg, previews_shown,
-  prune_notice, seesaw, shows_board, weak_mark,
+import ./player { hang, open_level, open_with, shelf_with }
+import ./readout {
+  counts_shown, marks_shown, note_on, outcome, peg, places_in, previews_shown, prune_notice, seesaw,
+  shows_board, weak_mark,
 }
 
 with test_tabs
@@ -159,7 +160,7 @@ test "the largest board has its counts and marks, and a change never leaves the 
   tab = inspect("jam-eight", board)
   pairs = audit.labels(counts_shown(tab))
   expect pairs.size == 21 and pairs[7..10] == ["9|24", "9|13", "9|9"] and pairs[20] == "9|9"
-  expect marks_shown(tab) == audit.places_in(board).map(((row, left, right)) => {
+  expect marks_shown(tab) == places_in(board).map(((row, left, right)) => {
     is_idle = row >= 10 or (row is 6 | 8 and (left, right) == (1, 8))
     Text(if is_idle { "idle" } else { "spare" })
   })
@@ -200,7 +201,7 @@ test "a weak mark rolls its patterns in turn, and the jam then stays with its se
   tab.click(peg(4, 2))
   expect previews_shown(tab) == ["1: 4|6", "3: 4|5"]
   tab.click(peg(4, 3))
-  expect player.outcome(tab) == ["row 2, lanes 2 and 3", "L L H, sorted"]
+  expect outcome(tab) == ["row 2, lanes 2 and 3", "L L H, sorted"]
   expect marks_shown(tab) == ["-", "weak 1", "weak 1", "-"]
 }
 
@@ -246,7 +247,7 @@ test "the help explains Inspect with an example, and lists its key" {
   expect tab.has_text(css(".shortcuts"), "Inspect")
 }
 
-fn has_board(tab: BrowserTab, board: Str) -> Bool { shows_board(tab, audit.places_in(board)) }
+fn has_board(tab: BrowserTab, board: Str) -> Bool { shows_board(tab, places_in(board)) }
 
 test "Prune takes down an idle seesaw, as one change that's saved" {
   tab = inspect("three", "12 / 23 / 13")
@@ -311,9 +312,9 @@ test "a stuck seesaw can be pruned, and Undo brings it back stuck" {
   for row in [1, 2] { hang(tab, row, 1, 2) }
   expect marks_shown(tab)[2] == "idle"
   tab.click("Prune")
-  expect has_board(tab, "12 / 12 / / 23") and player.outcome(tab) == ["L L H, sorted"]
+  expect has_board(tab, "12 / 12 / / 23") and outcome(tab) == ["L L H, sorted"]
   tab.click("Undo")
-  expect player.outcome(tab) == ["row 3, lanes 1 and 2", "L L H, sorted"]
+  expect outcome(tab) == ["row 3, lanes 1 and 2", "L L H, sorted"]
 }
 
 test "Prune's notice outlasts a hunt, a refusal and a peg's being chosen" {
@@ -339,7 +340,7 @@ test "Prune's notice goes for good with a change, another level or the switch" {
 
 test "a Prune that gives way to another tab's change doesn't say that it pruned" {
   tab = inspect("three", "12 / 23 / 13")
-  tab.store(:local, "seesaws.drafts", player.shelf_with("three", "13 / 13"), is_heard: false)
+  tab.store(:local, "seesaws.drafts", shelf_with("three", "13 / 13"), is_heard: false)
   tab.click("Prune")
   expect has_board(tab, "13 / 13") and prune_notice(tab) == ""
   expect tab.texts(css(".hint")) == ["Another tab has just changed this board."]

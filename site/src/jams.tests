@@ -2,9 +2,10 @@
 // model shares no code with the game. Rows and lanes count from 1.
 import random
 import test_tabs { BrowserTab, css }
-import ./audit { Place, audit_page, has_room, place_name, places_in, share_a_lane }
+import ./audit { audit_page, has_room, place_name, share_a_lane }
 import ./levels { Level, all_levels }
-import ./player { outcome, shows_board }
+import ./player { hang, open_with, shelf_with }
+import ./readout { Place, outcome, peg, places_in, prune_notice, seesaw, shows_board, weak_mark }
 
 with test_tabs
 
@@ -62,8 +63,8 @@ test "whatever is done to the board, Inspect stays true, and so do its weak mark
 fn play_session(level_id: Str, board: Str, seed: u64, is_inspected: Bool = false) -> List<Step> {
   level = all_levels.first_where(it => it.id == level_id) else panic("no such level")
   var rng = random.new(seed), session = Session { level, best: places_in(level.par) }
-  tab = player.open_with(level_id, board)
-  tab.store(:local, "seesaws.best", player.shelf_with(level_id, level.par))
+  tab = open_with(level_id, board)
+  tab.store(:local, "seesaws.best", shelf_with(level_id, level.par))
   tab.resize(1280, 2200)
   tab.set_frame_rate(4)
   if is_inspected { tab.click("Inspect") }
@@ -79,7 +80,7 @@ fn play_session(level_id: Str, board: Str, seed: u64, is_inspected: Bool = false
       before = copy session
       if not session.play(tab, step, rng.below(1000), rng.below(1000)) { continue }
       session.compare_with(tab)
-      if is_inspected { expect player.prune_notice(tab) == session.prune_notice }
+      if is_inspected { expect prune_notice(tab) == session.prune_notice }
       if step is :insert | :tidy { expect outcome(tab).last() == before.landing() }
       if before.pieces != session.pieces and (before.is_crowded() or session.is_crowded()) {
         crowded.push(step)
@@ -112,7 +113,7 @@ fn Session.inspect(edit self, tab: BrowserTab, pick: Int) {
   spoiled = audit.spoiled_by(@level, @places(), piece.place())
   tab.click("Shuffle")
   for marbles in spoiled + spoiled[..1] {
-    tab.click(player.weak_mark(piece.row, piece.left, piece.right))
+    tab.click(weak_mark(piece.row, piece.left, piece.right))
     tab.type("Rows rolled", tab.attribute("Rows rolled", "max") else panic("no slider"))
     @marbles = marbles
     @stuck = piece.name
@@ -132,7 +133,7 @@ fn Session.play(edit self, tab: BrowserTab, step: Step, pick: Int, row_pick: Int
       free = @free_places(row)
       if free.is_empty() { return false }
       (_, left, right) = free[pick % free.size]
-      player.hang(tab, row, left, right)
+      hang(tab, row, left, right)
       if right - left <= (@level.reach else 8) { pieces.push(@new_piece((row, left, right))) }
     }
     :take_down => tab.click(pieces.remove(pick % pieces.size).handle())
@@ -142,7 +143,7 @@ fn Session.play(edit self, tab: BrowserTab, step: Step, pick: Int, row_pick: Int
       edit piece = pieces[stuck_at else (pick % pieces.size)]
       if row == piece.row { return false }
       if has_room(@places(), (row, piece.left, piece.right)) {
-        tab.drag(piece.handle(), player.peg(row, piece.left))
+        tab.drag(piece.handle(), peg(row, piece.left))
         piece.row = row
       } else {
         tab.drag(piece.handle(), "Insert a row above row {row}")
@@ -282,4 +283,4 @@ fn Session.landing(self) -> Text { audit.out_line(audit.landing(@places(), @jam(
 
 fn Piece.place(self) -> Place { (@row, @left, @right) }
 
-fn Piece.handle(self) -> Text { player.seesaw(@row, @left, @right) }
+fn Piece.handle(self) -> Text { seesaw(@row, @left, @right) }

@@ -2,7 +2,8 @@
 import random
 import test_tabs { BrowserTab, becomes_true, css, wait }
 import ./levels { all_levels }
-import ./player { marbles_drawn, shows_marbles }
+import ./player { open_with }
+import ./readout { marbles_drawn, shows_marbles }
 
 with test_tabs
 
@@ -74,7 +75,7 @@ test "a roll that the player has scrolled away from lands without taking the pag
 }
 
 fn open_in_window(level_id: Str, board: Str, width: Int, height: Int) -> BrowserTab {
-  tab = player.open_with(level_id, board)
+  tab = open_with(level_id, board)
   tab.resize(width, height)
   tab.set_reduced_motion(true)
   tab.set_frame_rate(10)

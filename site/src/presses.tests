@@ -1,8 +1,10 @@
 // A second tap, after the first has sent the page to the marbles.
 import random
 import test_tabs { BoundingBox, BrowserTab, becomes_true, css, wait }
-import ./audit { places_in, places_shown }
-import ./player { board_top, is_untouched, open_on_phone, peg, seesaw, shows_marbles }
+import ./player { open_on_phone, open_with }
+import ./readout {
+  board_top, is_untouched, middle_of, peg, places_in, places_shown, seesaw, shows_marbles,
+}
 
 with test_tabs
 
@@ -188,7 +190,7 @@ test "a drag from the same spot hangs a seesaw" {
 
 test "a control that's still under the pointer takes a quick second click" {
   set_time_limit(2m)
-  tab = player.open_with("eight", "12 /".repeat(18))
+  tab = open_with("eight", "12 /".repeat(18))
   tab.resize(1366, 700)
   tab.set_reduced_motion(true)
   tab.set_frame_rate(10)
@@ -235,11 +237,6 @@ fn bring_to(tab: BrowserTab, target: Str, y: F64) -> (F64, F64) {
   tab.scroll_by(css(".field"), 0.0, tab.bounding_box(target).y - y)
   wait(3s)
   middle_of(tab, target)
-}
-
-fn middle_of(tab: BrowserTab, target: Str) -> (F64, F64) {
-  box = tab.bounding_box(target)
-  (box.x + box.width / 2.0, box.y + box.height / 2.0)
 }
 
 // The spot is on the screen, so this touches whatever is there.

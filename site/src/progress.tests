@@ -1,6 +1,6 @@
 import test_tabs { BrowserTab, css, open_tab }
-import ./audit { places_in, places_shown }
-import ./player { hang, open_with, shows_board }
+import ./player { hang, open_with, shelf_with }
+import ./readout { outcome, peg, places_in, places_shown, seesaw, shows_board }
 
 with test_tabs
 
@@ -47,7 +47,7 @@ test "a pass is scored against par, and a leaner board becomes the best" {
   tab.click("Go")
   expect tab.is_visible("Best: 990") and tab.count(css(".prize .won")) == 2
   expect tab.texts(css(".goals li:has(.won)")) == ["Sort every order", "At most 3 rows 3 used"]
-  tab.click(player.seesaw(3, 1, 4))
+  tab.click(seesaw(3, 1, 4))
   tab.click("Go")
   expect tab.is_visible("1,000 points") and tab.is_visible("That's right on par.")
   tab.click("Next level")
@@ -70,12 +70,12 @@ test "Restore keeps a jam only if the best board has a seesaw in just that place
   tab = open_with("jam-two", board)
   tab.store(:local, "seesaws.best", `{"boards":{"jam-two":"12 / 12"}}`)
   tab.click("Go")
-  before = player.outcome(tab)[0]
+  before = outcome(tab)[0]
   tab.click("Restore")
   expect shows_board(tab, [(1, 1, 2), (2, 1, 2)]) and tab.is_disabled("Restore")
   expect tab.texts(css(".account .jam")) == List.filled(jams, before)
   tab.click("Undo")
-  expect player.outcome(tab) == [before, "2 1, not sorted"]
+  expect outcome(tab) == [before, "2 1, not sorted"]
 }
 
 test "another tab's work on another level leaves this one's jam and Undo alone" {
@@ -86,7 +86,7 @@ test "another tab's work on another level leaves this one's jam and Undo alone" 
   second.click("Forward a level")
   hang(second, 1, 1, 2)
   first.click("Undo")
-  expect player.outcome(first) == ["row 2, lanes 1 and 2", "2 1, not sorted"]
+  expect outcome(first) == ["row 2, lanes 1 and 2", "2 1, not sorted"]
 }
 
 test "a board that fails has no score, even if it's saved as the best" {
@@ -109,7 +109,7 @@ test "the best board is the one with more stars, even if the other has more poin
   (one_star, two_stars) = ("12 34 / 13 24 / 23 / 14", "12 34 / 13 24 / / / 23")
   (saved, built, before) = each((one_star, two_stars, 970), (two_stars, one_star, 960))
   tab = open_with("four", built)
-  tab.store(:local, "seesaws.best", player.shelf_with("four", saved))
+  tab.store(:local, "seesaws.best", shelf_with("four", saved))
   expect tab.is_visible("Best: {before}")
   tab.click("Go")
   expect tab.is_visible("Best: 960") and tab.count(css(".best .won")) == 2
@@ -134,14 +134,14 @@ test "another tab's change to this level ends the roll, so no seesaw inherits it
 
 test "a change stays up when another tab has just saved a different level" {
   tab = open_tab("/")
-  tab.store(:local, "seesaws.drafts", player.shelf_with("four", "12 34"), is_heard: false)
+  tab.store(:local, "seesaws.drafts", shelf_with("four", "12 34"), is_heard: false)
   hang(tab, 3, 1, 2)
   expect shows_board(tab, [(1, 1, 2), (2, 2, 3), (3, 1, 2)]) and tab.is_enabled("Undo")
 }
 
 test "a change to an outdated board gives way to the other tab's, and says so" {
   tab = open_tab("/")
-  tab.store(:local, "seesaws.drafts", player.shelf_with("three", "13 / 23"), is_heard: false)
+  tab.store(:local, "seesaws.drafts", shelf_with("three", "13 / 23"), is_heard: false)
   hang(tab, 3, 1, 2)
   expect shows_board(tab, [(1, 1, 3), (2, 2, 3)])
   hint = tab.texts(css(".hint"))
@@ -155,7 +155,7 @@ type Change = hang | take_down | drag | insert | tidy | clear | restore | undo |
 // Every kind of change can be made to the board that this leaves.
 fn open_in_mid_work(browser: Str) -> BrowserTab {
   tab = open_tab("/", browser: browser)
-  tab.store(:local, "seesaws.best", player.shelf_with("three", "12 / 23 / 12"))
+  tab.store(:local, "seesaws.best", shelf_with("three", "12 / 23 / 12"))
   for button in ["Insert a row above row 2", "Insert a row above row 1", "Undo"] {
     tab.click(button)
   }
@@ -166,8 +166,8 @@ fn open_in_mid_work(browser: Str) -> BrowserTab {
 fn make(tab: BrowserTab, change: Change) {
   match change {
     :hang => hang(tab, 2, 1, 3)
-    :take_down => tab.click(player.seesaw(1, 1, 2))
-    :drag => tab.drag(player.seesaw(1, 1, 2), player.peg(4, 1))
+    :take_down => tab.click(seesaw(1, 1, 2))
+    :drag => tab.drag(seesaw(1, 1, 2), peg(4, 1))
     :insert => tab.click("Insert a row above row 1")
     :tidy => tab.click("Tidy")
     :clear => tab.click("Clear")
@@ -183,7 +183,7 @@ test "no change erases a save that this tab hasn't heard of, and the board on sh
   (tab, undisturbed) = (open_in_mid_work("shared"), open_in_mid_work("alone"))
   theirs = "13 / / / 23"
   saved = if is_same_level {
-    player.shelf_with("three", theirs)
+    shelf_with("three", theirs)
   } else {
     `{"boards":{"three":"12 / / 23","four":"` + theirs + `"}}`
   }

@@ -1,5 +1,6 @@
 import test_tabs { BoundingBox, BrowserTab, css, open_tab, wait }
-import ./player { hang, marbles_drawn }
+import ./player { hang, open_with }
+import ./readout { marbles_drawn, seesaw, weak_mark }
 
 with test_tabs
 
@@ -59,14 +60,14 @@ test "an empty board lets the marbles fall straight through" {
 }
 
 test "a jam is named and drawn, and goes when its seesaw does" {
-  tab = player.open_with("jam-three", "12 / 23 / 12")
+  tab = open_with("jam-three", "12 / 23 / 12")
   tab.click("Go")
   wait(8s)
   expect tab.is_visible("Defeated by 2 3 1")
   expect tab.is_visible("It slips when the seesaw in row 2, lanes 2 and 3, sticks.")
   expect tab.attribute(css(".seesaw.stuck"), "transform") == "translate(164 180)"
   expect marbles_drawn(tab) == "2 3 1"
-  tab.click(player.seesaw(2, 2, 3))
+  tab.click(seesaw(2, 2, 3))
   hang(tab, 2, 2, 3)
   expect tab.count(css(".seesaw.stuck")) == 0 and marbles_drawn(tab) == "1 2 3"
 }
@@ -95,7 +96,7 @@ test "the tiles show each pattern's fate, and roll it" {
 }
 
 test "Next failure goes round the failures, each with a jam that spoils it" {
-  tab = player.open_with("jam-three", "12 / 23 / 12")
+  tab = open_with("jam-three", "12 / 23 / 12")
   tab.click("Go")
   expect tab.texts(css(".tally")) == [
     "5 of the 8 patterns come out sorted, whatever sticks. A jam can spoil 3 others, shown in purple.",
@@ -111,10 +112,10 @@ test "Next failure goes round the failures, each with a jam that spoils it" {
 }
 
 test "Next failure goes on from a weak mark's pattern, or from a tile that comes out sorted" {
-  tab = player.open_with("jam-three", "12 / 23 / 12")
+  tab = open_with("jam-three", "12 / 23 / 12")
   for button in ["Inspect", "Go"] { tab.click(button) }
   rolls: List<(Text, List<Text>)> = [
-    (player.weak_mark(1, 1, 2), ["H L L", "row 1, lanes 1 and 2", "…"]),
+    (weak_mark(1, 1, 2), ["H L L", "row 1, lanes 1 and 2", "…"]),
     ("Next failure", ["H H L", "row 2, lanes 2 and 3", "…"]),
     ("H H H: sorted", ["H H H", "…"]),
     ("Next failure", ["L H L", "row 2, lanes 2 and 3", "…"]),
@@ -127,7 +128,7 @@ test "Next failure goes on from a weak mark's pattern, or from a tile that comes
 }
 
 test "the tally counts what a jam can spoil, and a board that passes has no Next failure" {
-  tab = player.open_with("jam-two", "12")
+  tab = open_with("jam-two", "12")
   tab.click("Go")
   expect tab.is_visible("Next failure")
     and tab.texts(css(".tally")) == [
@@ -142,7 +143,7 @@ test "the tally counts what a jam can spoil, and a board that passes has no Next
 
 test "a mouse that keeps still can click Next failure all the way round" {
   set_time_limit(2m)
-  tab = player.open_with("jam-four", "12 34 / 13 24")
+  tab = open_with("jam-four", "12 34 / 13 24")
   tab.resize(1400, 900)
   tab.set_frame_rate(10)
   tab.click("Go")
@@ -163,7 +164,7 @@ test "a mouse that keeps still can click Next failure all the way round" {
 test "the panel above Next failure and the tiles keeps its size, whatever is rolled and how far" {
   set_time_limit(3m)
   (level, board) = each(("jam-eight", "/".repeat(18) + "12 34 / 78"), ("eight", "12 34"))
-  tab = player.open_with(level, board)
+  tab = open_with(level, board)
   tab.set_reduced_motion(true)
   tab.click("Go")
   rolls = ["Shuffle", "Next failure"] + [":not(.unsorted, .jammed)", ".unsorted", ".jammed"].map(
@@ -191,14 +192,14 @@ fn places_of_pickers(tab: BrowserTab) -> List<BoundingBox> {
 }
 
 test "eight lanes have 256 patterns, of which nine start out sorted" {
-  tab = player.open_with("eight", "")
+  tab = open_with("eight", "")
   tab.click("Go")
   expect tab.count(css(".tile")) == 256 and tab.count(css(".tile.unsorted")) == 247
 }
 
 test "the fullest board that can be built is hunted with every jam" {
   set_time_limit(2m)
-  tab = player.open_with("jam-eight", "12 34 56 78 / 18 23 45 67 /".repeat(10))
+  tab = open_with("jam-eight", "12 34 56 78 / 18 23 45 67 /".repeat(10))
   tab.click("Go")
   expect tab.count(css(".seesaw")) == 80 and tab.is_visible("240 points")
   wait(1s)
@@ -206,7 +207,7 @@ test "the fullest board that can be built is hunted with every jam" {
 
 test "Shuffle rolls every marble, with a jam only on a sticky day, and gives no verdict" {
   (level, jams) = each(("three", 0), ("jam-three", 1))
-  tab = player.open_with(level, "12 / 23 / 12")
+  tab = open_with(level, "12 / 23 / 12")
   tab.click("Shuffle")
   expect tab.texts(css(".marble")).sorted() == ["1", "2", "3"] and tab.is_visible("Pause")
   expect tab.count(css(".seesaw.stuck")) == jams

@@ -1,5 +1,6 @@
-import test_tabs { BrowserTab, css, open_tab, wait }
-import ./player { hang, marbles_drawn, outcome, peg, seesaw }
+import test_tabs { BrowserTab, becomes_true, css, open_tab, wait }
+import ./player { hang, open_with }
+import ./readout { marbles_drawn, outcome, peg, seesaw, shows_marbles, weak_mark }
 
 with test_tabs
 
@@ -13,7 +14,7 @@ test "a roll lands sooner without slow motion" {
 }
 
 test "the plank dips under the heavy marble, whose trail then crosses to the right" {
-  tab = player.open_with("three", "12")
+  tab = open_with("three", "12")
   tab.click("Go")
   tab.click("H L L: not sorted")
   tab.type("Rows rolled", "0.4")
@@ -26,7 +27,7 @@ test "the plank dips under the heavy marble, whose trail then crosses to the rig
 }
 
 test "a jam moves down with its seesaw when a row is inserted, and through Undo and Redo" {
-  tab = player.open_with("jam-two", "12")
+  tab = open_with("jam-two", "12")
   tab.click("Go")
   for (button, row, y) in [
     ("Insert a row above row 1", 2, 180),
@@ -46,7 +47,7 @@ test "a jam moves down with its seesaw when a row is inserted, and through Undo 
 }
 
 test "a jam that has moved is mended only by a spare" {
-  tab = player.open_with("jam-four", "14 23 / 12 34 / 23")
+  tab = open_with("jam-four", "14 23 / 12 34 / 23")
   tab.click("Go")
   expect tab.texts(css(".account dd")) == ["3 2 4 1", "row 2, lanes 3 and 4", "…"]
   tab.click("Insert a row above row 1")
@@ -56,7 +57,7 @@ test "a jam that has moved is mended only by a spare" {
 }
 
 test "a jam moves up with its seesaw when the board is tidied" {
-  tab = player.open_with("jam-three", "12 / / 23 / 12")
+  tab = open_with("jam-three", "12 / / 23 / 12")
   tab.click("Go")
   expect tab.texts(css(".account dd")) == ["2 3 1", "row 3, lanes 2 and 3", "…"]
   tab.click("Tidy")
@@ -64,7 +65,7 @@ test "a jam moves up with its seesaw when the board is tidied" {
 }
 
 test "Tidy doesn't pass a jam to the twin that lands in its old place" {
-  tab = player.open_with("jam-three", "/ / 12 / 23 / 12")
+  tab = open_with("jam-three", "/ / 12 / 23 / 12")
   tab.click("Go")
   tab.click("H L L: spoiled by a jam")
   expect outcome(tab) == ["row 3, lanes 1 and 2", "…"]
@@ -73,7 +74,7 @@ test "Tidy doesn't pass a jam to the twin that lands in its old place" {
 }
 
 test "a stuck seesaw stays stuck when it's dragged past its twin" {
-  tab = player.open_with("jam-three", "12 / 23 / 12")
+  tab = open_with("jam-three", "12 / 23 / 12")
   tab.click("Go")
   tab.click("H L L: spoiled by a jam")
   tab.drag(seesaw(1, 1, 2), peg(4, 1))
@@ -83,13 +84,13 @@ test "a stuck seesaw stays stuck when it's dragged past its twin" {
 }
 
 test "a jam follows its seesaw back through a change that was made before the roll" {
-  tab = player.open_with("jam-three", "12 / / 23 / 12")
+  tab = open_with("jam-three", "12 / / 23 / 12")
   for button in ["Tidy", "Go", "Undo"] { tab.click(button) }
   expect outcome(tab) == ["row 3, lanes 2 and 3", "2 3 1, not sorted"]
 }
 
 test "a stuck seesaw that's brought back is stuck again, but a new one in its place works" {
-  tab = player.open_with("jam-two", "12")
+  tab = open_with("jam-two", "12")
   tab.click("Go")
   tab.click(seesaw(1, 1, 2))
   expect outcome(tab) == ["2 1, not sorted"]
@@ -101,7 +102,7 @@ test "a stuck seesaw that's brought back is stuck again, but a new one in its pl
 }
 
 test "a seesaw that's hung after an Undo doesn't get the jam of the one that was undone" {
-  tab = player.open_with("jam-two", "")
+  tab = open_with("jam-two", "")
   hang(tab, 1, 1, 2)
   for button in ["Shuffle", "Undo", "Redo"] { tab.click(button) }
   expect outcome(tab)[0] == "row 1, lanes 1 and 2"
@@ -111,7 +112,7 @@ test "a seesaw that's hung after an Undo doesn't get the jam of the one that was
 }
 
 test "a seesaw that's brought back after another roll was chosen is no longer stuck" {
-  tab = player.open_with("jam-two", "12")
+  tab = open_with("jam-two", "12")
   (roll, expected): (Str, List<Text>) =
     each(("Go", ["1 2, sorted"]), ("Roll again", ["row 1, lanes 1 and 2", "2 1, not sorted"]))
   for button in ["Go", "Clear", roll, "Undo"] { tab.click(button) }
@@ -120,7 +121,7 @@ test "a seesaw that's brought back after another roll was chosen is no longer st
 
 // Starts a slow roll with a key, and waits until it has taken the top of the page out of sight.
 fn roll_down_a_long_board() -> BrowserTab {
-  tab = player.open_with("eight", "12 /".repeat(18))
+  tab = open_with("eight", "12 /".repeat(18))
   tab.resize(1280, 500)
   tab.set_reduced_motion(true)
   tab.set_frame_rate(10)
@@ -182,14 +183,14 @@ test "a roll that's wound to its end leaves the page where it is, until it's rol
   expect outcome(tab) == ["6 7 5 4 3 2 8 1, not sorted"]
   expect page_top(tab) == left_at and tab.bounding_box(css(".marbles")).y > 500.0
   tab.click("Roll again")
-  expect test_tabs.becomes_true(40s, () => tab.is_visible("Roll again"))
-  expect player.shows_marbles(tab, 500)
+  expect becomes_true(40s, () => tab.is_visible("Roll again"))
+  expect shows_marbles(tab, 500)
 }
 
 test "Go turns slow motion on and Shuffle turns it off, and every other roll keeps the pace" {
-  tab = player.open_with("jam-three", "12 / 23 / 12")
+  tab = open_with("jam-three", "12 / 23 / 12")
   tab.click("Inspect")
-  mark = player.weak_mark(1, 1, 2)
+  mark = weak_mark(1, 1, 2)
   for (button, is_slow) in [
     ("Go", true), ("Next failure", true),
     ("Shuffle", false), (mark, false), ("H H H: sorted", false), ("Next failure", false),

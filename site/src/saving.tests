@@ -1,7 +1,7 @@
 // What's kept when the browser's storage fills up.
 import test_tabs { BrowserTab, css, open_tab }
-import ./audit { places_in, places_shown }
-import ./player { hang, warns }
+import ./player { hang, open_level, open_with, shelf_with }
+import ./readout { Place, places_in, places_shown, warns }
 
 with test_tabs
 
@@ -57,7 +57,7 @@ test "an unsaved board gives way just to a different board, whether or not this 
 
   if not stays { tab.click("Forward a level") }
   tab.set_storage_full(false)
-  tab.store(:local, "seesaws.drafts", player.shelf_with("three", theirs), is_heard: is_heard)
+  tab.store(:local, "seesaws.drafts", shelf_with("three", theirs), is_heard: is_heard)
   if not (stays and is_heard and is_different) { hang(tab, 4, 1, 3) }
   expect tab.has_text(css(".hint"), "Another tab") == is_different and not warns(tab)
   ours = if stays { "12 / 23 / 12 / 13" } else { "12 / 23 / 12" }
@@ -69,12 +69,12 @@ test "an unsaved board gives way just to a different board, whether or not this 
 
 test "of an unsaved best board and another tab's, the better stays" {
   (ours, theirs) = each(("12 / 23 / 12", "12 / 23 / / 12"), ("12 / 23 / / 12", "12 / 23 / 12"))
-  tab = player.open_with("three", ours)
+  tab = open_with("three", ours)
   tab.set_storage_full(true)
   tab.click("Go")
   expect warns(tab)
   tab.set_storage_full(false)
-  tab.store(:local, "seesaws.best", player.shelf_with("three", theirs), is_heard: each(true, false))
+  tab.store(:local, "seesaws.best", shelf_with("three", theirs), is_heard: each(true, false))
   tab.click("Clear")
   for _ in 0..2 {
     expect tab.is_visible("Best: 1,000") and not warns(tab)
@@ -103,7 +103,7 @@ test "the warning goes when Undo leaves nothing unsaved" {
 test "in each layout the warning is in sight, can't be dismissed, and covers and moves nothing" {
   set_time_limit(3m)
   (width, height) = each((1280, 800), (900, 560), (390, 800), (320, 568))
-  tab = player.open_with("jam-eight", "12 /".repeat(18))
+  tab = open_with("jam-eight", "12 /".repeat(18))
   tab.resize(width, height)
   tab.set_reduced_motion(true)
   hang(tab, 9, 3, 4)
@@ -135,7 +135,7 @@ fn open_with_unsaved_board() -> BrowserTab {
   tab
 }
 
-fn board_on(tab: BrowserTab, title: Str) -> List<audit.Place> {
-  player.open_level(tab, title)
+fn board_on(tab: BrowserTab, title: Str) -> List<Place> {
+  open_level(tab, title)
   places_shown(tab)
 }

@@ -3,9 +3,10 @@
 import json
 import random
 import test_tabs { BrowserTab, css, open_tab }
-import ./audit { Place, places_in, places_shown, stars_and_points }
+import ./audit { stars_and_points }
 import ./levels { all_levels }
-import ./player { warns }
+import ./player { open_level, open_with }
+import ./readout { Place, places_in, places_shown, warns }
 
 with test_tabs
 
@@ -55,7 +56,7 @@ test "no board or star is lost unannounced, however storage fills and two tabs t
 
 fn open_two_tabs() -> World {
   boards = Map.of(played, level => (level.id, Text(first_board)))
-  first = player.open_with(played[0].id, first_board)
+  first = open_with(played[0].id, first_board)
   first.store(:local, "seesaws.drafts", `{"boards":` + json.encode(boards) + "}")
   saved = List.filled(played.size, Work { draft: places_in(first_board) })
   World { saved, visitors: [first, open_tab("/")].map(tab => arrival(tab, saved, 0)) }
@@ -88,7 +89,7 @@ fn World.play(edit self, who: Int, step: Step, pick: Int) {
     }
     :open_level => {
       if pick == at { return }
-      player.open_level(tab, played[pick].title)
+      open_level(tab, played[pick].title)
       if not @is_full { @saved_level = pick }
       @visitors[who].level_at = pick
       @visitors[who].is_level_saved = @saved_level == pick

@@ -1,10 +1,11 @@
 // A finger on a phone's screen.
 import random
 import test_tabs { BoundingBox, BrowserTab, css, wait }
-import ./audit { places_in, places_shown }
-import ./player {
-  board_top, bottom_of_sight, counts_shown, is_untouched, marks_shown, open_on_phone, outcome, peg,
-  row_middle, seesaw, weak_mark,
+import ./audit
+import ./player { open_on_phone, open_with, shelf_with, visit_with }
+import ./readout {
+  Place, board_top, bottom_of_sight, counts_shown, is_untouched, marks_shown, outcome, peg,
+  places_in, places_shown, prune_notice, row_middle, seesaw, weak_mark,
 }
 
 with test_tabs
@@ -77,7 +78,7 @@ test "wherever a finger takes a seesaw, all that follows is the same as with a m
   (level_id, board, seed): (Str, Str, u64) =
     each(("jam-three", "13 / / 23 / 12", 1), ("jam-six", "15 24 / 13 25 46 / / 12 34 56", 2))
 
-  (phone, desktop) = (open_on_phone(level_id, board), player.open_with(level_id, board))
+  (phone, desktop) = (open_on_phone(level_id, board), open_with(level_id, board))
   phone.resize(390, 2200)
   desktop.resize(1280, 2200)
   for tab in [phone, desktop] {
@@ -172,7 +173,7 @@ test "once a touch is interrupted, held or not, it neither moves a seesaw nor sc
     0 => tab.cancel_touch()
     1 => tab.press("escape")
     2 => tab.finger_down(peg(1, 4), 20.0, 10.0, finger: 2)
-    else => tab.store(:local, "seesaws.drafts", player.shelf_with("jam-four", "{board} / 12"))
+    else => tab.store(:local, "seesaws.drafts", shelf_with("jam-four", "{board} / 12"))
   }
 
   (places, before) = (places_shown(tab), board_top(tab))
@@ -202,7 +203,7 @@ test "a tap on a weak mark rolls a pattern, and a tap on its seesaw takes that d
   tab.tap("Inspect")
   expect counts_shown(tab) == "256 81 36 20 15 12 9" and tab.count(css(".mark")) == 0
 
-  player.visit_with(tab, "jam-eight", full_rack)
+  visit_with(tab, "jam-eight", full_rack)
   tab.tap("Inspect")
   expect counts_shown(tab) == "256|256 81|189 36|108 20|68 15|48 12|37 9|27"
   expect marks_shown(tab)
@@ -313,11 +314,11 @@ fn tap_prune_at(tab: BrowserTab, y: F64) {
 
 fn shows_notice(tab: BrowserTab, words: Str) -> Bool {
   notice = tab.bounding_box(css(".pruned"))
-  player.prune_notice(tab) == words and 0.0 <= notice.y <= bottom_of_sight(tab) - notice.height
+  prune_notice(tab) == words and 0.0 <= notice.y <= bottom_of_sight(tab) - notice.height
 }
 
 // The board, the outline, the hint, the verdict, the roll and the tools that can be used.
-fn all_that_shows(tab: BrowserTab) -> (List<audit.Place>, List<Text>) {
+fn all_that_shows(tab: BrowserTab) -> (List<Place>, List<Text>) {
   var lines = tab.texts(css(".hint, .verdict, .account, .tools :enabled"))
   for outline in [".outline.blocked", ".outline:not(.blocked)"] {
     if tab.count(css(outline)) > 0 {

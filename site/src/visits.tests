@@ -3,9 +3,10 @@
 import json
 import random
 import test_tabs { BrowserTab, css, open_tab }
-import ./audit { Place, audit_page, places_in, places_shown, stars_and_points }
+import ./audit { audit_page, stars_and_points }
 import ./levels { Level, all_levels }
-import ./player
+import ./player { open_level, open_with }
+import ./readout { Place, places_in, places_shown, seesaw }
 
 with test_tabs
 
@@ -31,7 +32,7 @@ test "a verdict lasts until its board or its level changes, and each level keeps
       who = rng.below(2)
       if step == :open_level {
         chosen = rng.below(shelf.size)
-        player.open_level(visitors[who].tab, shelf[chosen].level.title)
+        open_level(visitors[who].tab, shelf[chosen].level.title)
         if chosen != visitors[who].level_at {
           visitors[who] = Visitor { tab: visitors[who].tab, level_at: chosen }
           last_opened = chosen
@@ -59,7 +60,7 @@ test "a verdict lasts until its board or its level changes, and each level keeps
 fn open_two_tabs(shelf: [Kept]) -> List<Visitor> {
   var boards = Map<Text, Text>()
   for kept in shelf { boards[kept.level.id] = first_board }
-  first = player.open_with(shelf[0].level.id, first_board)
+  first = open_with(shelf[0].level.id, first_board)
   first.store(:local, "seesaws.drafts", `{"boards":` + json.encode(boards) + "}")
   [Visitor { tab: first }, Visitor { tab: open_tab("/") }]
 }
@@ -75,7 +76,7 @@ fn Kept.work(edit self, tab: BrowserTab, step: Step, pick: Int) {
     }
     :take_down if not @draft.is_empty() => {
       (row, left, right) = @draft[pick % @draft.size]
-      tab.click(player.seesaw(row, left, right))
+      tab.click(seesaw(row, left, right))
     }
     :insert if not @draft.is_empty() => tab.click("Insert a row above row 1")
     :tidy if tab.is_enabled("Tidy") => tab.click("Tidy")

@@ -1,5 +1,6 @@
 import test_tabs { open_tab }
-import ./player { peg, seesaw, shows_board }
+import ./player { open_with }
+import ./readout { peg, seesaw, shows_board }
 
 with test_tabs
 
@@ -54,7 +55,7 @@ test "a board stops growing at twenty rows, and says so" {
 }
 
 test "a plank that's too long for the level is refused" {
-  tab = player.open_with("neighbors", "")
+  tab = open_with("neighbors", "")
   player.hang(tab, 1, 1, 3)
   expect shows_board(tab, []) and tab.is_visible("The planks on this level don't reach that far.")
   player.hang(tab, 1, 1, 2)
