@@ -1,8 +1,9 @@
 import test_tabs { BrowserTab, css, open_tab, wait }
 import ./audit { audit_page }
 import ./levels { all_levels }
-import ./player { hang, open_level, open_with }
+import ./player { hang, open_level }
 import ./readout { peg, shows_board, warns }
+import ./setup { open_in_window, open_with }
 
 with test_tabs
 
@@ -89,10 +90,7 @@ test "the game's keys do nothing behind the help" {
 
 test "on a phone the widest board fits, and the page follows the marbles down to the tray" {
   set_time_limit(2m)
-  tab = open_with("eight", "13 24 57 68 / 15 26 37 48 / 12 34 56 78 / 35 46 / 25 47")
-  tab.resize(360, 700)
-  tab.set_reduced_motion(true)
-  tab.set_frame_rate(10)
+  tab = open_in_window("eight", "13 24 57 68 / 15 26 37 48 / 12 34 56 78 / 35 46 / 25 47", 360, 700)
   tab.click("Go")
   wait(10s)
   expect not tab.overflows_horizontally(css("html"))

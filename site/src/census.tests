@@ -3,6 +3,7 @@ import ./hunt { Report }
 import ./levels { all_levels }
 import ./model { any_board, patterns_out, sorts_every_order }
 import ./notation { written }
+import ./samples { full_rack }
 
 test "the counts agree with rolling every pattern" (
   picks: List<(Row, Lane, Lane)>,
@@ -37,8 +38,6 @@ fn listed(lanes: LaneCount, board: Str, has_jams: Bool = false) -> Text {
     .map(it => if it.sticky is some(sticky) { "{it.clean}|{sticky}" } else { "{it.clean}" })
     .join(" ")
 }
-
-const full_rack = "13 24 57 68 / 15 26 37 48 / 12 34 56 78 / 35 46 / 25 47 / 23 45 67"
 
 expect listed(4, "12 34 / / 23") == "16 9 9 8"
 expect listed(2, "", has_jams: true) == "4|4"

@@ -1,7 +1,7 @@
 import test_tabs { BrowserTab, css, open_tab }
 import ./audit
-import ./player { open_with }
 import ./readout { outcome, peg, places_in, seesaw, shows_board }
+import ./setup { open_in_window, open_with }
 
 with test_tabs
 
@@ -67,12 +67,7 @@ test "the keys take any seesaw to each row that has room for it, and the jam sta
   }
 }
 
-fn open_long_board(width: Int, height: Int) -> BrowserTab {
-  tab = open_with("jam-eight", "12 /".repeat(19))
-  tab.resize(width, height)
-  tab.set_reduced_motion(true)
-  tab
-}
+const long_board = "12 /".repeat(19)
 
 // It's inside the window, and the bar that Go is in doesn't cover it.
 fn focus_is_in_sight(tab: BrowserTab, window_height: Int) -> Bool {
@@ -85,7 +80,7 @@ fn focus_is_in_sight(tab: BrowserTab, window_height: Int) -> Bool {
 
 test "in a narrow window, the arrows don't take the focus behind Go" {
   set_time_limit(2m)
-  tab = open_long_board(640, 700)
+  tab = open_in_window("jam-eight", long_board, 640, 700)
   tab.focus(peg(1, 3))
   for _ in 0..19 {
     tab.press("down")
@@ -96,7 +91,7 @@ test "in a narrow window, the arrows don't take the focus behind Go" {
 test "in each layout, whatever the keys go to is in sight" {
   set_time_limit(4m)
   (width, height) = each((1280, 560), (900, 560), (640, 700), (360, 700))
-  tab = open_long_board(width, height)
+  tab = open_in_window("jam-eight", long_board, width, height)
   tab.click("Go")
   tab.click("Pause")
 
@@ -116,7 +111,7 @@ test "in each layout, whatever the keys go to is in sight" {
 
 test "switching Inspect by its key keeps the focus in sight, though the board's length changes" {
   set_time_limit(2m)
-  tab = open_long_board(each(1280, 360), 700)
+  tab = open_in_window("jam-eight", long_board, each(1280, 360), 700)
   tab.focus(peg(14, 3))
   for _ in 0..2 {
     tab.press("i")
@@ -126,7 +121,7 @@ test "switching Inspect by its key keeps the focus in sight, though the board's 
 
 test "P keeps the focus on the board and in sight, though its seesaw and its row have gone" {
   set_time_limit(2m)
-  tab = open_long_board(each(1280, 360), 700)
+  tab = open_in_window("jam-eight", long_board, each(1280, 360), 700)
   tab.press("i")
   tab.focus(seesaw(14, 1, 2))
   tab.press("p")
@@ -136,7 +131,7 @@ test "P keeps the focus on the board and in sight, though its seesaw and its row
 
 test "the keys go on working once Enter has pressed Prune, and so disabled it" {
   set_time_limit(2m)
-  tab = open_long_board(each(1280, 360), 700)
+  tab = open_in_window("jam-eight", long_board, each(1280, 360), 700)
   tab.press("i")
   tab.press_in("Prune", "enter")
   expect tab.is_disabled("Prune") and 0.0 < tab.bounding_box(css(".pruned")).y < 700.0

@@ -1,10 +1,11 @@
 import random
 import test_tabs { BrowserTab, css, open_blank_tab, open_tab, wait }
 import ./audit
-import ./player { open_on_phone, open_with, shelf_with }
 import ./readout {
   board_top, is_untouched, peg, places_in, places_shown, row_middle, seesaw, shows_board,
 }
+import ./samples { cluttered }
+import ./setup { open_in_window, open_on_phone, open_with, shelf_with }
 
 with test_tabs
 
@@ -92,10 +93,8 @@ test "once a press is interrupted, letting go of it does nothing" {
   expect tab.is_visible("Now pick another peg in row 4.")
 }
 
-const cluttered = "14 / 23 / 12 / 13 / 34 / 24 / 23 / 12"
-
 test "a seesaw that's carried by the wheel moves to the row under the pointer" {
-  tab = open_cluttered()
+  tab = open_in_window("cleaning", cluttered, 1366, 650)
   y = press(tab, seesaw(1, 1, 4))
   turn_wheel(tab, row_middle(tab, 7) - y)
   expect tab.count(css(".outline:not(.blocked)")) == 1
@@ -106,7 +105,7 @@ test "a seesaw that's carried by the wheel moves to the row under the pointer" {
 }
 
 test "the wheel can't drop a seesaw where a lane is taken, or take one down by coming back" {
-  tab = open_cluttered()
+  tab = open_in_window("cleaning", cluttered, 1366, 650)
   y = press(tab, seesaw(1, 1, 4))
   turn_wheel(tab, row_middle(tab, 3) - y)
   comes_back = each(false, true)
@@ -120,7 +119,7 @@ test "the wheel can't drop a seesaw where a lane is taken, or take one down by c
 
 test "however the page scrolls during a press, letting go is a drop in the row under the pointer" {
   set_time_limit(3m)
-  tab = open_cluttered()
+  tab = open_in_window("cleaning", cluttered, 1366, 650)
   var rng = random.new(each(1, 2)), moves = 0
   for _ in 0..12 {
     places = places_shown(tab)
@@ -178,13 +177,6 @@ test "a finger takes nothing down if the page scrolls before it lifts, wherever 
     tab.finger_up()
     expect is_untouched(tab, cluttered) and tab.count(css(".peg[aria-pressed=true]")) == 0
   }
-}
-
-fn open_cluttered() -> BrowserTab {
-  tab = open_with("cleaning", cluttered)
-  tab.resize(1366, 650)
-  tab.set_reduced_motion(true)
-  tab
 }
 
 // Returns how far down the window the pointer is.

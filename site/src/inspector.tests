@@ -1,21 +1,17 @@
 import test_tabs { BrowserTab, css, open_tab }
 import ./audit
-import ./player { hang, open_level, open_with, shelf_with }
+import ./player { hang, open_level, wind_to_end }
 import ./readout {
   counts_shown, marks_shown, note_on, outcome, peg, places_in, previews_shown, prune_notice, seesaw,
   shows_board, weak_mark,
 }
+import ./samples { cluttered }
+import ./setup { open_inspecting, open_with, shelf_with }
 
 with test_tabs
 
-fn inspect(level_id: Str, board: Str) -> BrowserTab {
-  tab = open_with(level_id, board)
-  tab.click("Inspect")
-  tab
-}
-
 test "the counts follow each change, and meeting the goal wins nothing without Go" {
-  tab = inspect("three", "12 / 23")
+  tab = open_inspecting("three", "12 / 23")
   expect counts_shown(tab) == "8 6 5" and tab.texts(css(".goal")) == ["goal 4"]
   expect marks_shown(tab) == ["-", "-"]
   hang(tab, 3, 1, 3)
@@ -29,7 +25,7 @@ test "the counts follow each change, and meeting the goal wins nothing without G
 }
 
 test "a level with jams has two counts in each place, and its goal is for the second" {
-  tab = inspect("jam-two", "")
+  tab = open_inspecting("jam-two", "")
   expect counts_shown(tab) == "4|4" and tab.texts(css(".goal")) == ["goal 3"]
   hang(tab, 1, 1, 2)
   expect counts_shown(tab) == "4|4 3|4" and tab.texts(css(".goal")) == ["goal 3"]
@@ -43,7 +39,7 @@ test "a level with jams has two counts in each place, and its goal is for the se
 }
 
 test "the counts follow Restore and another tab" {
-  tab = inspect("three", "12 / 23 / 12")
+  tab = open_inspecting("three", "12 / 23 / 12")
   tab.click("Go")
   tab.click("Clear")
   expect counts_shown(tab) == "8"
@@ -66,7 +62,7 @@ test "Inspect stays on from level to level, and is off after a reload" {
 }
 
 test "switching Inspect changes no board, verdict, roll or Undo step" {
-  tab = inspect("jam-three", "12 / 23")
+  tab = open_inspecting("jam-three", "12 / 23")
   expect counts_shown(tab) == "8|8 6|8 5|8" and marks_shown(tab) == ["weak 2", "weak 2"]
   tab.click("Go")
   tab.type("Rows rolled", "1.5")
@@ -82,7 +78,7 @@ test "switching Inspect changes no board, verdict, roll or Undo step" {
 }
 
 test "a chosen peg shows what each seesaw from it would leave, until it's let go" {
-  tab = inspect("four", "12 34 / / 23")
+  tab = open_inspecting("four", "12 34 / / 23")
   expect previews_shown(tab) == []
   tab.click(peg(2, 1))
   expect previews_shown(tab) == ["2: 8", "3: 7", "4: 7"]
@@ -101,7 +97,7 @@ test "a chosen peg shows what each seesaw from it would leave, until it's let go
 }
 
 test "a peg that's out of reach has no preview" {
-  tab = inspect("four", "")
+  tab = open_inspecting("four", "")
   open_level(tab, "Short Planks")
   for (left, right) in [(1, 2), (3, 5), (4, 6)] { hang(tab, 1, left, right) }
   tab.click(peg(2, 3))
@@ -109,7 +105,7 @@ test "a peg that's out of reach has no preview" {
 }
 
 test "a drag has the previews of the peg that it began on, whichever was chosen before" {
-  tab = inspect("three", "12 / 23")
+  tab = open_inspecting("three", "12 / 23")
   tab.click(peg(3, 1))
   expect previews_shown(tab) == ["2: 4", "3: 5"]
   tab.point_at(peg(4, 3), 20.0, 20.0)
@@ -126,7 +122,7 @@ const spares_warning = "Taking one spare seesaw down may make the others needed.
 fn summary(tab: BrowserTab) -> List<Text> { tab.texts(css(".summary dt, .summary .alert")) }
 
 test "taking down one spare seesaw may make another needed, and Undo brings back the marks" {
-  tab = inspect("cleaning", "14 / 23 / 12 / 13 / 34 / 24 / 23 / 12")
+  tab = open_inspecting("cleaning", cluttered)
   for _ in 0..2 {
     expect counts_shown(tab) == "16 12 9 8 8 6 6 5 5"
     expect marks_shown(tab) == ["spare", "spare", "spare", "idle", "-", "idle", "-", "idle"]
@@ -143,7 +139,7 @@ test "taking down one spare seesaw may make another needed, and Undo brings back
 }
 
 test "a seesaw that only stands in for a stuck one isn't idle" {
-  tab = inspect("jam-two", "12")
+  tab = open_inspecting("jam-two", "12")
   expect marks_shown(tab) == ["weak 1"] and summary(tab) == ["0 idle", "0 spare", "1 weak"]
   hang(tab, 2, 1, 2)
   expect marks_shown(tab) == ["-", "-"]
@@ -157,7 +153,7 @@ test "a seesaw that only stands in for a stuck one isn't idle" {
 test "the largest board has its counts and marks, and a change never leaves the old ones up" {
   set_time_limit(2m)
   board = "12 34 56 78 / 18 23 45 67 /".repeat(10)
-  tab = inspect("jam-eight", board)
+  tab = open_inspecting("jam-eight", board)
   pairs = audit.labels(counts_shown(tab))
   expect pairs.size == 21 and pairs[7..10] == ["9|24", "9|13", "9|9"] and pairs[20] == "9|9"
   expect marks_shown(tab) == places_in(board).map(((row, left, right)) => {
@@ -175,12 +171,12 @@ test "the largest board has its counts and marks, and a change never leaves the 
 
 // The In, Stuck and Out lines, once the marbles have landed.
 fn landed(tab: BrowserTab) -> List<Text> {
-  tab.type("Rows rolled", tab.attribute("Rows rolled", "max") else panic("no slider"))
+  wind_to_end(tab)
   tab.texts(css(".account dd"))
 }
 
 test "a weak mark rolls its patterns in turn, and the jam then stays with its seesaw" {
-  tab = inspect("jam-three", "12 / 23 / 12")
+  tab = open_inspecting("jam-three", "12 / 23 / 12")
   expect marks_shown(tab) == ["weak 1", "weak 3", "weak 1"]
   is_by_key = each(false, true)
   for (start, out) in [
@@ -206,7 +202,7 @@ test "a weak mark rolls its patterns in turn, and the jam then stays with its se
 }
 
 test "a weak mark starts over after any other roll, even a tile's with the same jam" {
-  tab = inspect("jam-three", "12 / 23 / 12")
+  tab = open_inspecting("jam-three", "12 / 23 / 12")
   tab.click("Go")
   tab.click(weak_mark(2, 2, 3))
   tab.click(each(weak_mark(1, 1, 2), css(".tile[aria-label^='L H L']"), "Shuffle"))
@@ -216,7 +212,7 @@ test "a weak mark starts over after any other roll, even a tile's with the same 
 }
 
 test "a weak mark goes on from its last pattern when its seesaw has been moved" {
-  tab = inspect("jam-three", "12 / / 23 / 12")
+  tab = open_inspecting("jam-three", "12 / / 23 / 12")
   tab.click(weak_mark(3, 2, 3))
   tab.press_in(seesaw(3, 2, 3), "shift+up")
   tab.click(weak_mark(2, 2, 3))
@@ -224,7 +220,7 @@ test "a weak mark goes on from its last pattern when its seesaw has been moved" 
 }
 
 test "the arrows reach a weak mark just after its seesaw, and carry on when it has gone" {
-  tab = inspect("jam-four", "13 24 / 12 34 / 23")
+  tab = open_inspecting("jam-four", "13 24 / 12 34 / 23")
   tab.focus(seesaw(1, 1, 3))
   for (key, target) in [
     ("right", weak_mark(1, 1, 3)), ("right", seesaw(1, 2, 4)), ("right", weak_mark(1, 2, 4)),
@@ -250,7 +246,7 @@ test "the help explains Inspect with an example, and lists its key" {
 fn has_board(tab: BrowserTab, board: Str) -> Bool { shows_board(tab, places_in(board)) }
 
 test "Prune takes down an idle seesaw, as one change that's saved" {
-  tab = inspect("three", "12 / 23 / 13")
+  tab = open_inspecting("three", "12 / 23 / 13")
   expect prune_notice(tab) == ""
   tab.click("Prune")
   expect has_board(tab, "12 / 23") and counts_shown(tab) == "8 6 5"
@@ -266,7 +262,7 @@ test "Prune takes down an idle seesaw, as one change that's saved" {
 }
 
 test "Prune drops the verdict, leaves empty rows, and wins nothing without Go" {
-  tab = inspect("four", "12 34 / 14 / 13 24 / 23 / 13")
+  tab = open_inspecting("four", "12 34 / 14 / 13 24 / 23 / 13")
   expect marks_shown(tab) == ["-", "-", "spare", "-", "-", "-", "idle"]
   tab.click("Go")
   expect tab.is_visible("940 points") and tab.texts(css(".total")) == ["1 / 51 stars"]
@@ -295,7 +291,7 @@ test "P prunes only while Inspect is on, and one Undo brings back all that it to
 }
 
 test "a roll carries on after Prune, with its jam" {
-  tab = inspect("jam-three", "12 / 12 / 12 / 23 / 12")
+  tab = open_inspecting("jam-three", "12 / 12 / 12 / 23 / 12")
   expect marks_shown(tab) == ["-", "-", "idle", "weak 3", "weak 1"]
   tab.click(weak_mark(4, 2, 3))
   tab.click("Prune")
@@ -305,7 +301,7 @@ test "a roll carries on after Prune, with its jam" {
 }
 
 test "a stuck seesaw can be pruned, and Undo brings it back stuck" {
-  tab = inspect("jam-three", " / / 12 / 23")
+  tab = open_inspecting("jam-three", " / / 12 / 23")
   expect tab.is_disabled("Prune")
   tab.click(weak_mark(3, 1, 2))
   expect landed(tab)[..2] == ["H L L", "row 3, lanes 1 and 2"]
@@ -318,7 +314,7 @@ test "a stuck seesaw can be pruned, and Undo brings it back stuck" {
 }
 
 test "Prune's notice outlasts a hunt, a refusal and a peg's being chosen" {
-  tab = inspect("three", "12 / 23 / 13")
+  tab = open_inspecting("three", "12 / 23 / 13")
   tab.click("Prune")
   for button in ["Go", "Shuffle", peg(3, 1)] { tab.click(button) }
   tab.press_in(seesaw(1, 1, 2), "shift+up")
@@ -326,7 +322,7 @@ test "Prune's notice outlasts a hunt, a refusal and a peg's being chosen" {
 }
 
 test "Prune's notice goes for good with a change, another level or the switch" {
-  tab = inspect("three", "12 / 23 / 13")
+  tab = open_inspecting("three", "12 / 23 / 13")
   tab.click("Prune")
   match each(0..4) {
     0 => hang(tab, 3, 1, 2)
@@ -339,7 +335,7 @@ test "Prune's notice goes for good with a change, another level or the switch" {
 }
 
 test "a Prune that gives way to another tab's change doesn't say that it pruned" {
-  tab = inspect("three", "12 / 23 / 13")
+  tab = open_inspecting("three", "12 / 23 / 13")
   tab.store(:local, "seesaws.drafts", shelf_with("three", "13 / 13"), is_heard: false)
   tab.click("Prune")
   expect has_board(tab, "13 / 13") and prune_notice(tab) == ""

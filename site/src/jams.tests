@@ -4,8 +4,9 @@ import random
 import test_tabs { BrowserTab, css }
 import ./audit { audit_page, has_room, place_name, share_a_lane }
 import ./levels { Level, all_levels }
-import ./player { hang, open_with, shelf_with }
+import ./player { hang, wind_to_end }
 import ./readout { Place, outcome, peg, places_in, prune_notice, seesaw, shows_board, weak_mark }
+import ./setup { open_with, shelf_with }
 
 with test_tabs
 
@@ -114,7 +115,7 @@ fn Session.inspect(edit self, tab: BrowserTab, pick: Int) {
   tab.click("Shuffle")
   for marbles in spoiled + spoiled[..1] {
     tab.click(weak_mark(piece.row, piece.left, piece.right))
-    tab.type("Rows rolled", tab.attribute("Rows rolled", "max") else panic("no slider"))
+    wind_to_end(tab)
     @marbles = marbles
     @stuck = piece.name
     @compare_with(tab)
@@ -237,7 +238,7 @@ fn Session.roll(edit self, tab: BrowserTab, source: Int) {
   if source != 0 { @has_verdict = true }
   if source == 2 { tab.click(css(".tile:nth-child(5)")) }
   if source == 3 and tab.is_visible("Next failure") { tab.click("Next failure") }
-  tab.type("Rows rolled", tab.attribute("Rows rolled", "max") else panic("no slider"))
+  wind_to_end(tab)
   @marbles = audit.labels(tab.texts(css(".account dd"))[0])
   lines = outcome(tab)
   @stuck = @pieces.first_where(piece => lines.has(place_name(piece.place())))?.name

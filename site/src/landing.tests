@@ -1,9 +1,10 @@
 // Where the page is when a roll that it's following ends.
 import random
-import test_tabs { BrowserTab, becomes_true, css, wait }
+import test_tabs { css, wait }
 import ./levels { all_levels }
-import ./player { open_with }
+import ./player { wait_for_landing }
 import ./readout { marbles_drawn, shows_marbles }
+import ./setup { open_in_window }
 
 with test_tabs
 
@@ -72,16 +73,4 @@ test "a roll that the player has scrolled away from lands without taking the pag
   tab.press("home")
   wait_for_landing(tab)
   expect tab.bounding_box(css(".game")).y == 0.0
-}
-
-fn open_in_window(level_id: Str, board: Str, width: Int, height: Int) -> BrowserTab {
-  tab = open_with(level_id, board)
-  tab.resize(width, height)
-  tab.set_reduced_motion(true)
-  tab.set_frame_rate(10)
-  tab
-}
-
-fn wait_for_landing(tab: BrowserTab) {
-  expect becomes_true(40s, () => tab.is_visible("Roll again"))
 }

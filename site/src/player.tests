@@ -1,34 +1,6 @@
 // What a player does, for the page tests. Rows and lanes count from 1.
-import json
-import test_tabs { BrowserTab, css, open_blank_tab }
-import ./readout { peg }
-
-// Opens a level with this board on the bench, as if it had been left there on an earlier visit.
-pub fn open_with(level_id: Str, board: Str) -> BrowserTab {
-  tab = open_blank_tab()
-  visit_with(tab, level_id, board)
-  tab
-}
-
-pub fn open_on_phone(level_id: Str, board: Str) -> BrowserTab {
-  tab = open_blank_tab(browser: "phone")
-  tab.add_touch_screen()
-  tab.resize(390, 800)
-  tab.set_reduced_motion(true)
-  tab.set_frame_rate(10)
-  visit_with(tab, level_id, board)
-  tab
-}
-
-pub fn visit_with(tab: BrowserTab, level_id: Str, board: Str) {
-  tab.store(:local, "seesaws.level", json.quote(level_id))
-  tab.store(:local, "seesaws.drafts", shelf_with(level_id, board))
-  tab.visit("/")
-}
-
-pub fn shelf_with(level_id: Str, board: Str) -> Text {
-  `{"boards":` + json.object().put(level_id, board).finish() + "}"
-}
+import test_tabs { BrowserTab, becomes_true, css, wait }
+import ./readout { board_top, end_of_roll, middle_of, peg, row_middle }
 
 pub fn hang(tab: BrowserTab, row: Int, from: Int, to: Int) {
   tab.click(peg(row, from))
@@ -39,3 +11,39 @@ pub fn open_level(tab: BrowserTab, title: Str) {
   tab.click("Levels")
   tab.click(css(".name", showing: title))
 }
+
+pub fn wind_to_end(tab: BrowserTab) { tab.type("Rows rolled", end_of_roll(tab)) }
+
+pub fn wait_for_landing(tab: BrowserTab) {
+  expect becomes_true(40s, () => tab.is_visible("Roll again"))
+}
+
+// Scrolls until the target is this far down the screen, and returns where its middle is.
+pub fn bring_to(tab: BrowserTab, target: Str, y: F64) -> (F64, F64) {
+  tab.scroll_by(css(".field"), 0.0, tab.bounding_box(target).y - y)
+  wait(3s)
+  middle_of(tab, target)
+}
+
+// The spot is on the screen, so this touches whatever is there. Naming a control would have the
+// test scroll it clear of the edge.
+pub fn touch_at(tab: BrowserTab, spot: (F64, F64)) {
+  tab.finger_down(css("body"), spot.0, spot.1 - tab.bounding_box(css("body")).y)
+}
+
+pub fn tap_at(tab: BrowserTab, spot: (F64, F64)) {
+  touch_at(tab, spot)
+  tab.finger_up()
+}
+
+pub fn hold(tab: BrowserTab, target: Str) {
+  tab.finger_down(target, 20.0, 10.0)
+  wait(1s)
+}
+
+// Heights are measured from the top of the window.
+pub fn slide_to(tab: BrowserTab, y: F64) {
+  tab.finger_move(css(".field"), 100.0, y - board_top(tab))
+}
+
+pub fn slide_to_row(tab: BrowserTab, row: Int) { slide_to(tab, row_middle(tab, row)) }

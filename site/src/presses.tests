@@ -1,14 +1,14 @@
 // A second tap, after the first has sent the page to the marbles.
 import random
 import test_tabs { BoundingBox, BrowserTab, becomes_true, css, wait }
-import ./player { open_on_phone, open_with }
+import ./player { bring_to, tap_at, touch_at, wind_to_end }
 import ./readout {
   board_top, is_untouched, middle_of, peg, places_in, places_shown, seesaw, shows_marbles,
 }
+import ./samples { full_rack }
+import ./setup { open_in_window, open_on_phone }
 
 with test_tabs
-
-const full_rack = "13 24 57 68 / 15 26 37 48 / 12 34 56 78 / 35 46 / 25 47 / 23 45 67"
 
 test "a second tap on Next failure takes nothing down, and the roll lands in sight" {
   set_time_limit(2m)
@@ -190,10 +190,7 @@ test "a drag from the same spot hangs a seesaw" {
 
 test "a control that's still under the pointer takes a quick second click" {
   set_time_limit(2m)
-  tab = open_with("eight", "12 /".repeat(18))
-  tab.resize(1366, 700)
-  tab.set_reduced_motion(true)
-  tab.set_frame_rate(10)
+  tab = open_in_window("eight", "12 /".repeat(18), 1366, 700)
   tab.click("Go")
   tab.click("Slow motion")
 
@@ -228,23 +225,6 @@ fn state_of(tab: BrowserTab) -> (Text, Int) {
 fn open_after_go(board: Str = full_rack) -> BrowserTab {
   tab = open_on_phone("jam-eight", board)
   tab.tap("Go")
-  tab.type("Rows rolled", tab.attribute("Rows rolled", "max") else panic("no slider"))
+  wind_to_end(tab)
   tab
-}
-
-// Scrolls until the target is this far down the screen, and returns where its middle is.
-fn bring_to(tab: BrowserTab, target: Str, y: F64) -> (F64, F64) {
-  tab.scroll_by(css(".field"), 0.0, tab.bounding_box(target).y - y)
-  wait(3s)
-  middle_of(tab, target)
-}
-
-// The spot is on the screen, so this touches whatever is there.
-fn touch_at(tab: BrowserTab, spot: (F64, F64)) {
-  tab.finger_down(css("body"), spot.0, spot.1 - tab.bounding_box(css("body")).y)
-}
-
-fn tap_at(tab: BrowserTab, spot: (F64, F64)) {
-  touch_at(tab, spot)
-  tab.finger_up()
 }

@@ -1,6 +1,7 @@
 import test_tabs { BrowserTab, css, open_tab }
-import ./player { hang, open_with, shelf_with }
+import ./player { hang }
 import ./readout { outcome, peg, places_in, places_shown, seesaw, shows_board }
+import ./setup { open_with, shelf_with }
 
 with test_tabs
 

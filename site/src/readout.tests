@@ -168,3 +168,10 @@ fn pairs_in(tab: BrowserTab, selector: Str) -> List<Text> {
   for at, second in tab.texts(css("{selector} .sticky")) { pairs[at] += "|{second}" }
   pairs
 }
+
+pub fn page_top(tab: BrowserTab) -> F64 { tab.bounding_box(css(".game")).y }
+
+// Where the slider is when the marbles have landed.
+pub fn end_of_roll(tab: BrowserTab) -> Text {
+  tab.attribute("Rows rolled", "max") else panic("no slider")
+}

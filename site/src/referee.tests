@@ -1,6 +1,7 @@
 import test_tabs { BoundingBox, BrowserTab, css, open_tab, wait }
-import ./player { hang, open_with }
-import ./readout { marbles_drawn, seesaw, weak_mark }
+import ./player { hang }
+import ./readout { end_of_roll, marbles_drawn, seesaw, weak_mark }
+import ./setup { open_with }
 
 with test_tabs
 
@@ -176,7 +177,7 @@ test "the panel above Next failure and the tiles keeps its size, whatever is rol
     before = tab.bounding_box(css("[aria-label='This roll']"))
     for roll in rolls.filter(it => tab.count(it) == 1) {
       tab.click(roll)
-      for time in ["0", tab.attribute("Rows rolled", "max") else panic("no slider")] {
+      for time in ["0", end_of_roll(tab)] {
         tab.type("Rows rolled", time)
         panel = tab.bounding_box(css("[aria-label='This roll']"))
         expect (panel.width, panel.height) == (before.width, before.height)

@@ -1,6 +1,7 @@
-import test_tabs { BrowserTab, becomes_true, css, open_tab, wait }
-import ./player { hang, open_with }
-import ./readout { marbles_drawn, outcome, peg, seesaw, shows_marbles, weak_mark }
+import test_tabs { BrowserTab, css, open_tab, wait }
+import ./player { hang, wait_for_landing, wind_to_end }
+import ./readout { marbles_drawn, outcome, page_top, peg, seesaw, shows_marbles, weak_mark }
+import ./setup { open_in_window, open_with }
 
 with test_tabs
 
@@ -121,17 +122,12 @@ test "a seesaw that's brought back after another roll was chosen is no longer st
 
 // Starts a slow roll with a key, and waits until it has taken the top of the page out of sight.
 fn roll_down_a_long_board() -> BrowserTab {
-  tab = open_with("eight", "12 /".repeat(18))
-  tab.resize(1280, 500)
-  tab.set_reduced_motion(true)
-  tab.set_frame_rate(10)
+  tab = open_in_window("eight", "12 /".repeat(18), 1280, 500)
   tab.press("g")
   wait(7s)
   expect page_top(tab) < 0.0
   tab
 }
-
-fn page_top(tab: BrowserTab) -> F64 { tab.bounding_box(css(".game")).y }
 
 test "the page stays where the Home key takes it, though the marbles roll on" {
   set_time_limit(2m)
@@ -178,12 +174,12 @@ test "a roll that's wound to its end leaves the page where it is, until it's rol
   tab = roll_down_a_long_board()
   tab.click("Pause")
   left_at = page_top(tab)
-  tab.type("Rows rolled", "19")
+  wind_to_end(tab)
   wait(1s)
   expect outcome(tab) == ["6 7 5 4 3 2 8 1, not sorted"]
   expect page_top(tab) == left_at and tab.bounding_box(css(".marbles")).y > 500.0
   tab.click("Roll again")
-  expect becomes_true(40s, () => tab.is_visible("Roll again"))
+  wait_for_landing(tab)
   expect shows_marbles(tab, 500)
 }
 

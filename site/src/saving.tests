@@ -1,7 +1,8 @@
 // What's kept when the browser's storage fills up.
 import test_tabs { BrowserTab, css, open_tab }
-import ./player { hang, open_level, open_with, shelf_with }
+import ./player { hang, open_level }
 import ./readout { Place, places_in, places_shown, warns }
+import ./setup { open_in_window, open_with, shelf_with }
 
 with test_tabs
 
@@ -103,9 +104,7 @@ test "the warning goes when Undo leaves nothing unsaved" {
 test "in each layout the warning is in sight, can't be dismissed, and covers and moves nothing" {
   set_time_limit(3m)
   (width, height) = each((1280, 800), (900, 560), (390, 800), (320, 568))
-  tab = open_with("jam-eight", "12 /".repeat(18))
-  tab.resize(width, height)
-  tab.set_reduced_motion(true)
+  tab = open_in_window("jam-eight", "12 /".repeat(18), width, height)
   hang(tab, 9, 3, 4)
   before = [css(".field"), css(".launch")].map(part => tab.bounding_box(part))
   tab.set_storage_full(true)

@@ -2,11 +2,12 @@
 // model. Rows and lanes count from 1.
 import json
 import random
-import test_tabs { BrowserTab, css, open_tab }
+import test_tabs { BrowserTab, css }
 import ./audit { stars_and_points }
 import ./levels { all_levels }
-import ./player { open_level, open_with }
+import ./player { open_level }
 import ./readout { Place, places_in, places_shown, warns }
+import ./setup { open_two_tabs }
 
 with test_tabs
 
@@ -40,7 +41,7 @@ const first_board = "14 23 / 12 34 / / 23 / 12 34 / 23"
 
 test "no board or star is lost unannounced, however storage fills and two tabs take turns" {
   set_time_limit(5m)
-  var rng = random.new(each(1, 2, 3)), world = open_two_tabs()
+  var rng = random.new(each(1, 2, 3)), world = new_world()
   for _ in 0..14 {
     var steps: List<Step> = Step.all.filter(step => step != :reload or rng.below(3) == 0)
     steps += [:insert, :insert, :open_level]
@@ -54,12 +55,10 @@ test "no board or star is lost unannounced, however storage fills and two tabs t
   expect world.clashes > 0 and world.rescues > 0
 }
 
-fn open_two_tabs() -> World {
-  boards = Map.of(played, level => (level.id, Text(first_board)))
-  first = open_with(played[0].id, first_board)
-  first.store(:local, "seesaws.drafts", `{"boards":` + json.encode(boards) + "}")
+fn new_world() -> World {
+  tabs = open_two_tabs(played.map(level => level.id), first_board)
   saved = List.filled(played.size, Work { draft: places_in(first_board) })
-  World { saved, visitors: [first, open_tab("/")].map(tab => arrival(tab, saved, 0)) }
+  World { saved, visitors: tabs.map(tab => arrival(tab, saved, 0)) }
 }
 
 fn arrival(tab: BrowserTab, saved: [Work], level_at: Int) -> Visitor {

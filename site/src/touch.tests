@@ -2,11 +2,13 @@
 import random
 import test_tabs { BoundingBox, BrowserTab, css, wait }
 import ./audit
-import ./player { open_on_phone, open_with, shelf_with, visit_with }
+import ./player { bring_to, hold, slide_to, slide_to_row, tap_at, touch_at, wind_to_end }
 import ./readout {
-  Place, board_top, bottom_of_sight, counts_shown, is_untouched, marks_shown, outcome, peg,
-  places_in, places_shown, prune_notice, row_middle, seesaw, weak_mark,
+  Place, board_top, bottom_of_sight, counts_shown, end_of_roll, is_untouched, marks_shown, outcome,
+  peg, places_in, places_shown, prune_notice, row_middle, seesaw, weak_mark,
 }
+import ./samples { full_rack, masterpiece }
+import ./setup { open_on_phone, open_with, shelf_with, visit_with }
 
 with test_tabs
 
@@ -84,7 +86,7 @@ test "wherever a finger takes a seesaw, all that follows is the same as with a m
   for tab in [phone, desktop] {
     tab.click("Go")
     tab.click(css(":nth-child(1 of .tile.jammed)"))
-    tab.type("Rows rolled", tab.attribute("Rows rolled", "max") else panic("no slider"))
+    wind_to_end(tab)
   }
 
   var rng = random.new(seed), moves = 0, refusals = 0
@@ -149,9 +151,7 @@ test "a seesaw that's picked up at the edge of the screen stays put until the fi
   tab.scroll_by(css(".field"), 0.0, row_middle(tab, 7) - y)
   wait(1s)
   before = board_top(tab)
-
-  // Naming the seesaw would have the test scroll it clear of the edge.
-  tab.finger_down(css("body"), 195.0, y + 8.0 - tab.bounding_box(css("body")).y)
+  touch_at(tab, (195.0, y + 8.0))
   wait(2s)
   expect tab.count(css(".held")) == 1 and board_top(tab) == before
   slide_to(tab, y + 8.0 + inward)
@@ -194,8 +194,6 @@ test "a swipe from a seesaw never picks it up, whichever way it sets off and how
   tab.finger_up()
   expect is_untouched(tab, "12 / 23")
 }
-
-const full_rack = "13 24 57 68 / 15 26 37 48 / 12 34 56 78 / 35 46 / 25 47 / 23 45 67"
 
 test "a tap on a weak mark rolls a pattern, and a tap on its seesaw takes that down" {
   set_time_limit(2m)
@@ -244,7 +242,7 @@ test "on a phone, Inspect's figures can be read, and are clear of each other and
   tab.resize(each(360, 390), 800)
   tab.tap("Inspect")
   tab.tap("Go")
-  tab.type("Rows rolled", each("0", tab.attribute("Rows rolled", "max") else panic("no slider")))
+  tab.type("Rows rolled", each("0", end_of_roll(tab)))
   tab.tap(peg(row, 1))
   expect tab.count(css(".preview")) > 0 and not tab.overflows_horizontally(css("html"))
 
@@ -272,8 +270,6 @@ test "on a phone, Inspect's figures can be read, and are clear of each other and
   }
 }
 
-const masterpiece = "17 24 36 58 / 12 35 47 68 / 15 26 78 / 23 45 67 / 12 34 56 78 / 23 45 67 / 12 34 56 78 / 23 45 67"
-
 test "a tap on Prune shortens the longest board, and what it says is in sight" {
   set_time_limit(3m)
   tab = open_on_phone("jam-eight", masterpiece + " / 15 26 37 48".repeat(12))
@@ -299,16 +295,11 @@ test "Go's bar doesn't hide what Prune says, when the board is as long as it was
   expect shows_notice(tab, "Pruned 1 seesaw.")
 }
 
-// Scrolls until the button is this far down the screen, and taps it there.
+// The button has to get this far down the screen, or the test wouldn't be trying an edge.
 fn tap_prune_at(tab: BrowserTab, y: F64) {
-  tab.scroll_by(css(".field"), 0.0, tab.bounding_box("Prune").y - y)
-  wait(2s)
-  button = tab.bounding_box("Prune")
-  expect (button.y - y).abs() < 2.0
-
-  // Naming the button would have the test scroll it clear of the edge.
-  tab.finger_down(css("body"), button.x + 20.0, y + 10.0 - tab.bounding_box(css("body")).y)
-  tab.finger_up()
+  spot = bring_to(tab, "Prune", y)
+  expect (tab.bounding_box("Prune").y - y).abs() < 2.0
+  tap_at(tab, spot)
   wait(2s)
 }
 
@@ -328,16 +319,6 @@ fn all_that_shows(tab: BrowserTab) -> (List<Place>, List<Text>) {
 
   (places_shown(tab), lines)
 }
-
-fn hold(tab: BrowserTab, target: Str) {
-  tab.finger_down(target, 20.0, 10.0)
-  wait(1s)
-}
-
-// Heights are measured from the top of the window.
-fn slide_to(tab: BrowserTab, y: F64) { tab.finger_move(css(".field"), 100.0, y - board_top(tab)) }
-
-fn slide_to_row(tab: BrowserTab, row: Int) { slide_to(tab, row_middle(tab, row)) }
 
 test "a finger keeps its seesaw while another comes down off the board and lifts again" {
   tab = open_on_phone("three", "12 / 23")

@@ -1,12 +1,12 @@
 // Two tabs wander among the four-lane levels, and are compared with a plain model. Every level
 // starts with the same board, so a verdict or a score from the wrong one would seem to fit.
-import json
 import random
-import test_tabs { BrowserTab, css, open_tab }
+import test_tabs { BrowserTab, css }
 import ./audit { audit_page, stars_and_points }
 import ./levels { Level, all_levels }
-import ./player { open_level, open_with }
+import ./player { open_level }
 import ./readout { Place, places_in, places_shown, seesaw }
+import ./setup { open_two_tabs }
 
 with test_tabs
 
@@ -24,7 +24,8 @@ test "a verdict lasts until its board or its level changes, and each level keeps
   var shelf = all_levels
     .filter(level => level.lanes == 4)
     .map(level => Kept { level, draft: places_in(first_board) })
-  var visitors = open_two_tabs(shelf)
+  var visitors =
+    open_two_tabs(shelf.map(kept => kept.level.id), first_board).map(tab => Visitor { tab })
   for _ in 0..10 {
     var steps: List<Step> = Step.all + [:go, :go, :go]
     rng.shuffle(edit steps)
@@ -55,14 +56,6 @@ test "a verdict lasts until its board or its level changes, and each level keeps
   }
 
   expect seen.has(:passed) and seen.has(:defeated)
-}
-
-fn open_two_tabs(shelf: [Kept]) -> List<Visitor> {
-  var boards = Map<Text, Text>()
-  for kept in shelf { boards[kept.level.id] = first_board }
-  first = open_with(shelf[0].level.id, first_board)
-  first.store(:local, "seesaws.drafts", `{"boards":` + json.encode(boards) + "}")
-  [Visitor { tab: first }, Visitor { tab: open_tab("/") }]
 }
 
 // jams.tests checks what each change does, so here the changed board is read off the page.

@@ -1,6 +1,7 @@
 import test_tabs { open_tab }
-import ./player { open_with }
 import ./readout { peg, seesaw, shows_board }
+import ./setup { open_with }
+import ./player
 
 with test_tabs
 
