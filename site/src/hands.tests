@@ -1,15 +1,43 @@
+// What two taps, or a drag, do to the board.
 import random
-import test_tabs { BrowserTab, css, open_blank_tab, open_tab, wait }
+import test_tabs { BrowserTab, css, open_tab }
 import ./audit
+import ./player { hang, hold, slide_to_row, wind_to_end }
 import ./readout {
-  board_top, is_untouched, peg, places_in, places_shown, row_middle, seesaw, shows_board,
+  Place, board_top, is_untouched, outcome, peg, places_in, places_shown, row_middle, seesaw,
+  shows_board,
 }
-import ./samples { cluttered }
-import ./setup { open_in_window, open_on_phone, open_with, shelf_with }
+import ./setup { open_on_phone, open_with }
 
 with test_tabs
 
-const starting_board = [(1, 1, 2), (2, 2, 3)]
+test "two pegs make a seesaw, in either order, and a tap takes it down" {
+  tab = open_tab("/")
+  hang(tab, 3, 3, 1)
+  expect shows_board(tab, [(1, 1, 2), (2, 2, 3), (3, 1, 3)])
+  tab.click(seesaw(2, 2, 3))
+  expect shows_board(tab, [(1, 1, 2), (3, 1, 3)])
+}
+
+test "a peg in another row starts the seesaw over" {
+  tab = open_tab("/")
+  tab.click(peg(3, 1))
+  hang(tab, 4, 2, 3)
+  expect shows_board(tab, [(1, 1, 2), (2, 2, 3), (4, 2, 3)])
+}
+
+test "a half-hung seesaw is dropped by its own peg, by Escape, or by any change" {
+  tab = open_tab("/")
+  tab.click(peg(3, 1))
+  expect tab.is_visible("Now pick another peg in row 3.")
+  match each(0..3) {
+    0 => tab.click(peg(3, 1))
+    1 => tab.press("escape")
+    else => tab.click("Clear")
+  }
+
+  expect not tab.is_visible("Now pick another peg in row 3.")
+}
 
 test "a drag hangs a seesaw, and another slides it to a new row" {
   tab = open_tab("/")
@@ -28,212 +56,78 @@ test "a seesaw can't be dropped where a lane is taken" {
   tab.point_at(seesaw(2, 2, 3), 20.0, 20.0)
   expect tab.count(css(".outline.blocked")) == 1
   tab.pointer_up()
-  expect shows_board(tab, starting_board)
+  expect shows_board(tab, [(1, 1, 2), (2, 2, 3)])
   expect tab.is_visible("A lane can't touch two seesaws in the same row.")
 }
 
-test "a drag that's called off, or comes back, neither moves a seesaw nor takes it down" {
-  tab = open_tab("/")
-  tab.point_at(seesaw(1, 1, 2), 20.0, 20.0)
-  tab.pointer_down()
-  tab.point_at(peg(3, 1), 20.0, 20.0)
-  if each(true, false) { tab.press("escape") } else { tab.point_at(seesaw(1, 1, 2), 20.0, 20.0) }
-  tab.pointer_up()
-  expect shows_board(tab, starting_board) and tab.count(css(".outline")) == 0
+test "a finger can't drop a seesaw where a lane is taken" {
+  tab = open_on_phone("jam-three", "12 / 23 / 12")
+  tab.tap("Go")
+  tab.tap(css(".tile[aria-label^='H L L']"))
+  expect outcome(tab)[0] == "row 1, lanes 1 and 2"
+  hold(tab, seesaw(1, 1, 2))
+  slide_to_row(tab, 2)
+  expect tab.count(css(".outline.blocked")) == 1
+  tab.finger_up()
+  expect places_shown(tab) == places_in("12 / 23 / 12")
+  expect tab.is_visible("A lane can't touch two seesaws in the same row.")
+  hold(tab, seesaw(1, 1, 2))
+  slide_to_row(tab, 4)
+  tab.finger_up()
+  expect outcome(tab) == ["row 4, lanes 1 and 2", "L H L, not sorted"]
 }
 
-test "a finger draws a seesaw, unless the browser takes over to scroll" {
-  tab = open_blank_tab()
-  tab.add_touch_screen()
-  tab.visit("/")
-  is_canceled = each(true, false)
-  tab.finger_down(peg(3, 1), 20.0, 20.0)
-  tab.finger_move(peg(3, 2), 20.0, 20.0)
-  if is_canceled { tab.cancel_touch() } else { tab.finger_up() }
-  expect tab.is_visible(seesaw(3, 1, 2)) == not is_canceled
-  expect tab.count(css(".outline")) == 0
-}
+test "wherever a finger takes a seesaw, all that follows is the same as with a mouse" {
+  set_time_limit(4m)
+  (level_id, board, seed): (Str, Str, u64) =
+    each(("jam-three", "13 / / 23 / 12", 1), ("jam-six", "15 24 / 13 25 46 / / 12 34 56", 2))
 
-test "a double click on the second peg leaves the new seesaw up" {
-  tab = open_tab("/")
-  tab.click(peg(3, 1))
-  tab.double_click(peg(3, 2))
-  expect tab.is_visible(seesaw(3, 1, 2))
-}
-
-test "a press that's called off before it has moved doesn't take the seesaw down" {
-  tab = open_tab("/")
-  tab.point_at(seesaw(1, 1, 2), 20.0, 20.0)
-  tab.pointer_down()
-  tab.press("escape")
-  tab.point_at(peg(3, 1), 20.0, 20.0)
-  tab.pointer_up()
-  expect shows_board(tab, starting_board)
-}
-
-test "once a press is interrupted, letting go of it does nothing" {
-  set_time_limit(3m)
-  tab = open_with("three", "12 / / 23")
-  tab.point_at(each(seesaw(1, 1, 2), peg(4, 1)), 20.0, 20.0)
-  tab.pointer_down()
-  if each(false, true) { tab.point_at(peg(4, 3), 20.0, 20.0) }
-  match each(0..3) {
-    0 => tab.press("escape")
-    1 => tab.press("t")
-    // Another tab puts a different seesaw under the pointer.
-    else => tab.store(:local, "seesaws.drafts", shelf_with("three", "13"))
+  (phone, desktop) = (open_on_phone(level_id, board), open_with(level_id, board))
+  phone.resize(390, 2200)
+  desktop.resize(1280, 2200)
+  for tab in [phone, desktop] {
+    tab.click("Go")
+    tab.click(css(":nth-child(1 of .tile.jammed)"))
+    wind_to_end(tab)
   }
 
-  (places, hint) = (places_shown(tab), tab.texts(css(".hint")))
-  tab.pointer_up()
-  expect places_shown(tab) == places and tab.texts(css(".hint")) == hint
-
-  // The next press is a tap again.
-  tab.click(peg(4, 2))
-  expect tab.is_visible("Now pick another peg in row 4.")
-}
-
-test "a seesaw that's carried by the wheel moves to the row under the pointer" {
-  tab = open_in_window("cleaning", cluttered, 1366, 650)
-  y = press(tab, seesaw(1, 1, 4))
-  turn_wheel(tab, row_middle(tab, 7) - y)
-  expect tab.count(css(".outline:not(.blocked)")) == 1
-  tab.pointer_up()
-  expect places_shown(tab) == places_in(" / 23 / 12 / 13 / 34 / 24 / 14 23 / 12")
-  tab.click("Undo")
-  expect is_untouched(tab, cluttered)
-}
-
-test "the wheel can't drop a seesaw where a lane is taken, or take one down by coming back" {
-  tab = open_in_window("cleaning", cluttered, 1366, 650)
-  y = press(tab, seesaw(1, 1, 4))
-  turn_wheel(tab, row_middle(tab, 3) - y)
-  comes_back = each(false, true)
-  if comes_back { turn_wheel(tab, -1000.0) }
-  tab.pointer_up()
-  expect is_untouched(tab, cluttered)
-  expect tab.is_visible("A lane can't touch two seesaws in the same row.") == not comes_back
-  tab.click(seesaw(1, 1, 4))
-  expect places_shown(tab) == places_in(cluttered)[1..]
-}
-
-test "however the page scrolls during a press, letting go is a drop in the row under the pointer" {
-  set_time_limit(3m)
-  tab = open_in_window("cleaning", cluttered, 1366, 650)
-  var rng = random.new(each(1, 2)), moves = 0
-  for _ in 0..12 {
-    places = places_shown(tab)
+  var rng = random.new(seed), moves = 0, refusals = 0
+  for _ in 0..16 {
+    places = places_shown(desktop)
     (from, left, right) = places[rng.below(places.size)]
-    y = press(tab, seesaw(from, left, right))
-    var has_scrolled = false
-    for _ in 0..=rng.below(2) {
-      before = board_top(tab)
-      match rng.below(4) {
-        0 => turn_wheel(tab, F64(rng.below(7) - 3))
-        1 => tab.press(if rng.below(2) == 0 { "home" } else { "end" })
-        else => turn_wheel(tab, F64(rng.below(800) - 400))
-      }
+    row = rng.below(audit.length(places) + 1) + 1
+    hold(phone, seesaw(from, left, right))
+    slide_to_row(phone, row)
+    desktop.point_at(seesaw(from, left, right), 20.0, 12.0)
+    desktop.pointer_down()
+    desktop.point_at(css(".field"), 100.0, row_middle(desktop, row) - board_top(desktop))
+    expect all_that_shows(phone) == all_that_shows(desktop)
+    refusals += desktop.count(css(".outline.blocked"))
 
-      wait(1s)
-      if board_top(tab) != before { has_scrolled = true }
+    phone.finger_up()
+    desktop.pointer_up()
+    expect all_that_shows(phone) == all_that_shows(desktop)
+    if places_shown(phone) != places { moves += 1 }
+    _ = audit.audit_page(phone)
+  }
+
+  expect moves > 0 and refusals > 0
+  for _ in 0..moves {
+    for tab in [phone, desktop] { tab.click("Undo") }
+    expect all_that_shows(phone) == all_that_shows(desktop)
+  }
+
+  expect is_untouched(phone, board)
+}
+
+// The board, the outline, the hint, the verdict, the roll and the tools that can be used.
+fn all_that_shows(tab: BrowserTab) -> (List<Place>, List<Text>) {
+  var lines = tab.texts(css(".hint, .verdict, .account, .tools :enabled"))
+  for outline in [".outline.blocked", ".outline:not(.blocked)"] {
+    if tab.count(css(outline)) > 0 {
+      lines.push("{outline} {tab.attribute(css(outline), "d") else ""}")
     }
-
-    rows = tab.bounding_boxes(css(".band"))
-    dropped =
-      ((rows.find_where(row => y < row.y + row.height) else (rows.size - 1)) + 1, left, right)
-    others = places.filter(place => place != (from, left, right))
-    tab.pointer_up()
-    if not has_scrolled {
-      expect places_shown(tab) == others
-      tab.click("Undo")
-    } else if dropped.0 != from and audit.has_room(others, dropped) {
-      expect places_shown(tab) == (others + [dropped]).sorted()
-      moves += 1
-      tab.click("Undo")
-    }
-
-    expect is_untouched(tab, cluttered)
   }
 
-  expect moves > 0
-}
-
-test "a finger takes nothing down if the page scrolls before it lifts, wherever it was put down" {
-  set_time_limit(3m)
-  tab = open_on_phone("cleaning", cluttered)
-  start = each(seesaw(1, 1, 4), peg(2, 1), css(".hint"), "Insert a row above row 1")
-  tab.resize(390, 700)
-  for row in [3, 4, 5] {
-    tab.press("home")
-    wait(1s)
-    size = tab.bounding_box(start)
-    tab.finger_down(start, size.width / 2.0, size.height / 2.0)
-    pressed = tab.bounding_box(start)
-    tab.scroll_by(
-      css(".field"),
-      0.0,
-      row_middle(tab, row) + 12.0 - pressed.y - pressed.height / 2.0,
-    )
-    tab.finger_up()
-    expect is_untouched(tab, cluttered) and tab.count(css(".peg[aria-pressed=true]")) == 0
-  }
-}
-
-// Returns how far down the window the pointer is.
-fn press(tab: BrowserTab, target: Str) -> F64 {
-  tab.hover(target)
-  tab.pointer_down()
-  button = tab.bounding_box(target)
-  button.y + button.height / 2.0
-}
-
-// The pointer stays where it is, since its button is down.
-fn turn_wheel(tab: BrowserTab, pixels: F64) {
-  tab.scroll_by(css(".field"), 0.0, pixels)
-  wait(1s)
-}
-
-test "a mouse that slips by 6 pixels still takes a seesaw down, and one that moves 12 doesn't" {
-  tab = open_with("three", "12 / 23")
-  distance = each(6.0, 12.0)
-  tab.point_at(seesaw(1, 1, 2), 20.0, 20.0)
-  tab.pointer_down()
-  tab.point_at(seesaw(1, 1, 2), 20.0 + distance, 20.0)
-  tab.pointer_up()
-  if distance == 6.0 {
-    expect places_shown(tab) == places_in("/ 23")
-  } else {
-    expect is_untouched(tab, "12 / 23")
-  }
-}
-
-test "a right click takes nothing down, and chooses no peg" {
-  tab = open_with("three", "12 / 23")
-  for target in [seesaw(1, 1, 2), peg(3, 1)] {
-    tab.right_click(target)
-    expect is_untouched(tab, "12 / 23") and tab.count(css(".peg[aria-pressed=true]")) == 0
-  }
-}
-
-test "a finger that rests for 0.25 seconds is a tap, and by 0.45 it has picked the seesaw up" {
-  tab = open_on_phone("three", "12 / 23")
-  if each(true, false) {
-    always(
-      () => tab.count(css(".held")) == 0,
-      () => {
-        tab.finger_down(seesaw(1, 1, 2), 20.0, 20.0)
-        wait(250ms)
-        tab.finger_up()
-        wait(1s)
-      },
-    )
-
-    expect places_shown(tab) == places_in("/ 23")
-  } else {
-    tab.finger_down(seesaw(1, 1, 2), 20.0, 20.0)
-    wait(450ms)
-    expect tab.count(css(".held")) == 1
-    tab.finger_up()
-    expect is_untouched(tab, "12 / 23")
-  }
+  (places_shown(tab), lines)
 }

@@ -1,230 +1,286 @@
-// A second tap, after the first has sent the page to the marbles.
+// Whether a press is a tap, a drag or ignored. Second taps are in second_taps.tests.
 import random
-import test_tabs { BoundingBox, BrowserTab, becomes_true, css, wait }
-import ./player { bring_to, tap_at, touch_at, wind_to_end }
+import test_tabs { BrowserTab, css, open_blank_tab, open_tab, wait }
+import ./audit
+import ./player { hold, slide_to, slide_to_row }
 import ./readout {
-  board_top, is_untouched, middle_of, peg, places_in, places_shown, seesaw, shows_marbles,
+  board_top, bottom_of_sight, is_untouched, peg, places_in, places_shown, row_middle, seesaw,
+  shows_board,
 }
-import ./samples { full_rack }
-import ./setup { open_in_window, open_on_phone }
+import ./samples { cluttered }
+import ./setup { open_in_window, open_on_phone, open_with, shelf_with }
 
 with test_tabs
 
-test "a second tap on Next failure takes nothing down, and the roll lands in sight" {
-  set_time_limit(2m)
-  tab = open_after_go()
-  spot = bring_to(tab, "Next failure", 250.0)
-  tap_at(tab, spot)
-  wait(800ms)
-  tap_at(tab, spot)
-  expect is_untouched(tab, full_rack) and tab.count(css(".peg[aria-pressed=true]")) == 0
-  expect tab.is_visible("Defeated by 7 6 5 4 3 2 8 1")
-  expect tab.texts(css(".account dd"))[0] == "L L L L L L H L"
-  expect becomes_true(15s, () => tab.is_visible("Roll again")) and shows_marbles(tab, 800)
-}
-
-test "a tap that's later, or elsewhere, takes a seesaw down" {
-  set_time_limit(2m)
-  (delay, place) = each((3s, (3, 7, 8)), (1s, (3, 1, 2)))
-  tab = open_after_go()
-  tap_at(tab, bring_to(tab, "Next failure", 250.0))
-  wait(delay)
-  tap_at(tab, middle_of(tab, seesaw(place.0, place.1, place.2)))
-  expect places_shown(tab) == places_in(full_rack).filter(other => other != place)
-}
-
-test "whatever the page has scrolled under a quick second tap, the tap does nothing" {
-  set_time_limit(4m)
-  (button, height, seed): (Str, Int, u64) = each(
-    ("Next failure", 800, 1),
-    ("Next failure", 1150, 2),
-    ("H L L H: not sorted", 800, 3),
-    ("Play", 800, 4),
-    ("Roll again", 800, 5),
-  )
-
-  tab = open_on_phone("jam-four", "12 34 / 13 24 / 12")
-  tab.resize(390, height)
-  tab.press("g")
-  var rng = random.new(seed), controls_hit = 0
-  for _ in 0..10 {
-    if rng.below(3) == 0 { tab.press("i") }
-    tab.type("Rows rolled", if button == "Play" { "0.5" } else { "4" })
-    first = bring_to(tab, button, F64(rng.below(height - 250)))
-    (top, old_boxes) = (board_top(tab), tab.bounding_boxes(any_control))
-    tap_at(tab, first)
-    wait(100ms * (1 + rng.below(18)))
-
-    // It's within 40 pixels of the first, and on a control that wasn't there, if there's one.
-    new_boxes = tab.bounding_boxes(any_control)
-    spots = List
-      .filled_by(30, _ => (first.0 + F64(rng.below(57) - 28), first.1 + F64(rng.below(57) - 28)))
-      .filter(spot => spot.1 > 0.0 and not holds(tab.bounding_box(css(".launch")), spot))
-    arrival = spots.first_where(spot => {
-      at = new_boxes.find_where(box => holds(box, spot)) else return false
-      not holds(old_boxes[at], spot) and not holds(old_boxes[at], first)
-    })
-
-    if arrival is not none { controls_hit += 1 }
-    if arrival is none and (board_top(tab) - top).abs() < 100.0 { continue }
-    before = state_of(tab)
-    tap_at(tab, arrival else spots[0])
-    expect state_of(tab) == before
-    expect becomes_true(10s, () => tab.is_visible("Roll again")) and shows_marbles(tab, height)
+test "a mouse that slips by 6 pixels still takes a seesaw down, and one that moves 12 doesn't" {
+  tab = open_with("three", "12 / 23")
+  distance = each(6.0, 12.0)
+  tab.point_at(seesaw(1, 1, 2), 20.0, 20.0)
+  tab.pointer_down()
+  tab.point_at(seesaw(1, 1, 2), 20.0 + distance, 20.0)
+  tab.pointer_up()
+  if distance == 6.0 {
+    expect places_shown(tab) == places_in("/ 23")
+  } else {
+    expect is_untouched(tab, "12 / 23")
   }
-
-  expect controls_hit > 0
 }
 
-test "a second tap on Prune or Next level, which scroll the page too, does nothing" {
-  set_time_limit(2m)
-  (level_id, board, button, height): (Str, Str, Str, Int) = each(
-    ("four", "12 34 / 13 24 / 23", "Next level", 740),
-    ("jam-eight", "12 / 12 / 12" + "/".repeat(17) + "78", "Prune", 800),
-  )
-
-  tab = open_on_phone(level_id, board)
-  tab.resize(390, height)
-  for key in if button == "Prune" { ["i", "g"] } else { ["g", "end"] } { tab.press(key) }
-  tab.click("Pause")
-  spot = bring_to(tab, button, 10.0)
-  tap_at(tab, spot)
-  wait(800ms)
-  expect tab.bounding_boxes(css(".field button")).any(box => holds(box, spot))
-  before = state_of(tab)
-  tap_at(tab, spot)
-  expect state_of(tab) == before
+test "a right click takes nothing down, and chooses no peg" {
+  tab = open_with("three", "12 / 23")
+  for target in [seesaw(1, 1, 2), peg(3, 1)] {
+    tab.right_click(target)
+    expect is_untouched(tab, "12 / 23") and tab.count(css(".peg[aria-pressed=true]")) == 0
+  }
 }
 
-test "only a tap that's within two seconds and 40 pixels is ignored, and it doesn't add to the time" {
-  set_time_limit(3m)
-  (delay, distance) = each((1900ms, 39.0), (1900ms, 41.0), (2100ms, 0.0))
-  tab = open_after_go()
-  (x, y) = bring_to(tab, "Next failure", 250.0)
-  tap_at(tab, (x + 15.0, y))
+test "a double click on the second peg leaves the new seesaw up" {
+  tab = open_tab("/")
+  tab.click(peg(3, 1))
+  tab.double_click(peg(3, 2))
+  expect tab.is_visible(seesaw(3, 1, 2))
+}
+
+test "a finger that rests for 0.25 seconds is a tap, and by 0.45 it has picked the seesaw up" {
+  tab = open_on_phone("three", "12 / 23")
+  if each(true, false) {
+    always(
+      () => tab.count(css(".held")) == 0,
+      () => {
+        tab.finger_down(seesaw(1, 1, 2), 20.0, 20.0)
+        wait(250ms)
+        tab.finger_up()
+        wait(1s)
+      },
+    )
+
+    expect places_shown(tab) == places_in("/ 23")
+  } else {
+    tab.finger_down(seesaw(1, 1, 2), 20.0, 20.0)
+    wait(450ms)
+    expect tab.count(css(".held")) == 1
+    tab.finger_up()
+    expect is_untouched(tab, "12 / 23")
+  }
+}
+
+test "a rest, an interrupted hold and a swipe leave a seesaw be, and a tap takes it down" {
+  tab = open_on_phone("three", "12 / 23")
+  hold(tab, seesaw(1, 1, 2))
+  tab.finger_up()
+  expect is_untouched(tab, "12 / 23")
+
+  hold(tab, seesaw(1, 1, 2))
+  slide_to_row(tab, 3)
+  tab.cancel_touch()
+  expect is_untouched(tab, "12 / 23")
+
+  tab.finger_down(seesaw(1, 1, 2), 20.0, 20.0)
+  before = board_top(tab)
+  tab.finger_move(seesaw(1, 1, 2), 20.0, -100.0)
+  tab.finger_up()
+  expect board_top(tab) < before - 50.0 and is_untouched(tab, "12 / 23")
+
+  tab.tap(seesaw(1, 1, 2))
+  expect places_shown(tab) == places_in("/ 23")
+}
+
+test "a swipe from a seesaw never picks it up, whichever way it sets off and however long it lasts" {
+  tab = open_on_phone("three", "12 / 23")
+  (x, y) = each((20.0, -40.0), (80.0, 20.0), (32.0, 20.0))
+  tab.finger_down(seesaw(1, 1, 2), 20.0, 20.0)
+  tab.finger_move(seesaw(1, 1, 2), x, y)
   wait(1s)
-  tap_at(tab, (x + 15.0, y))
-  wait(delay - 1s)
-  tap_at(tab, (x + 15.0 - distance, y))
-  expect is_untouched(tab, full_rack) == (delay < 2s and distance <= 40.0)
+  expect tab.count(css(".held")) == 0
+  slide_to_row(tab, 3)
+  tab.finger_up()
+  expect is_untouched(tab, "12 / 23")
 }
 
-test "a mouse's second click does nothing either, though the page scrolls on while it's down" {
-  set_time_limit(2m)
-  tab = open_after_go()
-  tab.resize(390, 560)
-  (x, y) = bring_to(tab, "Next failure", 250.0)
-  tab.point_at(css("body"), x, y - tab.bounding_box(css("body")).y)
+test "a finger keeps its seesaw while another comes down off the board and lifts again" {
+  tab = open_on_phone("three", "12 / 23")
+  hold(tab, seesaw(1, 1, 2))
+  tab.finger_down(css(".hint"), 20.0, 5.0, finger: 2)
+  tab.finger_up(finger: 2)
+  expect tab.count(css(".held")) == 1
+  slide_to_row(tab, 3)
+  tab.finger_up()
+  expect places_shown(tab) == places_in("/ 23 / 12")
+}
+
+test "a finger draws a seesaw, unless the browser takes over to scroll" {
+  tab = open_blank_tab()
+  tab.add_touch_screen()
+  tab.visit("/")
+  is_canceled = each(true, false)
+  tab.finger_down(peg(3, 1), 20.0, 20.0)
+  tab.finger_move(peg(3, 2), 20.0, 20.0)
+  if is_canceled { tab.cancel_touch() } else { tab.finger_up() }
+  expect tab.is_visible(seesaw(3, 1, 2)) == not is_canceled
+  expect tab.count(css(".outline")) == 0
+}
+
+test "a drag that's called off, or comes back, neither moves a seesaw nor takes it down" {
+  tab = open_tab("/")
+  tab.point_at(seesaw(1, 1, 2), 20.0, 20.0)
   tab.pointer_down()
+  tab.point_at(peg(3, 1), 20.0, 20.0)
+  if each(true, false) { tab.press("escape") } else { tab.point_at(seesaw(1, 1, 2), 20.0, 20.0) }
   tab.pointer_up()
-  wait(600ms)
-  expect holds(tab.bounding_box(seesaw(3, 7, 8)), (x, y))
+  expect shows_board(tab, [(1, 1, 2), (2, 2, 3)]) and tab.count(css(".outline")) == 0
+}
+
+test "a press that's called off before it has moved doesn't take the seesaw down" {
+  tab = open_tab("/")
+  tab.point_at(seesaw(1, 1, 2), 20.0, 20.0)
   tab.pointer_down()
-  before = board_top(tab)
-  wait(7s)
-  expect board_top(tab) < before - 100.0
+  tab.press("escape")
+  tab.point_at(peg(3, 1), 20.0, 20.0)
   tab.pointer_up()
-  expect is_untouched(tab, full_rack) and tab.count(css(".refused")) == 0
-  expect becomes_true(15s, () => tab.is_visible("Roll again")) and shows_marbles(tab, 560)
+  expect shows_board(tab, [(1, 1, 2), (2, 2, 3)])
 }
 
-test "a second tap that lands on the slider doesn't stop the roll or wind it on" {
-  set_time_limit(2m)
-  tab = open_on_phone("eight", "12 / 34")
-  tab.tap("Go")
-  tab.type("Rows rolled", "3")
-  spot = bring_to(tab, "Next failure", 455.0)
-  tap_at(tab, spot)
-  wait(800ms)
-  slider = middle_of(tab, "Rows rolled")
-  expect (slider.1 - spot.1).abs() < 40.0
-  tap_at(tab, (spot.0, slider.1))
-  wait(200ms)
-  expect tab.is_visible("Pause") and tab.value("Rows rolled").starts_with("0.")
+test "once a press is interrupted, letting go of it does nothing" {
+  set_time_limit(3m)
+  tab = open_with("three", "12 / / 23")
+  tab.point_at(each(seesaw(1, 1, 2), peg(4, 1)), 20.0, 20.0)
+  tab.pointer_down()
+  if each(false, true) { tab.point_at(peg(4, 3), 20.0, 20.0) }
+  match each(0..3) {
+    0 => tab.press("escape")
+    1 => tab.press("t")
+    // Another tab puts a different seesaw under the pointer.
+    else => tab.store(:local, "seesaws.drafts", shelf_with("three", "13"))
+  }
+
+  (places, hint) = (places_shown(tab), tab.texts(css(".hint")))
+  tab.pointer_up()
+  expect places_shown(tab) == places and tab.texts(css(".hint")) == hint
+
+  // The next press is a tap again.
+  tab.click(peg(4, 2))
+  expect tab.is_visible("Now pick another peg in row 4.")
 }
 
-test "a swipe from the same spot scrolls the page, and ends the following" {
-  set_time_limit(2m)
-  tab = open_after_go()
-  spot = bring_to(tab, "Next failure", 250.0)
-  tap_at(tab, spot)
-  wait(800ms)
-  before = board_top(tab)
-  touch_at(tab, spot)
-  tab.finger_move(css(".field"), spot.0, spot.1 - before + 150.0)
-  tab.finger_up()
-  left_at = board_top(tab)
-  expect left_at > before + 100.0
-  expect becomes_true(15s, () => tab.is_visible("Roll again"))
-  expect board_top(tab) == left_at and is_untouched(tab, full_rack)
+test "once a touch is interrupted, held or not, it neither moves a seesaw nor scrolls by itself" {
+  set_time_limit(4m)
+  board = "12 / {"/ 34 ".repeat(12)}"
+  tab = open_on_phone("jam-four", board)
+  tab.finger_down(seesaw(1, 1, 2), 20.0, 20.0)
+  stage = each(0..3)
+  if stage > 0 { wait(1s) }
+  if stage > 1 { slide_to(tab, bottom_of_sight(tab) - 5.0) }
+  interruption = each(0..4)
+  match interruption {
+    0 => tab.cancel_touch()
+    1 => tab.press("escape")
+    2 => tab.finger_down(peg(1, 4), 20.0, 10.0, finger: 2)
+    else => tab.store(:local, "seesaws.drafts", shelf_with("jam-four", "{board} / 12"))
+  }
+
+  (places, before) = (places_shown(tab), board_top(tab))
+  wait(1s)
+  expect tab.count(css(".held, .outline")) == 0 and board_top(tab) == before
+  if interruption != 0 { tab.finger_up() }
+  expect places_shown(tab) == places and tab.is_disabled("Undo")
 }
 
-test "a finger that rests on the same spot picks the seesaw up, and ends the following" {
-  set_time_limit(2m)
-  tab = open_after_go()
-  tab.resize(390, 560)
-  spot = bring_to(tab, "Next failure", 250.0)
-  tap_at(tab, spot)
-  wait(800ms)
-  before = board_top(tab)
-  touch_at(tab, spot)
-  wait(7s)
-  expect tab.count(css(".held")) == 1 and board_top(tab) == before
-  tab.finger_up()
-  expect is_untouched(tab, full_rack)
+test "a seesaw that's carried by the wheel moves to the row under the pointer" {
+  tab = open_in_window("cleaning", cluttered, 1366, 650)
+  y = press(tab, seesaw(1, 1, 4))
+  turn_wheel(tab, row_middle(tab, 7) - y)
+  expect tab.count(css(".outline:not(.blocked)")) == 1
+  tab.pointer_up()
+  expect places_shown(tab) == places_in(" / 23 / 12 / 13 / 34 / 24 / 14 23 / 12")
+  tab.click("Undo")
+  expect is_untouched(tab, cluttered)
 }
 
-test "a drag from the same spot hangs a seesaw" {
-  set_time_limit(2m)
-  tab = open_after_go(board: "13 24 57 68 / 15 26 37 48 / 12 34")
-  first = bring_to(tab, "Next failure", 250.0)
-  tap_at(tab, first)
-  wait(800ms)
-  (x, y) = middle_of(tab, peg(3, 8))
-  expect (x - first.0).hypot(y - first.1) < 40.0
-  touch_at(tab, (x, y))
-  tab.finger_move(peg(3, 6), 20.0, 10.0)
-  tab.finger_up()
-  expect places_shown(tab) == places_in("13 24 57 68 / 15 26 37 48 / 12 34 68")
+test "the wheel can't drop a seesaw where a lane is taken, or take one down by coming back" {
+  tab = open_in_window("cleaning", cluttered, 1366, 650)
+  y = press(tab, seesaw(1, 1, 4))
+  turn_wheel(tab, row_middle(tab, 3) - y)
+  comes_back = each(false, true)
+  if comes_back { turn_wheel(tab, -1000.0) }
+  tab.pointer_up()
+  expect is_untouched(tab, cluttered)
+  expect tab.is_visible("A lane can't touch two seesaws in the same row.") == not comes_back
+  tab.click(seesaw(1, 1, 4))
+  expect places_shown(tab) == places_in(cluttered)[1..]
 }
 
-test "a control that's still under the pointer takes a quick second click" {
-  set_time_limit(2m)
-  tab = open_in_window("eight", "12 /".repeat(18), 1366, 700)
-  tab.click("Go")
-  tab.click("Slow motion")
+test "however the page scrolls during a press, letting go is a drop in the row under the pointer" {
+  set_time_limit(3m)
+  tab = open_in_window("cleaning", cluttered, 1366, 650)
+  var rng = random.new(each(1, 2)), moves = 0
+  for _ in 0..12 {
+    places = places_shown(tab)
+    (from, left, right) = places[rng.below(places.size)]
+    y = press(tab, seesaw(from, left, right))
+    var has_scrolled = false
+    for _ in 0..=rng.below(2) {
+      before = board_top(tab)
+      match rng.below(4) {
+        0 => turn_wheel(tab, F64(rng.below(7) - 3))
+        1 => tab.press(if rng.below(2) == 0 { "home" } else { "end" })
+        else => turn_wheel(tab, F64(rng.below(800) - 400))
+      }
 
-  // The results keep their place in the window as the page follows the marbles.
-  for (first, second, shown) in [
-    (css("#tile-2"), css("#tile-3"), "L L L L L L H H"),
-    ("Next failure", "Next failure", "L L L L L H L H"),
-  ] {
-    tab.type("Rows rolled", "12")
-    tab.click("Play")
-    wait(3s)
-    before = board_top(tab)
-    tab.click(first)
-    wait(600ms)
-    expect board_top(tab) > before + 100.0
-    tab.click(second)
-    expect tab.texts(css(".account dd"))[0] == shown
+      wait(1s)
+      if board_top(tab) != before { has_scrolled = true }
+    }
+
+    rows = tab.bounding_boxes(css(".band"))
+    dropped =
+      ((rows.find_where(row => y < row.y + row.height) else (rows.size - 1)) + 1, left, right)
+    others = places.filter(place => place != (from, left, right))
+    tab.pointer_up()
+    if not has_scrolled {
+      expect places_shown(tab) == others
+      tab.click("Undo")
+    } else if dropped.0 != from and audit.has_room(others, dropped) {
+      expect places_shown(tab) == (others + [dropped]).sorted()
+      moves += 1
+      tab.click("Undo")
+    }
+
+    expect is_untouched(tab, cluttered)
+  }
+
+  expect moves > 0
+}
+
+test "a finger takes nothing down if the page scrolls before it lifts, wherever it was put down" {
+  set_time_limit(3m)
+  tab = open_on_phone("cleaning", cluttered)
+  start = each(seesaw(1, 1, 4), peg(2, 1), css(".hint"), "Insert a row above row 1")
+  tab.resize(390, 700)
+  for row in [3, 4, 5] {
+    tab.press("home")
+    wait(1s)
+    size = tab.bounding_box(start)
+    tab.finger_down(start, size.width / 2.0, size.height / 2.0)
+    pressed = tab.bounding_box(start)
+    tab.scroll_by(
+      css(".field"),
+      0.0,
+      row_middle(tab, row) + 12.0 - pressed.y - pressed.height / 2.0,
+    )
+    tab.finger_up()
+    expect is_untouched(tab, cluttered) and tab.count(css(".peg[aria-pressed=true]")) == 0
   }
 }
 
-const any_control = css("button, label, input")
-
-fn holds(box: BoundingBox, spot: (F64, F64)) -> Bool {
-  box.overlaps(BoundingBox { x: spot.0, y: spot.1, width: 0.1, height: 0.1 })
+// Returns how far down the window the pointer is.
+fn press(tab: BrowserTab, target: Str) -> F64 {
+  tab.hover(target)
+  tab.pointer_down()
+  button = tab.bounding_box(target)
+  button.y + button.height / 2.0
 }
 
-// All that the page says, and whether the board, a tool or a field has been given the focus.
-fn state_of(tab: BrowserTab) -> (Text, Int) {
-  (tab.screen(), tab.count(css(".bench :focus, input:focus")))
-}
-
-fn open_after_go(board: Str = full_rack) -> BrowserTab {
-  tab = open_on_phone("jam-eight", board)
-  tab.tap("Go")
-  wind_to_end(tab)
-  tab
+// The pointer stays where it is, since its button is down.
+fn turn_wheel(tab: BrowserTab, pixels: F64) {
+  tab.scroll_by(css(".field"), 0.0, pixels)
+  wait(1s)
 }
