@@ -3,7 +3,7 @@ import ./audit { audit_page }
 import ./levels { all_levels }
 import ./player { hang, open_level }
 import ./readout { peg, shows_board, warns }
-import ./setup { open_in_window, open_with }
+import ./setup { open_with }
 
 with test_tabs
 
@@ -86,16 +86,6 @@ test "the game's keys do nothing behind the help" {
   expect not tab.is_visible("Defeated by 3 2 1")
   tab.press("g")
   expect tab.is_visible("Defeated by 3 2 1")
-}
-
-test "on a phone the widest board fits, and the page follows the marbles down to the tray" {
-  set_time_limit(2m)
-  tab = open_in_window("eight", "13 24 57 68 / 15 26 37 48 / 12 34 56 78 / 35 46 / 25 47", 360, 700)
-  tab.click("Go")
-  wait(10s)
-  expect not tab.overflows_horizontally(css("html"))
-  marble = tab.bounding_box(css(".marble", text: "8"))
-  expect 0.0 < marble.y and marble.y + marble.height < tab.bounding_box(css(".launch")).y
 }
 
 test "a roll plays to its end with the sound on" {

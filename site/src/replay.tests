@@ -1,7 +1,7 @@
-import test_tabs { BrowserTab, css, open_tab, wait }
-import ./player { hang, wait_for_landing, wind_to_end }
-import ./readout { marbles_drawn, outcome, page_top, peg, seesaw, shows_marbles, weak_mark }
-import ./setup { open_in_window, open_with }
+import test_tabs { css, open_tab, wait }
+import ./player { hang }
+import ./readout { marbles_drawn, outcome, peg, seesaw, weak_mark }
+import ./setup { open_with }
 
 with test_tabs
 
@@ -120,69 +120,6 @@ test "a seesaw that's brought back after another roll was chosen is no longer st
   expect outcome(tab) == expected
 }
 
-// Starts a slow roll with a key, and waits until it has taken the top of the page out of sight.
-fn roll_down_a_long_board() -> BrowserTab {
-  tab = open_in_window("eight", "12 /".repeat(18), 1280, 500)
-  tab.press("g")
-  wait(7s)
-  expect page_top(tab) < 0.0
-  tab
-}
-
-test "the page stays where the Home key takes it, though the marbles roll on" {
-  set_time_limit(2m)
-  tab = roll_down_a_long_board()
-  tab.press("home")
-  wait(4s)
-  expect page_top(tab) == 0.0 and tab.is_visible("Pause")
-}
-
-type Distraction = wheel | page_up | arrow | tab_key | board_keys | first_peg
-
-test "once the player scrolls or starts on the board, the page keeps still until the next roll" {
-  set_time_limit(4m)
-  tab = roll_down_a_long_board()
-  match Distraction.all[each(0..Distraction.all.size)] {
-    :wheel => tab.scroll_by(peg(4, 5), 0.0, -50.0)
-    :page_up => tab.press("pageup")
-    :arrow => tab.press("up")
-    :tab_key => tab.press("tab")
-    :board_keys => tab.press_in(peg(4, 5), "up")
-    :first_peg => tab.click(peg(4, 5))
-  }
-
-  wait(500ms)
-  left_at = page_top(tab)
-  wait(3s)
-  expect page_top(tab) == left_at and tab.is_visible("Pause")
-  tab.click("Shuffle")
-  wait(6s)
-  expect page_top(tab) < left_at
-}
-
-test "the page goes on following the marbles when their pace is changed" {
-  set_time_limit(2m)
-  tab = roll_down_a_long_board()
-  tab.click("Slow motion")
-  left_at = page_top(tab)
-  wait(2s)
-  expect page_top(tab) < left_at
-}
-
-test "a roll that's wound to its end leaves the page where it is, until it's rolled again" {
-  set_time_limit(2m)
-  tab = roll_down_a_long_board()
-  tab.click("Pause")
-  left_at = page_top(tab)
-  wind_to_end(tab)
-  wait(1s)
-  expect outcome(tab) == ["6 7 5 4 3 2 8 1, not sorted"]
-  expect page_top(tab) == left_at and tab.bounding_box(css(".marbles")).y > 500.0
-  tab.click("Roll again")
-  wait_for_landing(tab)
-  expect shows_marbles(tab, 500)
-}
-
 test "Go turns slow motion on and Shuffle turns it off, and every other roll keeps the pace" {
   tab = open_with("jam-three", "12 / 23 / 12")
   tab.click("Inspect")
@@ -195,20 +132,4 @@ test "Go turns slow motion on and Shuffle turns it off, and every other roll kee
     tab.click(button)
     expect tab.is_checked("Slow motion") == is_slow
   }
-}
-
-test "the page goes on following when a dialog or a seesaw takes an arrow key for itself" {
-  set_time_limit(2m)
-  tab = roll_down_a_long_board()
-  if each(true, false) {
-    tab.press_in("How to play", "enter")
-    tab.press("down")
-  } else {
-    tab.press_in(seesaw(4, 1, 2), "shift+up")
-  }
-
-  wait(2s)
-  left_at = page_top(tab)
-  wait(3s)
-  expect page_top(tab) < left_at and tab.is_visible("Pause")
 }

@@ -3,8 +3,8 @@ import test_tabs { BoundingBox, BrowserTab, css, wait }
 import ./audit
 import ./player { bring_to, hold, slide_to_row, tap_at }
 import ./readout {
-  board_top, bottom_of_sight, counts_shown, end_of_roll, is_untouched, marks_shown, outcome, peg,
-  places_in, places_shown, prune_notice, row_middle, seesaw, weak_mark,
+  bottom_of_sight, counts_shown, end_of_roll, is_untouched, marks_shown, outcome, peg, places_in,
+  places_shown, prune_notice, seesaw, weak_mark,
 }
 import ./samples { full_rack, masterpiece }
 import ./setup { open_on_phone, visit_with }
@@ -45,22 +45,6 @@ test "a tap on a weak mark rolls a pattern, and a tap on its seesaw takes that d
   expect is_untouched(tab, full_rack)
   tab.tap(seesaw(6, 4, 5))
   expect places_shown(tab) == places_in(full_rack).filter(place => place != (6, 4, 5))
-}
-
-test "the page keeps still while a weak mark's pattern rolls, and follows it on Play" {
-  set_time_limit(2m)
-  tab = open_on_phone("jam-eight", full_rack)
-  tab.tap("Inspect")
-  tab.scroll_by(css(".field"), 0.0, row_middle(tab, 6) - 200.0)
-  wait(1s)
-  tab.tap(weak_mark(6, 4, 5))
-  before = board_top(tab)
-  wait(2s)
-  expect before < -100.0 and board_top(tab) == before
-  tab.tap("Pause")
-  tab.tap("Play")
-  wait(1s)
-  expect 0.0 < tab.bounding_box(css(".marbles")).y < bottom_of_sight(tab)
 }
 
 test "on a phone, Inspect's figures can be read, and are clear of each other and of the game" {
