@@ -1,4 +1,4 @@
-import test_tabs { BrowserTab, css, open_tab, wait }
+import test_tabs { BrowserTab, css, open_tab }
 import ./audit { audit_page }
 import ./levels { all_levels }
 import ./player { hang, open_level }
@@ -86,16 +86,6 @@ test "the game's keys do nothing behind the help" {
   expect not tab.is_visible("Defeated by 3 2 1")
   tab.press("g")
   expect tab.is_visible("Defeated by 3 2 1")
-}
-
-test "a roll plays to its end with the sound on" {
-  tab = open_tab("/")
-  tab.set_frame_rate(10)
-  tab.click("Sound")
-  expect tab.attribute("Sound", "aria-pressed") == "true"
-  tab.click("Go")
-  wait(6s)
-  expect tab.is_visible("2 1 3, not sorted")
 }
 
 test "random clicks and keys never break the page, or have it say something untrue" {

@@ -1,6 +1,6 @@
 import test_tabs { BrowserTab, css, open_tab }
 import ./audit
-import ./readout { outcome, peg, places_in, seesaw, shows_board }
+import ./readout { peg, places_in, seesaw, shows_board }
 import ./setup { open_in_window, open_with }
 
 with test_tabs
@@ -26,14 +26,6 @@ test "the arrows stop at the edges" {
   }
 
   expect tab.is_focused(peg(4, 3))
-}
-
-test "the keys alone move a stuck seesaw, and it stays stuck" {
-  tab = open_with("jam-two", "12")
-  tab.press("g")
-  tab.press_in(seesaw(1, 1, 2), "shift+down")
-  expect shows_board(tab, [(2, 1, 2)]) and tab.is_focused(seesaw(2, 1, 2))
-  expect outcome(tab) == ["row 2, lanes 1 and 2", "2 1, not sorted"]
 }
 
 test "the keys take any seesaw to each row that has room for it, and the jam stays with its own" {

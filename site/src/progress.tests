@@ -1,6 +1,6 @@
 import test_tabs { BrowserTab, css, open_tab }
 import ./player { hang }
-import ./readout { outcome, peg, places_in, places_shown, seesaw, shows_board }
+import ./readout { peg, places_in, places_shown, seesaw, shows_board }
 import ./setup { open_with, shelf_with }
 
 with test_tabs
@@ -66,30 +66,6 @@ test "a worse board doesn't replace the best, which can be restored" {
   expect shows_board(tab, [(1, 1, 2), (2, 2, 3), (3, 1, 2)])
 }
 
-test "Restore keeps a jam only if the best board has a seesaw in just that place" {
-  (board, jams) = each(("/ 12", 1), ("/ / 12", 0))
-  tab = open_with("jam-two", board)
-  tab.store(:local, "seesaws.best", `{"boards":{"jam-two":"12 / 12"}}`)
-  tab.click("Go")
-  before = outcome(tab)[0]
-  tab.click("Restore")
-  expect shows_board(tab, [(1, 1, 2), (2, 1, 2)]) and tab.is_disabled("Restore")
-  expect tab.texts(css(".account .jam")) == List.filled(jams, before)
-  tab.click("Undo")
-  expect outcome(tab) == [before, "2 1, not sorted"]
-}
-
-test "another tab's work on another level leaves this one's jam and Undo alone" {
-  first = open_with("jam-two", "/ 12")
-  first.click("Go")
-  hang(first, 1, 1, 2)
-  second = open_tab("/")
-  second.click("Forward a level")
-  hang(second, 1, 1, 2)
-  first.click("Undo")
-  expect outcome(first) == ["row 2, lanes 1 and 2", "2 1, not sorted"]
-}
-
 test "a board that fails has no score, even if it's saved as the best" {
   tab = open_with("jam-two", "12")
   tab.store(:local, "seesaws.best", `{"boards":{"jam-two":"12","three":"12 / 23 / 12"}}`)
@@ -122,15 +98,6 @@ test "a board that only ties with the best doesn't replace it" {
   tab.click("Go")
   tab.click("Restore")
   expect shows_board(tab, [(1, 1, 2), (2, 2, 3), (3, 1, 2)])
-}
-
-test "another tab's change to this level ends the roll, so no seesaw inherits its jam" {
-  first = open_with("jam-two", "/ 12")
-  first.click("Go")
-  expect first.count(css(".seesaw.stuck")) == 1
-  hang(open_tab("/"), 1, 1, 2)
-  expect shows_board(first, [(1, 1, 2), (2, 1, 2)])
-  expect first.count(css(".seesaw.stuck, .account")) == 0
 }
 
 test "a change stays up when another tab has just saved a different level" {

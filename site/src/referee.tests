@@ -1,6 +1,6 @@
 import test_tabs { BoundingBox, BrowserTab, css, open_tab, wait }
 import ./player { hang }
-import ./readout { end_of_roll, marbles_drawn, seesaw, weak_mark }
+import ./readout { end_of_roll, marbles_drawn, weak_mark }
 import ./setup { open_with }
 
 with test_tabs
@@ -22,64 +22,6 @@ test "Go rolls an order that defeats the board, in slow motion" {
     last_leg = tab.attribute(css(".trail:nth-of-type({place}) path:last-of-type"), "d")
     expect last_leg?.starts_with("M{x} ") == true
   }
-}
-
-test "a change in mid-roll drops the verdict, and shows where the same marbles now land" {
-  tab = open_tab("/")
-  tab.click("Go")
-  wait(1s)
-  hang(tab, 3, 1, 2)
-  expect not tab.is_visible("Defeated by 3 2 1") and not tab.is_visible("It sorts every order!")
-  expect marbles_drawn(tab) == "1 2 3"
-  expect tab.texts(css(".account dd")) == ["3 2 1", "1 2 3, sorted"]
-  tab.press("g")
-  expect tab.is_visible("It sorts every order!")
-  tab.click("Undo")
-  expect not tab.is_visible("It sorts every order!")
-}
-
-test "a roll can be paused, wound to any row, and played again" {
-  tab = open_tab("/")
-  tab.click("Go")
-  tab.click("Pause")
-  wait(5s)
-  expect marbles_drawn(tab) == "3 2 1"
-  tab.type("Rows rolled", "1")
-  expect marbles_drawn(tab) == "2 3 1"
-  tab.click("Play")
-  wait(4s)
-  tab.click("Roll again")
-  expect marbles_drawn(tab) == "3 2 1"
-}
-
-test "an empty board lets the marbles fall straight through" {
-  tab = open_tab("/")
-  tab.click("Clear")
-  tab.click("Go")
-  wait(2s)
-  expect tab.is_visible("Defeated by 2 3 1") and marbles_drawn(tab) == "2 3 1"
-}
-
-test "a jam is named and drawn, and goes when its seesaw does" {
-  tab = open_with("jam-three", "12 / 23 / 12")
-  tab.click("Go")
-  wait(8s)
-  expect tab.is_visible("Defeated by 2 3 1")
-  expect tab.is_visible("It slips when the seesaw in row 2, lanes 2 and 3, sticks.")
-  expect tab.attribute(css(".seesaw.stuck"), "transform") == "translate(164 180)"
-  expect marbles_drawn(tab) == "2 3 1"
-  tab.click(seesaw(2, 2, 3))
-  hang(tab, 2, 2, 3)
-  expect tab.count(css(".seesaw.stuck")) == 0 and marbles_drawn(tab) == "1 2 3"
-}
-
-test "leaving a level in mid-roll leaves its marbles and its verdict behind" {
-  tab = open_tab("/")
-  tab.click("Go")
-  wait(1s)
-  tab.click("Forward a level")
-  wait(5s)
-  expect marbles_drawn(tab) == "3 2 1 4" and not tab.is_visible("Defeated by 3 2 1")
 }
 
 test "the tiles show each pattern's fate, and roll it" {

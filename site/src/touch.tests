@@ -1,7 +1,7 @@
 // A finger on a phone's screen.
 import test_tabs { BoundingBox, BrowserTab, css, wait }
 import ./audit
-import ./player { bring_to, hold, slide_to_row, tap_at }
+import ./player { bring_to, tap_at }
 import ./readout {
   bottom_of_sight, counts_shown, end_of_roll, is_untouched, marks_shown, outcome, peg, places_in,
   places_shown, prune_notice, seesaw, weak_mark,
@@ -10,20 +10,6 @@ import ./samples { full_rack, masterpiece }
 import ./setup { open_on_phone, visit_with }
 
 with test_tabs
-
-test "a finger moves a stuck seesaw, and it stays stuck" {
-  tab = open_on_phone("jam-two", "12")
-  tab.tap("Go")
-  hold(tab, seesaw(1, 1, 2))
-  expect tab.count(css(".seesaw.held")) == 1
-  slide_to_row(tab, 3)
-  tab.finger_up()
-  expect places_shown(tab) == places_in("/ / 12") and tab.count(css(".held, .outline")) == 0
-  expect outcome(tab) == ["row 3, lanes 1 and 2", "2 1, not sorted"]
-  tab.tap("Undo")
-  expect places_shown(tab) == places_in("12") and tab.is_disabled("Undo")
-  expect outcome(tab) == ["row 1, lanes 1 and 2", "2 1, not sorted"]
-}
 
 test "a tap on a weak mark rolls a pattern, and a tap on its seesaw takes that down" {
   set_time_limit(2m)

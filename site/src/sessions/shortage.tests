@@ -3,11 +3,11 @@
 import json
 import random
 import test_tabs { BrowserTab, css }
-import ./audit { stars_and_points }
-import ./levels { all_levels }
-import ./player { open_level }
-import ./readout { Place, places_in, places_shown, warns }
-import ./setup { open_two_tabs }
+import ../audit { stars_and_points }
+import ../levels { all_levels }
+import ../player { open_level }
+import ../readout { Place, places_in, places_shown, warns }
+import ../setup { open_two_tabs }
 
 with test_tabs
 

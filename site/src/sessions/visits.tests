@@ -2,11 +2,11 @@
 // starts with the same board, so a verdict or a score from the wrong one would seem to fit.
 import random
 import test_tabs { BrowserTab, css }
-import ./audit { audit_page, stars_and_points }
-import ./levels { Level, all_levels }
-import ./player { open_level }
-import ./readout { Place, places_in, places_shown, seesaw }
-import ./setup { open_two_tabs }
+import ../audit { audit_page, stars_and_points }
+import ../levels { Level, all_levels }
+import ../player { open_level }
+import ../readout { Place, places_in, places_shown, seesaw }
+import ../setup { open_two_tabs }
 
 with test_tabs
 
@@ -58,7 +58,7 @@ test "a verdict lasts until its board or its level changes, and each level keeps
   expect seen.has(:passed) and seen.has(:defeated)
 }
 
-// jams.tests checks what each change does, so here the changed board is read off the page.
+// changes.tests checks what each change does, so here the changed board is read off the page.
 fn Kept.work(edit self, tab: BrowserTab, step: Step, pick: Int) {
   match step {
     :go => {
