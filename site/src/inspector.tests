@@ -1,12 +1,12 @@
-import test_tabs { BrowserTab, css, open_tab }
+import test_tabs { BoundingBox, BrowserTab, css, open_tab }
 import ./audit
 import ./player { hang, open_level, wind_to_end }
 import ./readout {
-  counts_shown, marks_shown, note_on, outcome, peg, places_in, previews_shown, prune_notice, seesaw,
-  shows_board, weak_mark,
+  counts_shown, end_of_roll, is_untouched, marks_shown, note_on, outcome, peg, places_in,
+  places_shown, previews_shown, seesaw, shows_board, weak_mark,
 }
-import ./samples { cluttered }
-import ./setup { open_inspecting, open_with, shelf_with }
+import ./samples { cluttered, full_rack }
+import ./setup { open_inspecting, open_on_phone, open_with, visit_with }
 
 with test_tabs
 
@@ -243,108 +243,61 @@ test "the help explains Inspect with an example, and lists its key" {
   expect tab.has_text(css(".shortcuts"), "Inspect")
 }
 
-fn has_board(tab: BrowserTab, board: Str) -> Bool { shows_board(tab, places_in(board)) }
+test "a tap on a weak mark rolls a pattern, and a tap on its seesaw takes that down" {
+  set_time_limit(2m)
+  tab = open_on_phone("eight", full_rack)
+  tab.tap("Inspect")
+  expect counts_shown(tab) == "256 81 36 20 15 12 9" and tab.count(css(".mark")) == 0
 
-test "Prune takes down an idle seesaw, as one change that's saved" {
-  tab = open_inspecting("three", "12 / 23 / 13")
-  expect prune_notice(tab) == ""
-  tab.click("Prune")
-  expect has_board(tab, "12 / 23") and counts_shown(tab) == "8 6 5"
-  expect prune_notice(tab) == "Pruned 1 seesaw." and tab.is_disabled("Prune")
-  tab.press("p")
-  expect prune_notice(tab) == "Pruned 1 seesaw."
-  tab.click("Undo")
-  expect has_board(tab, "12 / 23 / 13") and prune_notice(tab) == "" and tab.is_disabled("Undo")
-  tab.click("Redo")
-  expect has_board(tab, "12 / 23") and prune_notice(tab) == ""
-  tab.reload()
-  expect has_board(tab, "12 / 23")
-}
-
-test "Prune drops the verdict, leaves empty rows, and wins nothing without Go" {
-  tab = open_inspecting("four", "12 34 / 14 / 13 24 / 23 / 13")
-  expect marks_shown(tab) == ["-", "-", "spare", "-", "-", "-", "idle"]
-  tab.click("Go")
-  expect tab.is_visible("940 points") and tab.texts(css(".total")) == ["1 / 51 stars"]
-  tab.click("Prune")
-  expect has_board(tab, "12 34 / / 13 24 / 23") and counts_shown(tab) == "16 9 9 6 5"
-  expect prune_notice(tab) == "Pruned 2 seesaws." and audit.audit_page(tab) == :no_verdict
-  expect tab.texts(css(".total")) == ["1 / 51 stars"]
-  tab.click("Go")
-  expect tab.is_visible("980 points")
-  tab.click("Tidy")
-  tab.click("Go")
-  expect tab.is_visible("1,000 points") and tab.texts(css(".total")) == ["3 / 51 stars"]
-}
-
-test "P prunes only while Inspect is on, and one Undo brings back all that it took" {
-  board = "13 / 14 23 / 12 34 / 23 / 12 34 / 13 24 / 23"
-  tab = open_with("jam-four", board)
-  tab.press("p")
-  expect not tab.is_visible("Prune") and has_board(tab, board) and tab.is_disabled("Undo")
-  tab.click("Inspect")
-  tab.press("p")
-  expect tab.is_visible("Prune") and has_board(tab, " / 14 23 / 12 34 / 23 / 12 34 / / 23")
-  expect prune_notice(tab) == "Pruned 3 seesaws."
-  tab.click("Undo")
-  expect has_board(tab, board) and tab.is_disabled("Undo")
-}
-
-test "a roll carries on after Prune, with its jam" {
-  tab = open_inspecting("jam-three", "12 / 12 / 12 / 23 / 12")
-  expect marks_shown(tab) == ["-", "-", "idle", "weak 3", "weak 1"]
-  tab.click(weak_mark(4, 2, 3))
-  tab.click("Prune")
-  expect has_board(tab, "12 / 12 / / 23 / 12")
-    and marks_shown(tab) == ["-", "-", "weak 3", "weak 1"]
-  expect tab.texts(css(".account dd")) == ["L H L", "row 4, lanes 2 and 3", "L H L, not sorted"]
-}
-
-test "a stuck seesaw can be pruned, and Undo brings it back stuck" {
-  tab = open_inspecting("jam-three", " / / 12 / 23")
-  expect tab.is_disabled("Prune")
-  tab.click(weak_mark(3, 1, 2))
-  expect landed(tab)[..2] == ["H L L", "row 3, lanes 1 and 2"]
-  for row in [1, 2] { hang(tab, row, 1, 2) }
-  expect marks_shown(tab)[2] == "idle"
-  tab.click("Prune")
-  expect has_board(tab, "12 / 12 / / 23") and outcome(tab) == ["L L H, sorted"]
-  tab.click("Undo")
-  expect outcome(tab) == ["row 3, lanes 1 and 2", "L L H, sorted"]
-}
-
-test "Prune's notice outlasts a hunt, a refusal and a peg's being chosen" {
-  tab = open_inspecting("three", "12 / 23 / 13")
-  tab.click("Prune")
-  for button in ["Go", "Shuffle", peg(3, 1)] { tab.click(button) }
-  tab.press_in(seesaw(1, 1, 2), "shift+up")
-  expect tab.count(css(".refused")) == 1 and prune_notice(tab) == "Pruned 1 seesaw."
-}
-
-test "Prune's notice goes for good with a change, another level or the switch" {
-  tab = open_inspecting("three", "12 / 23 / 13")
-  tab.click("Prune")
-  match each(0..4) {
-    0 => hang(tab, 3, 1, 2)
-    1 => hang(open_tab("/"), 3, 1, 2)
-    2 => for button in ["Forward a level", "Back a level"] { tab.click(button) }
-    else => for _ in 0..2 { tab.press("i") }
+  visit_with(tab, "jam-eight", full_rack)
+  tab.tap("Inspect")
+  expect counts_shown(tab) == "256|256 81|189 36|108 20|68 15|48 12|37 9|27"
+  expect marks_shown(tab)
+    == audit.labels("8 8 8 8 18 18 18 18 15 39 39 15 48 48 10 10 12 48 12")
+      .map(count => "weak {count}")
+  for (row, left, right) in places_in(full_rack) {
+    tab.tap(weak_mark(row, left, right))
+    expect outcome(tab)[0] == audit.place_name((row, left, right))
   }
 
-  expect prune_notice(tab) == ""
+  expect is_untouched(tab, full_rack)
+  tab.tap(seesaw(6, 4, 5))
+  expect places_shown(tab) == places_in(full_rack).filter(place => place != (6, 4, 5))
 }
 
-test "a Prune that gives way to another tab's change doesn't say that it pruned" {
-  tab = open_inspecting("three", "12 / 23 / 13")
-  tab.store(:local, "seesaws.drafts", shelf_with("three", "13 / 13"), is_heard: false)
-  tab.click("Prune")
-  expect has_board(tab, "13 / 13") and prune_notice(tab) == ""
-  expect tab.texts(css(".hint")) == ["Another tab has just changed this board."]
-}
+test "on a phone, Inspect's figures can be read, and are clear of each other and of the game" {
+  set_time_limit(3m)
 
-test "the help mentions Prune and lists its key, even with Inspect off" {
-  tab = open_tab("/")
-  tab.click("How to play")
-  expect tab.count(css("dialog p"), showing: "Prune, in Inspect's summary") == 1
-  expect tab.texts(css(".shortcuts"))[0].contains(" Prune P ")
+  // The last has 20 rows, so its goal is just above the landed marbles.
+  (board, row) = each((full_rack, 4), ("18 23 / 67", 2), ("/".repeat(18) + "12 78 / 34", 20))
+  tab = open_on_phone("jam-eight", board)
+  tab.resize(each(360, 390), 800)
+  tab.tap("Inspect")
+  tab.tap("Go")
+  tab.type("Rows rolled", each("0", end_of_roll(tab)))
+  tab.tap(peg(row, 1))
+  expect tab.count(css(".preview")) > 0 and not tab.overflows_horizontally(css("html"))
+
+  field = tab.bounding_box(css(".field"))
+  figures =
+    tab.bounding_boxes(css(".count > .backing, .goal rect, .preview > .backing, .mark rect"))
+  pieces = tab.bounding_boxes(css(".marble, .grip"))
+  for at, figure in figures {
+    expect field.x <= figure.x and figure.x + figure.width <= field.x + field.width
+    expect not (figures[..at] + pieces).any(other => other.overlaps(figure))
+  }
+
+  for text in tab.bounding_boxes(css(".count text, .preview text, .mark text")) {
+    expect text.height >= 11.0
+    expect figures.any(
+      box => box.overlaps(text) and box.x <= text.x and text.x + text.width <= box.x + box.width
+    )
+  }
+
+  // A mark's button may touch its seesaw's, to within the browser's rounding.
+  buttons = tab.bounding_boxes(css(".grip, .peg"))
+  for pick in if board == full_rack { tab.bounding_boxes(css(".pick")) } else { [] } {
+    inside = BoundingBox { ..pick, y: pick.y + 0.1, height: pick.height - 0.2 }
+    expect not buttons.any(button => button.overlaps(inside))
+  }
 }
