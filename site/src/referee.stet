@@ -1,8 +1,8 @@
 // What happens when the player presses Go.
+import ./best_boards { Record }
 import ./board { Seesaw }
 import ./hunt { Trial }
 import ./patterns { pattern }
-import ./progress { Record }
 import ./replay
 import ./workshop
 
@@ -18,7 +18,7 @@ pub fn go() {
   }
 
   if @earned_score is some(earned) {
-    progress.keep_if_best(workshop.level, Record { board: found.board, score: earned })
+    best_boards.keep_if_best(workshop.level, Record { board: found.board, score: earned })
     workshop.save()
   }
 }

@@ -1,7 +1,10 @@
 // The level that's open, the board that's being built for it, and the verdict on that board.
+import storage
 import extra/undo
 import ./attempt { Attempt }
+import ./best_boards
 import ./board { Board, Row, Seesaw, max_rows }
+import ./drafts
 import ./hands
 import ./hunt { Report }
 import ./inspector
@@ -17,7 +20,7 @@ import ./wording { clash_notice }
 
 const no_room = "A lane can't touch two seesaws in the same row."
 
-pub var attempt = resumed(all_levels[progress.last_level_index()])
+pub var attempt = resumed(progress.last_level())
 pub var history = undo.History<Board>.new()
 
 // Why the latest change was refused, or gave way to another tab's, if it did.
@@ -31,25 +34,13 @@ pub live par = cost_of(@level.par_board())
 pub live layout = Layout(@board, max(@par.rows, 4), has_notes: inspector.is_on)
 pub live is_tidy = tidied(@board) == @board
 
+live other_tabs = storage.watch("seesaws.", on.outside_change: hear_other_tab())
+
 pub fn open_level(index: Int) {
   if index == @level_index { return }
   load_draft(all_levels[index])
-  progress.save_level(@level)
-}
-
-// Another tab has saved a board, which may be this level's.
-pub fn catch_up() {
-  if not progress.draft(@level).looks_like(@board) { load_draft(@level) }
-}
-
-fn resumed(chosen: Level) -> Attempt { Attempt(chosen, progress.draft(chosen)) }
-
-fn load_draft(chosen: Level) {
-  replay.reset()
-  @attempt = resumed(chosen)
-  @history.clear()
-  forget_old_board()
   report_clashes()
+  progress.save_level(@level)
 }
 
 pub fn hang(seesaw: Seesaw) {
@@ -121,21 +112,41 @@ pub fn judge() -> Report { @attempt.judge() }
 pub fn dismiss_refusal() { @refusal = none }
 
 fn put_on_bench(changed: Board) {
-  progress.change_draft(@level, @board, changed)
+  drafts.change(@level, @board, changed)
   @attempt.change_board(changed)
   forget_old_board()
   save()
 }
 
-// Saving may find that another tab has got there first.
+// Saving may find that another tab has got there first, and then its board takes this one's place.
 pub fn save() {
   progress.save()
-  catch_up()
+  if is_outdated() { load_draft(@level) }
   report_clashes()
 }
 
+// A clash on another level isn't reported yet, unless there's news for this one too.
+fn hear_other_tab() {
+  drafts.reread_and_drop_saved()
+  best_boards.reread_and_drop_matched()
+  if not is_outdated() { return }
+  load_draft(@level)
+  report_clashes()
+}
+
+fn is_outdated() -> Bool { not drafts.board_for(@level).looks_like(@board) }
+
+fn load_draft(chosen: Level) {
+  replay.reset()
+  @attempt = resumed(chosen)
+  @history.clear()
+  forget_old_board()
+}
+
+fn resumed(chosen: Level) -> Attempt { Attempt(chosen, drafts.board_for(chosen)) }
+
 fn report_clashes() {
-  lost = progress.drop_overtaken()
+  lost = drafts.drop_overtaken()
   if not lost.is_empty() { @refusal = clash_notice(lost, @level) }
 }
 

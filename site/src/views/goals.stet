@@ -1,6 +1,6 @@
 // The level's three stars, how near the board is to each, and the best board so far.
 import icons { Icon }
-import ../progress
+import ../best_boards
 import ../referee
 import ../score { cost_of, stars_per_level }
 import ../workshop
@@ -18,7 +18,7 @@ pub view Goals() {
         <Gauge noun="rows" used={cost.rows} par={par.rows}/>
       </Goal>
     </ul>
-    if progress.records[workshop.level_index] is some(best) {
+    if best_boards.records[workshop.level_index] is some(best) {
       <div class="best">
         <span class="points">"Best: {best.score.points().with_commas()}"</span>
         <Stars count={best.score.stars()}/>

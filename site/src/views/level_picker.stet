@@ -1,5 +1,6 @@
+import ../best_boards
+import ../drafts
 import ../levels { Level, all_levels }
-import ../progress
 import ../workshop
 import ./diagram { Diagram }
 import ./goals { Stars }
@@ -29,11 +30,15 @@ pub view LevelPicker(on.close) {
 }
 
 view LevelCard(index: Int, level: Level, on.choose) {
-  record = progress.records[index]
+  record = best_boards.records[index]
   is_open = index == workshop.level_index
 
   <button class="plain level" aria-current={is_open} autofocus={is_open} on.click={on.choose()}>
-    <Diagram class="thumbnail" board={record?.board else progress.draft(level)} aria-hidden="true"/>
+    <Diagram
+      class="thumbnail"
+      board={record?.board else drafts.board_for(level)}
+      aria-hidden="true"
+    />
     <span class="name">"{index + 1}. {level.title}"</span>
     <span class="standing">
       <Stars count={record?.score.stars() else 0}/>

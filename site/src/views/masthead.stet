@@ -1,6 +1,6 @@
 import icons { Icon }
+import ../best_boards
 import ../levels { all_levels }
-import ../progress
 import ../score { stars_per_level }
 import ../sound
 import ./help { Help }
@@ -14,7 +14,7 @@ pub view Masthead() {
     <h1>"Seesaws " <em>"that sort"</em> " Marbles"</h1>
     <span class="total">
       <Icon name={icons.star} class="gold"/>
-      "{progress.total_stars} / {all_levels.size * stars_per_level}"
+      "{best_boards.total_stars} / {all_levels.size * stars_per_level}"
       <span class="sr-only">" stars"</span>
     </span>
     <button class="ghost" on.click={@shows_levels = true}>
