@@ -38,7 +38,7 @@ pub live ghost: Seesaw? = match @drag {
 }
 
 pub fn tap_peg(peg: Peg) {
-  workshop.dismiss_refusal()
+  workshop.dismiss_notice()
   if @anchor is some(anchor) and anchor.row == peg.row {
     finish_seesaw(anchor, peg.lane)
   } else {

@@ -23,8 +23,8 @@ const no_room = "A lane can't touch two seesaws in the same row."
 pub var attempt = resumed(progress.last_level())
 pub var history = undo.History<Board>.new()
 
-// Why the latest change was refused, or gave way to another tab's, if it did.
-pub var refusal: Text? = none
+// What's said above the board: why a change was refused, or which boards gave way to another tab's.
+pub var notice: Text? = none
 
 pub live level = @attempt.level
 pub live board = @attempt.board
@@ -46,11 +46,11 @@ pub fn open_level(index: Int) {
 pub fn hang(seesaw: Seesaw) {
   var changed = copy @board
   if not @level.can_reach(seesaw) {
-    @refusal = "The planks on this level don't reach that far."
+    @notice = "The planks on this level don't reach that far."
   } else if changed.hang(seesaw) {
     replace_board(changed)
   } else {
-    @refusal = no_room
+    @notice = no_room
   }
 }
 
@@ -63,14 +63,14 @@ pub fn take_down(seesaw: Seesaw) {
 pub fn move_seesaw(seesaw: Seesaw, row: Row) {
   match with_seesaw_moved(@board, seesaw, row) {
     some(changed) => replace_board(changed)
-    none => @refusal = no_room
+    none => @notice = no_room
   }
 }
 
 // Returns the row that the seesaw ends up in.
 pub fn nudge_seesaw(seesaw: Seesaw, direction: Direction) -> Row {
   row = next_free_row(@board, seesaw, direction) else {
-    @refusal = "There's no room for this seesaw any further that way."
+    @notice = "There's no room for this seesaw any further that way."
     return seesaw.row
   }
 
@@ -81,7 +81,7 @@ pub fn nudge_seesaw(seesaw: Seesaw, direction: Direction) -> Row {
 pub fn open_row(row: Row) {
   match with_row_opened(@board, row) {
     some(changed) => replace_board(changed)
-    none => @refusal = "A board can't be longer than {max_rows} rows."
+    none => @notice = "A board can't be longer than {max_rows} rows."
   }
 }
 
@@ -109,7 +109,7 @@ pub fn redo_change() {
 
 pub fn judge() -> Report { @attempt.judge() }
 
-pub fn dismiss_refusal() { @refusal = none }
+pub fn dismiss_notice() { @notice = none }
 
 fn put_on_bench(changed: Board) {
   drafts.change(@level, @board, changed)
@@ -147,11 +147,11 @@ fn resumed(chosen: Level) -> Attempt { Attempt(chosen, drafts.board_for(chosen))
 
 fn report_clashes() {
   lost = drafts.drop_overtaken()
-  if not lost.is_empty() { @refusal = clash_notice(lost, @level) }
+  if not lost.is_empty() { @notice = clash_notice(lost, @level) }
 }
 
 fn forget_old_board() {
-  @refusal = none
+  @notice = none
   hands.let_go()
   inspector.forget_pruning()
   replay.follow_change()

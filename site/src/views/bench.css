@@ -17,5 +17,5 @@
   white-space: nowrap;
 }
 
-/* A refusal stays in sight, even far down a long board. */
+/* A refusal, or news of another tab's change, stays in sight even far down a long board. */
 .refused { position: sticky; top: 0.5rem; z-index: 2; background: #b02c22; color: white; }

@@ -23,9 +23,9 @@ pub view Bench() {
         {Command.inspect.label}
       </label>
     </div>
-    <p class="hint" class.refused={workshop.refusal is not none} role="status">
-      if workshop.refusal is some(refusal) {
-        {refusal}
+    <p class="hint" class.refused={workshop.notice is not none} role="status">
+      if workshop.notice is some(notice) {
+        {notice}
       } else if hands.anchor is some(anchor) {
         "Now pick another peg in row {anchor.row + 1}."
       } else {
