@@ -2,7 +2,7 @@ import test_tabs { BrowserTab, css, open_tab }
 import ./audit { audit_page }
 import ./levels { all_levels }
 import ./player { hang, open_level }
-import ./readout { peg, shows_board, warns }
+import ./readout { shows_board }
 import ./setup { open_with }
 
 with test_tabs
@@ -11,16 +11,6 @@ test "the first level opens with three lanes and two seesaws" {
   tab = open_tab("/")
   expect tab.is_visible("One Short")
   expect tab.count(css(".groove")) == 3 and tab.count(css(".seesaw")) == 2
-}
-
-test "a saved level that doesn't exist gives the first, with no warning" {
-  tab = open_with("nonesuch", "")
-  expect tab.is_visible("One Short") and shows_board(tab, [(1, 1, 2), (2, 2, 3)])
-  expect not warns(tab) and tab.is_disabled("Back a level")
-  expect tab.count(css(".peg")) == 6 and tab.texts(css(".tags li")) == ["3 marbles"]
-  for row in [3, 4] {
-    for lane in 1..=3 { expect tab.is_visible(peg(row, lane)) }
-  }
 }
 
 test "a level's tags give its marbles, its reach and its jams" {

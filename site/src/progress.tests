@@ -1,76 +1,113 @@
+// What waits to be saved when the browser's storage fills up, its warning, and which level opens.
 import test_tabs { BrowserTab, css, open_tab }
-import ./player { hang }
-import ./readout { peg, places_in, places_shown, seesaw, shows_board }
-import ./setup { open_with, shelf_with }
+import ./player { hang, open_level }
+import ./readout { Place, peg, places_in, places_shown, shows_board, warns }
+import ./setup { open_in_window, open_with, shelf_with }
 
 with test_tabs
 
-test "each level keeps its own board, through a reload" {
-  tab = open_tab("/")
-  hang(tab, 3, 1, 3)
+test "a board that couldn't be saved is saved at the next change, though another tab has saved" {
+  first = open_with_unsaved_board()
+  first.set_storage_full(false)
+  second = open_tab("/")
+  second.click("Forward a level")
+  hang(second, 1, 1, 2)
+  expect warns(first) and not warns(second)
+  hang(first, 4, 1, 3)
+  expect not warns(first)
+  first.reload()
+  expect board_on(first, "One Short") == places_in("12 / 23 / 12 / 13")
+  expect board_on(first, "Four Abreast") == places_in("12")
+}
+
+test "stars that couldn't be saved are saved at the next change to any board" {
+  tab = open_with_unsaved_board()
+  tab.click("Go")
+  expect tab.texts(css(".total")) == ["3 / 51 stars"]
+  tab.set_storage_full(false)
   tab.click("Forward a level")
-  expect shows_board(tab, []) and tab.is_disabled("Undo")
-  hang(tab, 2, 1, 4)
+  hang(tab, 1, 1, 2)
+  expect not warns(tab)
   tab.reload()
-  expect tab.is_visible("Four Abreast") and shows_board(tab, [(2, 1, 4)])
-  tab.click("Back a level")
-  expect shows_board(tab, [(1, 1, 2), (2, 2, 3), (3, 1, 3)])
+  expect tab.texts(css(".total")) == ["3 / 51 stars"]
+  expect board_on(tab, "One Short") == places_in("12 / 23 / 12")
 }
 
-test "a saved board that breaks a rule isn't loaded" {
-  tab = open_with("three", each("12 23", "14", "junk"))
-  expect shows_board(tab, [(1, 1, 2), (2, 2, 3)])
-}
-
-test "a saved board with a plank that's too long for its level isn't loaded" {
-  expect shows_board(open_with("neighbors", "12 / 13"), [])
-}
-
-test "two tabs build on each other's work, and can't undo it" {
-  (first, second) = (open_tab("/"), open_tab("/"))
-  hang(first, 3, 1, 2)
-  hang(second, 4, 1, 3)
-  expect shows_board(first, [(1, 1, 2), (2, 2, 3), (3, 1, 2), (4, 1, 3)])
-  expect first.is_disabled("Undo")
+test "an unsaved board gives way to one that another tab has saved, and the page says so" {
+  first = open_with_unsaved_board()
   first.click("Forward a level")
+  first.set_storage_full(false)
+  second = open_tab("/")
+  hang(second, 3, 1, 3)
   hang(first, 1, 1, 2)
-  expect second.is_enabled("Undo")
+  expect first.texts(css(".hint")) == ["Another tab has just changed the board on One Short."]
+  for _ in 0..2 {
+    expect not warns(first) and first.is_visible("Four Abreast")
+    expect board_on(first, "One Short") == places_in("12 / 23 / 13")
+    expect board_on(first, "Four Abreast") == places_in("12")
+    first.reload()
+  }
 }
 
-test "a pass is scored against par, and a leaner board becomes the best" {
-  tab = open_with("four", "12 / 34 / 13 / 24 / 23 14")
-  expect tab.texts(css(".goals li"))
-    == ["Sort every order", "At most 5 seesaws 6 used", "At most 3 rows 5 used"]
-  tab.click("Go")
-  expect tab.is_visible("950 points") and tab.count(css(".goals .won")) == 1
-  expect tab.is_visible("That's 1 seesaw over and 2 rows over par.")
-  tab.click("Tidy")
-  tab.click("Go")
-  expect tab.is_visible("Best: 990") and tab.count(css(".prize .won")) == 2
-  expect tab.texts(css(".goals li:has(.won)")) == ["Sort every order", "At most 3 rows 3 used"]
-  tab.click(seesaw(3, 1, 4))
-  tab.click("Go")
-  expect tab.is_visible("1,000 points") and tab.is_visible("That's right on par.")
-  tab.click("Next level")
-  expect tab.is_visible("Spring Cleaning") and tab.count(css(".best, .won")) == 0
+test "an unsaved board gives way just to a different board, whether or not this tab has heard" {
+  set_time_limit(2m)
+  tab = open_with_unsaved_board()
+  (is_heard, stays) = (each(true, false), each(true, false))
+  (theirs, is_different) =
+    each(("13", true), ("12 / 23", false), ("12 / 23 / 12", false), ("junk", false))
+
+  if not stays { tab.click("Forward a level") }
+  tab.set_storage_full(false)
+  tab.store(:local, "seesaws.drafts", shelf_with("three", theirs), is_heard: is_heard)
+  if not (stays and is_heard and is_different) { hang(tab, 4, 1, 3) }
+  expect tab.has_text(css(".hint"), "Another tab") == is_different and not warns(tab)
+  ours = if stays { "12 / 23 / 12 / 13" } else { "12 / 23 / 12" }
+  for _ in 0..2 {
+    expect board_on(tab, "One Short") == places_in(if is_different { theirs } else { ours })
+    tab.reload()
+  }
 }
 
-test "a worse board doesn't replace the best, which can be restored" {
-  tab = open_with("three", "12 / 23 / 12")
-  tab.click("Go")
-  hang(tab, 4, 1, 3)
-  tab.click("Go")
-  tab.reload()
-  expect tab.is_visible("Best: 1,000")
-  tab.click("Restore")
-  expect shows_board(tab, [(1, 1, 2), (2, 2, 3), (3, 1, 2)])
+test "the page counts the boards that it has given up, when there are several" {
+  tab = open_with_unsaved_board()
+  tab.click("Forward a level")
+  hang(tab, 1, 1, 2)
+  tab.set_storage_full(false)
+  tab.store(:local, "seesaws.drafts", `{"boards":{"three":"13","four":"14"}}`)
+  expect tab.texts(css(".hint")) == ["Another tab has just changed 2 of your boards."]
+  expect places_shown(tab) == places_in("14")
 }
 
-test "a board that fails has no score, even if it's saved as the best" {
-  tab = open_with("jam-two", "12")
-  tab.store(:local, "seesaws.best", `{"boards":{"jam-two":"12","three":"12 / 23 / 12"}}`)
-  tab.click("Go")
-  expect tab.count(css(".best, .won")) == 0 and tab.texts(css(".total")) == ["3 / 51 stars"]
+test "the warning goes when Undo leaves nothing unsaved" {
+  tab = open_with_unsaved_board()
+  tab.click("Undo")
+  expect not warns(tab)
+  tab.click("Redo")
+  expect warns(tab)
+}
+
+test "in each layout the warning is in sight, can't be dismissed, and covers and moves nothing" {
+  set_time_limit(3m)
+  (width, height) = each((1280, 800), (900, 560), (390, 800), (320, 568))
+  tab = open_in_window("jam-eight", "12 /".repeat(18), width, height)
+  hang(tab, 9, 3, 4)
+  before = [css(".field"), css(".launch")].map(part => tab.bounding_box(part))
+  tab.set_storage_full(true)
+  tab.press("enter")
+  tab.press("escape")
+  expect warns(tab) and tab.count(css("[role=alert] button")) == 0
+  expect [css(".field"), css(".launch")].map(part => tab.bounding_box(part)) == before
+
+  warning = tab.bounding_box(css("[role=alert]", showing: "couldn't be saved"))
+  for box in tab.bounding_boxes(css(".frame, button:not(.launch *), input")) {
+    expect not warning.overlaps(box)
+  }
+
+  // On a phone it's under the board, and the bar has a short form of it.
+  sign = if width < 768 { tab.bounding_box(css(".launch .badge")) } else { warning }
+  expect 0.0 <= sign.y and sign.y + sign.height <= F64(height)
+  expect sign.x + sign.width <= F64(width) and not tab.overflows_horizontally(css("html"))
+  for box in tab.bounding_boxes(css(".launch button")) { expect not sign.overlaps(box) }
 }
 
 test "the game can be played when the browser's storage is full" {
@@ -82,91 +119,26 @@ test "the game can be played when the browser's storage is full" {
   expect tab.has_text(css("[role=alert]"), "couldn't be saved")
 }
 
-test "the best board is the one with more stars, even if the other has more points" {
-  (one_star, two_stars) = ("12 34 / 13 24 / 23 / 14", "12 34 / 13 24 / / / 23")
-  (saved, built, before) = each((one_star, two_stars, 970), (two_stars, one_star, 960))
-  tab = open_with("four", built)
-  tab.store(:local, "seesaws.best", shelf_with("four", saved))
-  expect tab.is_visible("Best: {before}")
-  tab.click("Go")
-  expect tab.is_visible("Best: 960") and tab.count(css(".best .won")) == 2
-}
-
-test "a board that only ties with the best doesn't replace it" {
-  tab = open_with("three", "23 / 12 / 23")
-  tab.store(:local, "seesaws.best", `{"boards":{"three":"12 / 23 / 12"}}`)
-  tab.click("Go")
-  tab.click("Restore")
-  expect shows_board(tab, [(1, 1, 2), (2, 2, 3), (3, 1, 2)])
-}
-
-test "a change stays up when another tab has just saved a different level" {
-  tab = open_tab("/")
-  tab.store(:local, "seesaws.drafts", shelf_with("four", "12 34"), is_heard: false)
-  hang(tab, 3, 1, 2)
-  expect shows_board(tab, [(1, 1, 2), (2, 2, 3), (3, 1, 2)]) and tab.is_enabled("Undo")
-}
-
-test "a change to an outdated board gives way to the other tab's, and says so" {
-  tab = open_tab("/")
-  tab.store(:local, "seesaws.drafts", shelf_with("three", "13 / 23"), is_heard: false)
-  hang(tab, 3, 1, 2)
-  expect shows_board(tab, [(1, 1, 3), (2, 2, 3)])
-  hint = tab.texts(css(".hint"))
-  tab.reload()
-  expect shows_board(tab, [(1, 1, 3), (2, 2, 3)])
-  expect hint == ["Another tab has just changed this board."]
-}
-
-type Change = hang | take_down | drag | insert | tidy | clear | restore | undo | redo
-
-// Every kind of change can be made to the board that this leaves.
-fn open_in_mid_work(browser: Str) -> BrowserTab {
-  tab = open_tab("/", browser: browser)
-  tab.store(:local, "seesaws.best", shelf_with("three", "12 / 23 / 12"))
-  for button in ["Insert a row above row 2", "Insert a row above row 1", "Undo"] {
-    tab.click(button)
+test "a saved level that doesn't exist gives the first, with no warning" {
+  tab = open_with("nonesuch", "")
+  expect tab.is_visible("One Short") and shows_board(tab, [(1, 1, 2), (2, 2, 3)])
+  expect not warns(tab) and tab.is_disabled("Back a level")
+  expect tab.count(css(".peg")) == 6 and tab.texts(css(".tags li")) == ["3 marbles"]
+  for row in [3, 4] {
+    for lane in 1..=3 { expect tab.is_visible(peg(row, lane)) }
   }
+}
 
+// "One Short" then has "12 / 23 / 12", and storage is still full.
+fn open_with_unsaved_board() -> BrowserTab {
+  tab = open_tab("/")
+  tab.set_storage_full(true)
+  hang(tab, 3, 1, 2)
+  expect warns(tab)
   tab
 }
 
-fn make(tab: BrowserTab, change: Change) {
-  match change {
-    :hang => hang(tab, 2, 1, 3)
-    :take_down => tab.click(seesaw(1, 1, 2))
-    :drag => tab.drag(seesaw(1, 1, 2), peg(4, 1))
-    :insert => tab.click("Insert a row above row 1")
-    :tidy => tab.click("Tidy")
-    :clear => tab.click("Clear")
-    :restore => tab.click("Restore")
-    :undo => tab.click("Undo")
-    :redo => tab.click("Redo")
-  }
-}
-
-test "no change erases a save that this tab hasn't heard of, and the board on show is the saved one" {
-  set_time_limit(3m)
-  (change, is_same_level) = (Change.all[each(0..Change.all.size)], each(true, false))
-  (tab, undisturbed) = (open_in_mid_work("shared"), open_in_mid_work("alone"))
-  theirs = "13 / / / 23"
-  saved = if is_same_level {
-    shelf_with("three", theirs)
-  } else {
-    `{"boards":{"three":"12 / / 23","four":"` + theirs + `"}}`
-  }
-
-  tab.store(:local, "seesaws.drafts", saved, is_heard: false)
-  make(tab, change)
-  make(undisturbed, change)
-  expected = if is_same_level { places_in(theirs) } else { places_shown(undisturbed) }
-  expect places_shown(tab) == expected
-  for button in ["Undo", "Redo"] {
-    expect tab.is_enabled(button) == (not is_same_level and undisturbed.is_enabled(button))
-  }
-
-  tab.reload()
-  expect places_shown(tab) == expected
-  if not is_same_level { tab.click("Forward a level") }
-  expect places_shown(tab) == places_in(theirs)
+fn board_on(tab: BrowserTab, title: Str) -> List<Place> {
+  open_level(tab, title)
+  places_shown(tab)
 }

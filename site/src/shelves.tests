@@ -1,7 +1,8 @@
 // What's left when something in the browser's storage has been damaged.
 import test_tabs { BrowserTab, css, open_blank_tab }
 import ./player { hang, open_level }
-import ./readout { places_in, places_shown }
+import ./readout { places_in, places_shown, shows_board }
+import ./setup { open_with }
 
 with test_tabs
 
@@ -75,6 +76,15 @@ test "text that's no shelf at all is copied aside before it's saved over" {
   tab.reload()
   expect tab.texts(css(".total")) == ["3 / 51 stars"]
   expect places_shown(tab) == places_in("12 / 23 / 12")
+}
+
+test "a saved board that breaks a rule isn't loaded" {
+  tab = open_with("three", each("12 23", "14", "junk"))
+  expect shows_board(tab, [(1, 1, 2), (2, 2, 3)])
+}
+
+test "a saved board with a plank that's too long for its level isn't loaded" {
+  expect shows_board(open_with("neighbors", "12 / 13"), [])
 }
 
 fn open_with_shelves(drafts: Str, best: Str) -> BrowserTab {
