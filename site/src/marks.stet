@@ -86,7 +86,7 @@ pub proof fn it_is_safe_to_take_down(board: Board, has_jams: Bool, at: Int) {
   // Go's verdict on each board is `passes`, which is what a spare's mark promises.
   census.the_goal_is_met_just_if_go_passes(board, has_jams)
   census.the_goal_is_met_just_if_go_passes(without(board, board.seesaws[at]), has_jams)
-  if never_swaps(board, has_jams, at) { an_idle_seesaw_is_not_missed(board, has_jams, at) }
+  if never_swaps(board, has_jams, at) { the_verdict_is_the_same_without_it(board, has_jams, at) }
 }
 
 // The next pattern that this seesaw's jam spoils, after the one that was last rolled for it, if

@@ -1,8 +1,6 @@
 // Clearing a board of its idle and spare seesaws.
 import ./board { Board, Seesaw }
 import ./census { passes }
-import ./hunt { always_sorts }
-import ./marbles { rolled }
 import ./marks { arrive_in_order, is_idle, mark_of, marks_of, never_swaps, without, would_pass }
 import ./patterns { binary, pattern_count }
 
@@ -78,7 +76,7 @@ fn without_idle(board: Board, has_jams: Bool) -> Board {
 
     if is_idle(board, has_jams, at) {
       spec place = rest.seesaws.find(seesaw) else 0
-      proof the_verdict_is_the_same_without_it(rest, has_jams, place)
+      proof marks.the_verdict_is_the_same_without_it(rest, has_jams, place)
       proof the_others_are_as_idle_without_it(rest, has_jams, place)
       rest.take_down(seesaw)
     }
@@ -103,7 +101,7 @@ fn lowest_idle_or_spare(board: Board, has_jams: Bool) -> Seesaw? {
   for at, seesaw in reverse board.seesaws {
     if mark_of(board, has_jams, is_passing, at) is some(:idle | :spare) {
       proof if never_swaps(board, has_jams, at) {
-        the_verdict_is_the_same_without_it(board, has_jams, at)
+        marks.the_verdict_is_the_same_without_it(board, has_jams, at)
       }
 
       return seesaw
