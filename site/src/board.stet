@@ -108,13 +108,18 @@ pub fn Board.take_down(edit self, seesaw: Seesaw) {
   if @seesaws.find(seesaw) is some(place) { _ = @seesaws.remove(place) }
 }
 
+pub fn Board.without(take self, seesaw: Seesaw) -> Board {
+  @take_down(seesaw)
+  self
+}
+
 pub spec fn are_in_turn(seesaws: [Seesaw]) -> Bool {
   every later, seesaw in seesaws {
     every earlier in 0..later { comes_before(seesaws[earlier], seesaw) }
   }
 }
 
-pub spec fn fit_together(lanes: Int, seesaws: [Seesaw]) -> Bool {
+pub spec fn fit_without_clashes(lanes: Int, seesaws: [Seesaw]) -> Bool {
   every later, seesaw in seesaws {
     seesaw.right < lanes and every earlier in 0..later { not clash(seesaws[earlier], seesaw) }
   }
@@ -127,7 +132,7 @@ pub fn Board.holding(lanes: LaneCount, seesaws: [Seesaw]) -> Board? {
   }
 
   claim never panics
-  claim (result is not none) == fit_together(lanes, seesaws)
+  claim (result is not none) == fit_without_clashes(lanes, seesaws)
   claim if result is some(full) {
     full.lanes == lanes and is_permutation(full.seesaws, seesaws)
   }

@@ -3,7 +3,7 @@ import ./board { Board, LaneCount, Seesaw }
 import ./codes { Code, is_sorted_code, roll_code, weigh }
 import ./hunt { Report, always_sorts }
 import ./levels { Level }
-import ./marbles { in_order, rolled, weighed }
+import ./marbles { an_absent_jam_does_nothing, in_order, rolled, sorted_marbles_stay_put, weighed }
 import ./patterns { binary, pattern_count }
 
 part proofs/census
@@ -37,7 +37,7 @@ pub fn Chance.is_possible(self, has_jams: Bool) -> Bool {
 
 // The chance of each pattern, by its code, of coming out of these seesaws.
 pub fn chances_after(lanes: LaneCount, seesaws: [Seesaw]) -> List<Chance> {
-  proved require fit(lanes, seesaws)
+  proved require fit_without_repeats(lanes, seesaws)
   claim describe(result, lanes, seesaws)
 
   var chances = List.filled(pattern_count(lanes), Chance.any_day)
@@ -90,7 +90,7 @@ pub fn goal(lanes: LaneCount) -> Int { lanes + 1 }
 pub fn Counts.meet_goal(self, lanes: LaneCount) -> Bool { (@sticky else @clean) == goal(lanes) }
 
 fn counts_after(lanes: LaneCount, seesaws: [Seesaw], has_jams: Bool) -> Counts {
-  proved require fit(lanes, seesaws)
+  proved require fit_without_repeats(lanes, seesaws)
   claim are_true(result, lanes, seesaws, has_jams)
 
   chances = chances_after(lanes, seesaws)
@@ -113,6 +113,14 @@ pub proof fn the_goal_is_met_just_if_go_passes(board: Board, has_jams: Bool) {
 
   only_sorted_patterns_at_the_goal(board.lanes, board.seesaws, has_jams)
   each_landing_has_a_code(board.lanes, board.seesaws, has_jams)
+}
+
+// It gives Go's verdict from the counts, without a hunt.
+pub fn would_pass(board: Board, has_jams: Bool) -> Bool {
+  claim result == passes(board, has_jams)
+
+  proof the_goal_is_met_just_if_go_passes(board, has_jams)
+  bottom_counts(board, has_jams).meet_goal(board.lanes)
 }
 
 // The counts at the top of the board, and after each row down to the lowest seesaw.

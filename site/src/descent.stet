@@ -1,5 +1,5 @@
 // One trial's trip down a board, row by row. The page draws this.
-import ./board { Board, Seesaw, are_in_turn, fit_together }
+import ./board { Board, Seesaw, are_in_turn, fit_without_clashes }
 import ./hunt { Trial }
 import ./marbles { roll, rolled }
 

@@ -2,6 +2,8 @@
 // seesaw that's stuck, if any, and it lets both of its marbles go straight on.
 import ./board { Board, Seesaw }
 
+part proofs/marbles
+
 pub spec fn in_order(marbles: [Int]) -> Bool {
   every lane in 1..marbles.size { marbles[lane - 1] <= marbles[lane] }
 }

@@ -1,9 +1,9 @@
 // What each seesaw on a board is worth.
 import ./board { Board, Seesaw }
-import ./census { bottom_counts, can_come_out, chances_after, passes }
+import ./census { can_come_out, chances_after, passes, would_pass }
 import ./codes { is_sorted_code, roll_code, weigh }
 import ./hunt { Report, Trial, always_sorts, sorts }
-import ./marbles { rolled }
+import ./marbles { an_absent_jam_does_nothing, rolled }
 import ./patterns { binary, pattern, pattern_count }
 
 part proofs/marks
@@ -37,7 +37,7 @@ pub spec fn spoiled_by(board: Board, jam: Seesaw) -> [Int] {
 pub spec fn is_deserved(mark: Mark?, board: Board, has_jams: Bool, at: Int) -> Bool {
   seesaw = board.seesaws[at]
   if never_swaps(board, has_jams, at) { return mark is some(:idle) }
-  if passes(board, has_jams) and passes(without(board, seesaw), has_jams) {
+  if passes(board, has_jams) and passes(board.without(seesaw), has_jams) {
     return mark is some(:spare)
   }
 
@@ -73,7 +73,7 @@ pub proof fn it_is_idle_in_any_order(
   patterns.split_and_roll_commute(above, jam, marbles, limit)
   patterns.every_pattern_has_a_code(patterns.split_at(limit, marbles))
   if jam is some(stuck) and not above.has(stuck) {
-    census.an_absent_jam_does_nothing(above, stuck, patterns.split_at(limit, marbles))
+    an_absent_jam_does_nothing(above, stuck, patterns.split_at(limit, marbles))
   }
 }
 
@@ -81,11 +81,11 @@ pub proof fn it_is_idle_in_any_order(
 pub proof fn it_is_safe_to_take_down(board: Board, has_jams: Bool, at: Int) {
   require 0 <= at < board.seesaws.size
   require marks_of(board, has_jams)[at] is some(:idle | :spare) and Report(board, has_jams).passes()
-  claim Report(without(board, board.seesaws[at]), has_jams).passes()
+  claim Report(board.without(board.seesaws[at]), has_jams).passes()
 
   // Go's verdict on each board is `passes`, which is what a spare's mark promises.
   census.the_goal_is_met_just_if_go_passes(board, has_jams)
-  census.the_goal_is_met_just_if_go_passes(without(board, board.seesaws[at]), has_jams)
+  census.the_goal_is_met_just_if_go_passes(board.without(board.seesaws[at]), has_jams)
   if never_swaps(board, has_jams, at) { the_verdict_is_the_same_without_it(board, has_jams, at) }
 }
 
@@ -116,24 +116,12 @@ pub fn mark_of(board: Board, has_jams: Bool, is_passing: Bool, at: Int) -> Mark?
   seesaw = board.seesaws[at]
   if is_idle(board, has_jams, at) { return :idle }
   if is_passing {
-    return if would_pass(without(board, seesaw), has_jams) { :spare } else { none }
+    return if would_pass(board.without(seesaw), has_jams) { :spare } else { none }
   }
 
   if not has_jams { return none }
   spoiled = codes_spoiled_by(board, seesaw)
   if spoiled.is_empty() { none } else { :weak(spoiled) }
-}
-
-pub fn would_pass(board: Board, has_jams: Bool) -> Bool {
-  claim result == passes(board, has_jams)
-
-  proof census.the_goal_is_met_just_if_go_passes(board, has_jams)
-  bottom_counts(board, has_jams).meet_goal(board.lanes)
-}
-
-pub fn without(take board: Board, seesaw: Seesaw) -> Board {
-  board.take_down(seesaw)
-  board
 }
 
 pub fn is_idle(board: Board, has_jams: Bool, at: Int) -> Bool {

@@ -1,7 +1,7 @@
 // Clearing a board of its idle and spare seesaws.
 import ./board { Board, Seesaw }
-import ./census { passes }
-import ./marks { arrive_in_order, is_idle, mark_of, marks_of, never_swaps, without, would_pass }
+import ./census { passes, would_pass }
+import ./marks { arrive_in_order, is_idle, mark_of, marks_of, never_swaps }
 import ./patterns { binary, pattern_count }
 
 part proofs/pruning
@@ -89,8 +89,7 @@ fn without_idle(board: Board, has_jams: Bool) -> Board {
 fn lowest_idle_or_spare(board: Board, has_jams: Bool) -> Seesaw? {
   claim (result is not none) == has_idle_or_spare(board, has_jams)
   claim if result is some(seesaw) {
-    board.seesaws.has(seesaw)
-      and passes(without(board, seesaw), has_jams) == passes(board, has_jams)
+    board.seesaws.has(seesaw) and passes(board.without(seesaw), has_jams) == passes(board, has_jams)
   }
 
   claim result is none

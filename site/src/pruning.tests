@@ -57,9 +57,7 @@ fn check_by_every_order(board: Board, has_jams: Bool) {
   }
 
   expect sorts_every_order(rest, has_jams)
-  for seesaw in rest.seesaws {
-    expect not sorts_every_order(marks.without(rest, seesaw), has_jams)
-  }
+  for seesaw in rest.seesaws { expect not sorts_every_order(rest.without(seesaw), has_jams) }
 }
 
 test "a pruned board has all that it needs, and no more" (

@@ -1,6 +1,8 @@
 part of census
 
-pub spec fn fit(lanes: Int, seesaws: [Seesaw]) -> Bool {
+// Each seesaw is within the lanes, and none is listed twice. Counting takes no notice of rows, so
+// unlike `board.fit_without_clashes`, this lets two share a lane in one.
+pub spec fn fit_without_repeats(lanes: Int, seesaws: [Seesaw]) -> Bool {
   seesaws.size <= Size.max_items() and every later, seesaw in seesaws {
     seesaw.right < lanes and every earlier in 0..later { seesaws[earlier] != seesaw }
   }
@@ -32,18 +34,9 @@ spec fn follow_from(
   }
 }
 
-pub proof fn an_absent_jam_does_nothing(seesaws: [Seesaw], jam: Seesaw, marbles: [Int]) {
-  require not seesaws.has(jam)
-  claim rolled(seesaws, jam, marbles) == rolled(seesaws, none, marbles)
-
-  if seesaws.size > 0 {
-    an_absent_jam_does_nothing(seesaws[..seesaws.size - 1], jam, marbles)
-  }
-}
-
 // What comes out of the last seesaw has been weighed by it, unless that's the one that stuck.
 proof fn one_more_seesaw(lanes: LaneCount, seesaws: [Seesaw], has_jams: Bool, out: Code) {
-  require fit(lanes, seesaws) and seesaws.size > 0 and out < pattern_count(lanes)
+  require fit_without_repeats(lanes, seesaws) and seesaws.size > 0 and out < pattern_count(lanes)
 
   spec above = seesaws[..seesaws.size - 1]
   spec last = seesaws[seesaws.size - 1]
@@ -90,7 +83,7 @@ proof fn weighed_by_codes(
   has_jams: Bool,
   out: Code,
 ) {
-  require fit(lanes, above) and last.right < lanes and out < pattern_count(lanes)
+  require fit_without_repeats(lanes, above) and last.right < lanes and out < pattern_count(lanes)
   claim is_weighed_into(lanes, above, last, has_jams, binary(lanes, out))
     == any code in 0..pattern_count(lanes) {
       can_come_out(lanes, above, has_jams, binary(lanes, code)) and weigh(lanes, last, code) == out
@@ -106,7 +99,7 @@ proof fn weighed_by_codes(
 }
 
 pub proof fn each_landing_has_a_code(lanes: LaneCount, seesaws: [Seesaw], has_jams: Bool) {
-  require fit(lanes, seesaws)
+  require fit_without_repeats(lanes, seesaws)
   claim every code in 0..pattern_count(lanes) {
     is_counted(lanes, seesaws, has_jams, rolled(seesaws, none, binary(lanes, code)))
   }
@@ -132,15 +125,6 @@ pub proof fn each_landing_has_a_code(lanes: LaneCount, seesaws: [Seesaw], has_ja
 pub spec fn is_counted(lanes: LaneCount, seesaws: [Seesaw], has_jams: Bool, out: [Int]) -> Bool {
   any code in 0..pattern_count(lanes) {
     binary(lanes, code) == out and can_come_out(lanes, seesaws, has_jams, binary(lanes, code))
-  }
-}
-
-proof fn sorted_marbles_stay_put(seesaws: [Seesaw], jam: Seesaw?, marbles: [Int]) {
-  require in_order(marbles)
-  claim rolled(seesaws, jam, marbles) == marbles
-
-  if seesaws.size > 0 {
-    sorted_marbles_stay_put(seesaws[..seesaws.size - 1], jam, marbles)
   }
 }
 

@@ -6,7 +6,7 @@ spec fn entering(seesaws: [Seesaw], jam: Seesaw?, marbles: [Int], row: Int) -> [
 
 // A row's seesaws share no lane, so meeting them in turn is the same as meeting them all at once.
 proof fn a_row_acts_at_once(seesaws: [Seesaw], jam: Seesaw?, marbles: [Int], row: Int) {
-  require are_in_turn(seesaws) and fit_together(marbles.size, seesaws)
+  require are_in_turn(seesaws) and fit_without_clashes(marbles.size, seesaws)
   claim crosses_row(
     seesaws,
     jam,

@@ -34,8 +34,8 @@ pub proof fn an_idle_seesaw_does_nothing(
 
   // First with nothing stuck, then with the idle one stuck, and then with each of the others.
   as_good_as_down(all, at, none, weights)
-  census.an_absent_jam_does_nothing(all[..at], all[at], weights)
-  census.an_absent_jam_does_nothing(others, all[at], weights)
+  an_absent_jam_does_nothing(all[..at], all[at], weights)
+  an_absent_jam_does_nothing(others, all[at], weights)
   as_good_as_down(all, at, all[at], weights)
   if has_jams {
     prove every jam in others { rolled(others, jam, weights) == rolled(all, jam, weights) } by {
@@ -46,9 +46,9 @@ pub proof fn an_idle_seesaw_does_nothing(
 
 pub proof fn the_verdict_is_the_same_without_it(board: Board, has_jams: Bool, at: Int) {
   require 0 <= at < board.seesaws.size and never_swaps(board, has_jams, at)
-  claim passes(without(board, board.seesaws[at]), has_jams) == passes(board, has_jams)
+  claim passes(board.without(board.seesaws[at]), has_jams) == passes(board, has_jams)
 
-  rest = without(board, board.seesaws[at])
+  rest = board.without(board.seesaws[at])
   prove rest.seesaws == board.seesaws[..at] + board.seesaws[at + 1..]
   prove every code in 0..pattern_count(board.lanes) {
     always_sorts(rest, has_jams, binary(board.lanes, code))

@@ -13,10 +13,10 @@ spec fn are_idle_alike(before: Board, after: Board, has_jams: Bool) -> Bool {
 
 proof fn a_later_seesaw_is_as_idle_without_it(board: Board, has_jams: Bool, at: Int, later: Int) {
   require 0 <= at < later < board.seesaws.size and never_swaps(board, has_jams, at)
-  claim never_swaps(without(board, board.seesaws[at]), has_jams, later - 1)
+  claim never_swaps(board.without(board.seesaws[at]), has_jams, later - 1)
     == never_swaps(board, has_jams, later)
 
-  rest = without(board, board.seesaws[at])
+  rest = board.without(board.seesaws[at])
   all = board.seesaws[..later]
   prove rest.seesaws == board.seesaws[..at] + board.seesaws[at + 1..]
   prove rest.seesaws[..later - 1] == all[..at] + all[at + 1..]
@@ -37,10 +37,10 @@ proof fn a_later_seesaw_is_as_idle_without_it(board: Board, has_jams: Bool, at: 
 
 proof fn the_others_are_as_idle_without_it(board: Board, has_jams: Bool, at: Int) {
   require 0 <= at < board.seesaws.size and never_swaps(board, has_jams, at)
-  claim are_idle_alike(board, without(board, board.seesaws[at]), has_jams)
+  claim are_idle_alike(board, board.without(board.seesaws[at]), has_jams)
 
   // Those above it can't tell that it has gone, so only the later ones need a proof.
-  rest = without(board, board.seesaws[at])
+  rest = board.without(board.seesaws[at])
   prove every later in at..rest.seesaws.size {
     never_swaps(rest, has_jams, later) == never_swaps(board, has_jams, later + 1)
   } by {
