@@ -1,4 +1,5 @@
-// The things that have both a button and a key.
+// What the player can ask for by a button or a key. Most have both, but Clear has no key, and
+// "Let go" has no button.
 import widgets/shortcuts
 import ./cursor
 import ./hands

@@ -88,7 +88,9 @@ fn free_pegs(board: Board, row: Row) -> List<Peg> {
   if pegs.size < 2 { [] } else { pegs }
 }
 
-pub fn Layout.width(self) -> F64 { F64(@lanes) * lane_gap + 2.0 * side_margin }
+pub fn width_for(lanes: LaneCount) -> F64 { F64(lanes) * lane_gap + 2.0 * side_margin }
+
+pub fn Layout.width(self) -> F64 { width_for(@lanes) }
 
 pub fn Layout.height(self) -> F64 { @tray_top + tray_height }
 

@@ -5,9 +5,10 @@ import ./board { Seesaw }
 import ./descent { Descent, Leg, Swing }
 import ./layout { Layout, hopper_height, lane_x, tray_height }
 
-// In each row the marbles drop onto a seesaw, are weighed, may cross over, and then leave.
+// In each row the marbles drop onto a seesaw, tip it, may cross over, and then leave. These say how
+// far through the row each of the first three is done.
 const touch_down = 0.22
-pub const weighed = 0.4
+pub const tipped = 0.4
 const crossed = 0.8
 
 // This far into their landing, they're well on their way to the tray.
@@ -30,12 +31,12 @@ pub fn dip(descent: Descent, seesaw: Seesaw, time: F64) -> F64 {
 }
 
 fn lean(swing: Swing, phase: F64) -> F64 {
-  loaded = ease(part_of(phase, touch_down, weighed)) - ease(part_of(phase, crossed, 1.0))
+  loaded = ease(part_of(phase, touch_down, tipped)) - ease(part_of(phase, crossed, 1.0))
   match swing {
     :balanced => 0.0
     :stuck => 0.15 * loaded * (phase * 60.0).sin()
     :keeps => loaded
-    :swaps => loaded * mix(-1.0, 1.0, ease(part_of(phase, weighed, weighed + 0.2)))
+    :swaps => loaded * mix(-1.0, 1.0, ease(part_of(phase, tipped, tipped + 0.2)))
   }
 }
 
@@ -53,7 +54,7 @@ pub fn position(descent: Descent, layout: Layout, start: Int, time: F64) -> Poin
 fn position_in_row(descent: Descent, layout: Layout, leg: Leg, phase: F64) -> Point {
   (top, bottom) = (entry_y(layout, leg.row), entry_y(layout, leg.row + 1))
   seesaw = leg.seesaw else return Point { x: lane_x(leg.from), y: mix(top, bottom, phase) }
-  crossing = ease(part_of(phase, weighed, crossed))
+  crossing = ease(part_of(phase, tipped, crossed))
   x = mix(lane_x(leg.from), lane_x(leg.to), crossing)
   along = mix(-1.0, 1.0, part_of(x, lane_x(seesaw.left), lane_x(seesaw.right)))
   seat = layout.plank_y(seesaw)

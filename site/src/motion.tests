@@ -42,6 +42,6 @@ test "between rows, each marble is drawn in the lane where the model has it" (
 
 test "a seesaw first dips on its heavier side" {
   board = written(2, "12")
-  expect dip(Descent(board, Trial { marbles: [1, 2], jam: none }), board.seesaws[0], weighed) > 0.0
-  expect dip(Descent(board, Trial { marbles: [2, 1], jam: none }), board.seesaws[0], weighed) < 0.0
+  expect dip(Descent(board, Trial { marbles: [1, 2], jam: none }), board.seesaws[0], tipped) > 0.0
+  expect dip(Descent(board, Trial { marbles: [2, 1], jam: none }), board.seesaws[0], tipped) < 0.0
 }

@@ -1,5 +1,6 @@
-// A short way to write a board, for the levels and the tests. "12 34 / 23" has two seesaws in its
-// first row and one in its second. Lanes count from 1 here, as they do on the page.
+// A short way to write a board. "12 34 / 23" has two seesaws in its first row and one in its
+// second. Lanes count from 1 here, as they do on the page. The levels and the tests use it, and
+// every player's boards are saved in it, so whatever it has once written must go on being read.
 import ./board { Board, Lane, LaneCount, Row, Seesaw }
 
 pub fn parse(lanes: LaneCount, text: Str) -> Board? {

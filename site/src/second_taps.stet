@@ -6,15 +6,15 @@ const time_allowed = 2s
 const reach = 40.0
 
 // In pixels from the top left corner of what can be seen, which a pinch may have zoomed in on.
-type Spot { x: F64, y: F64 }
+type ScreenPoint { x: F64, y: F64 }
 
-type Place { control: Element, top_left: Spot, bottom_right: Spot }
+type Place { control: Element, top_left: ScreenPoint, bottom_right: ScreenPoint }
 
 // A tap on such a control, and where everything was at the time.
 type FirstTap {
   time: MonotonicTime,
   control: Element,
-  spot: Spot,
+  point: ScreenPoint,
   page_top: F64,
   places: List<Place>,
 }
@@ -27,7 +27,7 @@ pub fn notice(control: Element, press: MouseEvent, selector: Str) {
   @first_taps.push(FirstTap {
     time: Clock.monotonic(),
     control,
-    spot: on_screen(press.client_x, press.client_y),
+    point: on_screen(press.client_x, press.client_y),
     page_top: viewport().page_top,
     places: document.query_selector_all(selector).map(other => place_of(other)),
   })
@@ -38,24 +38,24 @@ pub fn is_misled(control: Element?, press: MouseEvent) -> Bool {
   now = Clock.monotonic()
   @first_taps.retain(first => now - first.time <= time_allowed)
   if @first_taps.is_empty() or @first_taps.any(first => first.control == control) { return false }
-  spot = on_screen(press.client_x, press.client_y)
+  point = on_screen(press.client_x, press.client_y)
   @first_taps.any(
-    first => (spot.x - first.spot.x).hypot(spot.y - first.spot.y) <= reach
+    first => (point.x - first.point.x).hypot(point.y - first.point.y) <= reach
       and viewport().page_top != first.page_top
-      and first.was_elsewhere(control, spot)
+      and first.was_elsewhere(control, point)
   )
 }
 
 // A control that has appeared since wasn't scrolled here, unless it's part of a board that was.
-fn FirstTap.was_elsewhere(self, control: Element?, spot: Spot) -> Bool {
+fn FirstTap.was_elsewhere(self, control: Element?, point: ScreenPoint) -> Bool {
   pressed = control else return true
   place = @places.first_where(it => it.control == pressed) else return pressed.matches(".field *")
-  not place.was_under(spot)
+  not place.was_under(point)
 }
 
 // A browser gives a finger's near miss to the closest control, so one that hasn't moved counts too.
-fn Place.was_under(self, spot: Spot) -> Bool {
-  (@top_left.x <= spot.x <= @bottom_right.x and @top_left.y <= spot.y <= @bottom_right.y)
+fn Place.was_under(self, point: ScreenPoint) -> Bool {
+  (@top_left.x <= point.x <= @bottom_right.x and @top_left.y <= point.y <= @bottom_right.y)
     or place_of(@control) == self
 }
 
@@ -68,9 +68,9 @@ fn place_of(control: Element) -> Place {
   }
 }
 
-fn on_screen(client_x: F64, client_y: F64) -> Spot {
+fn on_screen(client_x: F64, client_y: F64) -> ScreenPoint {
   seen = viewport()
-  Spot {
+  ScreenPoint {
     x: (client_x - seen.offset_left) * seen.scale,
     y: (client_y - seen.offset_top) * seen.scale,
   }

@@ -17,8 +17,8 @@ pub fn toggle() {
 
 // Plays a row's notes if its marbles were weighed between these two times.
 pub fn accompany(from: F64, to: F64) {
-  row = (to - motion.weighed).floor()
-  if not @is_on or from - motion.weighed >= row { return }
+  row = (to - motion.tipped).floor()
+  if not @is_on or from - motion.tipped >= row { return }
   for place, hertz in tune.notes(replay.descent, row.to_int() else return) {
     ring(hertz, F64(place) * seconds_between_notes)
   }

@@ -20,6 +20,10 @@ import ./wording { clash_notice }
 
 const no_room = "A lane can't touch two seesaws in the same row."
 
+// The board is drawn with at least par's rows. Where par is very short it gets this many, so that
+// there are rows to spare and the marbles have some way to roll.
+const least_rows_drawn = 4
+
 pub var attempt = resumed(progress.last_level())
 pub var history = undo.History<Board>.new()
 
@@ -31,7 +35,7 @@ pub live board = @attempt.board
 pub live level_index = all_levels.find(@level) else panic("only a listed level is ever opened")
 pub live is_last_level = @level_index == all_levels.size - 1
 pub live par = cost_of(@level.par_board())
-pub live layout = Layout(@board, max(@par.rows, 4), has_notes: inspector.is_on)
+pub live layout = Layout(@board, max(@par.rows, least_rows_drawn), has_notes: inspector.is_on)
 pub live is_tidy = tidied(@board) == @board
 
 live other_tabs = storage.watch("seesaws.", on.outside_change: hear_other_tab())

@@ -1,14 +1,19 @@
 // The figures that Inspect draws on the board. They lie under the marbles, and take no presses.
+import ../board { max_lanes }
 import ../census { Counts, goal }
 import ../inspector
-import ../layout { Layout, hopper_height, lane_x }
+import ../layout { Layout, hopper_height, lane_x, width_for }
 import ../wording { counts_in_words, goal_in_words, mark_label }
 import ../workshop
 
 const line_height = 22.0
 
+// The figures are full size on the widest board, and never less than this share of that.
+const widest = width_for(max_lanes)
+const least_scale = 0.7
+
 // A wide board is shrunk the most to fit a phone, so its figures are drawn the largest.
-fn scale_on(layout: Layout) -> F64 { max(layout.width() / 584.0, 0.7) }
+fn scale_on(layout: Layout) -> F64 { max(layout.width() / widest, least_scale) }
 
 // Each count is in the right margin, on the line between two rows.
 pub view RowCounts(layout: Layout) {
