@@ -10,13 +10,18 @@
   --sheet: #fffaf0;
   --rule: #e2d5bb;
   --felt: #143a35;
+  --deep-felt: #0c2622;
+  --chalk: #a9c9bf;
   --maple: #f0d5a3;
   --brass: #e2b04a;
+  /* These two are fills, and stay the same in dark mode, unlike --star and --jam. */
+  --gold: #f2bd45;
+  --plum: #9c2a8c;
   --star: #c28400;
   --good: #1c7a5c;
   --good-tile: #8cc2ab;
   --bad: #c2362b;
-  --jam: #9c2a8c;
+  --jam: var(--plum);
 }
 
 @media (prefers-color-scheme: dark) {
@@ -24,7 +29,7 @@
     --paper: #191714;
     --sheet: #24211c;
     --rule: #3b362d;
-    --star: #f2bd45;
+    --star: var(--gold);
     --good: #5fd0a6;
     --good-tile: #4b8873;
     --bad: #ff8a7d;

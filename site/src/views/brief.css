@@ -14,7 +14,7 @@ p { max-width: 44rem; line-height: 1.55; }
 
 .tags { display: flex; flex-wrap: wrap; gap: 0.35rem; margin: 0; padding: 0; list-style: none; }
 .tags li { margin: 0; padding: 0.1rem 0.6rem; border-radius: 99px; background: var(--rule); font-size: 0.8rem; }
-.tags .jam { background: #9c2a8c; color: white; }
+.tags .jam { background: var(--plum); color: white; }
 
 .aims { display: grid; gap: 0.75rem; }
 .peek { justify-self: start; font-size: 0.85rem; }

@@ -1,8 +1,8 @@
 .band { fill: rgb(255 255 255 / 0.09); }
 .band.odd { fill: rgb(255 255 255 / 0.015); }
 .groove { stroke: rgb(0 12 10 / 0.22); stroke-width: 42; stroke-linecap: round; }
-.lane-number { fill: #a9c9bf; font-size: 11px; text-anchor: middle; }
-.legend { fill: #a9c9bf; font: italic 12px var(--font-heading); }
+.lane-number { fill: var(--chalk); font-size: 11px; text-anchor: middle; }
+.legend { fill: var(--chalk); font: italic 12px var(--font-heading); }
 
 .stand { fill: #94683a; stroke: #94683a; stroke-width: 2; stroke-linejoin: round; }
 .plank { fill: var(--maple); stroke: #3a2410; stroke-width: 1; }

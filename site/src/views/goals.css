@@ -9,4 +9,4 @@
 
 .stars { display: inline-flex; gap: 0.1em; }
 .star { flex: none; color: var(--muted-foreground); opacity: 0.5; }
-.star.won { color: var(--star); fill: #f2bd45; opacity: 1; }
+.star.won { color: var(--star); fill: var(--gold); opacity: 1; }

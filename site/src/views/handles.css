@@ -30,7 +30,7 @@ button:focus-visible { outline: 2px solid white; outline-offset: -2px; }
 
 .pick { border-radius: 6px; }
 
-.row-number { color: #a9c9bf; font-size: 0.8rem; }
+.row-number { color: var(--chalk); font-size: 0.8rem; }
 .row-number::before { content: attr(data-number); }
 .row-number:disabled { opacity: 0.5; cursor: default; }
 

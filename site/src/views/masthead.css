@@ -11,4 +11,4 @@
 .masthead em { font-weight: 400; }
 
 .total { display: flex; align-items: center; gap: 0.3rem; font-weight: 600; white-space: nowrap; }
-.gold { color: var(--star); fill: #f2bd45; }
+.gold { color: var(--star); fill: var(--gold); }

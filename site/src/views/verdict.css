@@ -10,7 +10,7 @@ p { font-size: 0.9rem; }
 
 .prize { display: flex; flex-wrap: wrap; align-items: center; gap: 0.4rem; }
 .prize p { width: 100%; }
-.prize button { flex: 1; background: #f2bd45; color: #2b1d00; font-weight: 600; }
+.prize button { flex: 1; background: var(--gold); color: #2b1d00; font-weight: 600; }
 .medal { display: flex; font-size: 1.2rem; }
 
 @media (prefers-reduced-motion: no-preference) {
