@@ -48,8 +48,11 @@ type Grip { press: Press, pointer: PointerEvent, needs_hold: Bool, scroll_slack:
 var latest: Press? = none
 var grip: Grip? = none
 
-live newest: Press? = if @latest is none { @grip?.press } else { @latest }
-live is_overlooking = @newest?.meaning == :overlooked
+fn newest() -> Press? {
+  if @latest is none { @grip?.press } else { @latest }
+}
+
+live is_overlooking = newest()?.meaning == :overlooked
 
 // The id of a finger that's on a seesaw, and has yet to pick it up.
 live resting_finger: Int? = match @grip {
@@ -67,7 +70,7 @@ pub fn listen() {
   window.on_click(event => screen_click(event), capture: true)
 
   // These would move the focus and the slider, without waiting for a click.
-  window.on_mousedown(event => if @newest?.is_misled == true { drop(event) }, capture: true)
+  window.on_mousedown(event => if newest()?.is_misled == true { drop(event) }, capture: true)
   window.on_input(event => if @is_overlooking { drop(event) }, capture: true)
 }
 
@@ -129,7 +132,7 @@ fn Press.heed(edit self) {
 }
 
 fn watch_overlooked(move: browser.PointerEvent) {
-  if @is_overlooking and @newest?.has_strayed(move.client_x, move.client_y) == true { heed() }
+  if @is_overlooking and newest()?.has_strayed(move.client_x, move.client_y) == true { heed() }
 }
 
 fn notice_wheel() {
