@@ -1,7 +1,7 @@
 import test_tabs { BrowserTab, css, open_tab }
 import ./audit { audit_page }
 import ./levels { all_levels }
-import ./player { hang, open_level }
+import ./player { hang, open_level, wait_for_landing }
 import ./readout { shows_board }
 import ./setup { open_with }
 
@@ -11,6 +11,20 @@ test "the first level opens with three lanes and two seesaws" {
   tab = open_tab("/")
   expect tab.is_visible("One Short")
   expect tab.count(css(".groove")) == 3 and tab.count(css(".seesaw")) == 2
+}
+
+test "the first level is won as README.md says" {
+  tab = open_tab("/")
+  tab.click("Go")
+  wait_for_landing(tab)
+  expect tab.is_visible("Defeated by 3 2 1") and tab.is_visible("2 1 3, not sorted")
+  hang(tab, 3, 1, 2)
+  expect tab.is_visible("1 2 3, sorted")
+  tab.click("Go")
+  expect tab.is_visible("It sorts every order!") and tab.is_visible("1,000 points")
+  expect tab.count(css(".prize .won")) == 3
+  tab.click("Next level")
+  expect tab.is_visible("Four Abreast")
 }
 
 test "a level's tags give its marbles, its reach and its jams" {
