@@ -1,7 +1,7 @@
 part of marks
 
 // A seesaw that has no need to swap these marbles might as well be down.
-proof fn as_good_as_down(seesaws: [Seesaw], at: Int, jam: Seesaw?, marbles: [Int]) {
+pub proof fn as_good_as_down(seesaws: [Seesaw], at: Int, jam: Seesaw?, marbles: [Int]) {
   require 0 <= at < seesaws.size and seesaws[at].right < marbles.size
   require arrive_in_order(seesaws, at, jam, marbles)
   claim rolled(seesaws[..at] + seesaws[at + 1..], jam, marbles) == rolled(seesaws, jam, marbles)
