@@ -5,11 +5,10 @@ const longest_gap = 100.0
 
 pub type FrameClock { last_frame: F64 }
 
-pub fn start_clock() -> FrameClock { FrameClock { last_frame: await Window.next_frame() } }
+pub fn FrameClock.new(now: F64) -> FrameClock { FrameClock { last_frame: now } }
 
-// Waits for the next frame, and returns the seconds since the last.
-pub fn FrameClock.tick(edit self) -> F64 {
-  now = await Window.next_frame()
+// Takes a frame's time, as `Window.next_frame` gives it, and returns the seconds since the last.
+pub fn FrameClock.tick(edit self, now: F64) -> F64 {
   gap = min(now - @last_frame, longest_gap)
   @last_frame = now
   gap / 1000.0

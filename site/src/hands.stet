@@ -2,7 +2,7 @@
 import page
 import ./board { Lane, Row, Seesaw }
 import ./edges { Track }
-import ./frames
+import ./frames { FrameClock }
 import ./layout { Peg }
 import ./workshop
 
@@ -69,9 +69,9 @@ pub fn drag_to(x: F64, y: F64) {
 task scroll_at_edges {
   run while @held is not none and @drag is some(:sliding(_, some(_)))
 
-  var clock = await frames.start_clock()
+  var clock = FrameClock(await Window.next_frame())
   loop {
-    seconds = await clock.tick()
+    seconds = clock.tick(await Window.next_frame())
     edges.scroll_toward(@finger else return, seconds)
   }
 }

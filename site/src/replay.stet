@@ -1,7 +1,7 @@
 // The marbles that are on the board, and how far they've rolled.
 import ./descent { Descent }
 import ./following
-import ./frames
+import ./frames { FrameClock }
 import ./hunt { Trial }
 import ./motion
 import ./sound
@@ -79,9 +79,9 @@ pub fn follow_change() {
 task advance {
   run while @is_playing
 
-  var clock = await frames.start_clock()
+  var clock = FrameClock(await Window.next_frame())
   while not @has_landed {
-    seconds = await clock.tick()
+    seconds = clock.tick(await Window.next_frame())
     later = min(@time + seconds * @pace.rows_per_second, @duration)
     sound.accompany(@time, later)
     @time = later
